@@ -1,0 +1,155 @@
+// The bus's commands, and the bytes that carry them.
+//
+// A frame is a command's body and its checksum, both escaped, and then an end byte.
+import crc
+
+// The bytes above the last address are kept for the commands that start with a code.
+pub type Address = u8 where it <= 0xef
+pub type Position = u16
+
+// Names the staged values that one trigger releases.
+pub type Cue = u8
+
+pub data Setting { address: Address, position: Position }
+pub type Settings = List<Setting> where it.size > 0
+
+pub type Command = write(Setting) | write_group(Settings) | stage(Cue, Settings) | trigger(Cue)
+
+pub table Damage | message: Str {
+  unfinished     | "a frame has no end byte"
+  bad_escape     | "a frame has a wrong escape"
+  bad_checksum   | "a frame's checksum is wrong"
+  bad_command    | "a frame holds no known command"
+}
+
+const end_byte: u8 = 0x7e
+const escape_byte: u8 = 0x7d
+const escape_mask: u8 = 0x20
+
+const write_group_code: u8 = 0xf1
+const stage_code: u8 = 0xf2
+const trigger_code: u8 = 0xf3
+
+const crc8 = crc.HighCrc.of(0x07, 8)
+
+// Starting from 0 would give a run of zero bytes a valid checksum.
+const first_checksum: u8 = 0xff
+
+fn checksum(bytes: [u8], earlier: u8 = first_checksum) -> u8 {
+  u8.wrap(crc8.update_raw(earlier, bytes))
+}
+
+fn needs_escape(byte: u8) -> Bool { byte == end_byte or byte == escape_byte }
+
+fn escape(bytes: [u8]) -> List<u8> {
+  var escaped = List<u8>()
+  for byte in bytes {
+    if needs_escape(byte) {
+      escaped.push(escape_byte)
+      escaped.push(byte ^ escape_mask)
+    } else {
+      escaped.push(byte)
+    }
+  }
+
+  escaped
+}
+
+fn unescape(escaped: [u8]) -> List<u8> {
+  var bytes = List<u8>(), at = 0
+  while at < escaped.size {
+    if escaped[at] == escape_byte {
+      byte = (escaped.get(at + 1) else fail Damage.bad_escape) ^ escape_mask
+      if not needs_escape(byte) { fail Damage.bad_escape }
+      bytes.push(byte)
+      at += 2
+    } else {
+      bytes.push(escaped[at])
+      at += 1
+    }
+  }
+
+  bytes
+}
+
+fn Setting.bytes(self) -> [u8; 3] { [@address, u8(@position / 256), u8(@position % 256)] }
+
+fn read_setting(address: u8, high: u8, low: u8) -> Setting {
+  Setting {
+    address: Address.of(address) else fail Damage.bad_command,
+    position: u16(high) * 256 + low,
+  }
+}
+
+fn settings_bytes(settings: [Setting]) -> List<u8> {
+  var bytes = List<u8>()
+  for setting in settings { bytes.extend(setting.bytes()) }
+  bytes
+}
+
+fn read_settings(bytes: [u8]) -> Settings {
+  if bytes.size == 0 or bytes.size % 3 != 0 { fail Damage.bad_command }
+  var settings = List<Setting>()
+  for index in 0..bytes.size / 3 {
+    settings.push(read_setting(bytes[3 * index], bytes[3 * index + 1], bytes[3 * index + 2]))
+  }
+
+  settings
+}
+
+fn Command.body(self) -> List<u8> {
+  match self {
+    :write(setting) => concat([setting.bytes()])
+    :write_group(settings) => concat([[write_group_code], settings_bytes(settings)])
+    :stage(cue, settings) => concat([[stage_code, cue], settings_bytes(settings)])
+    :trigger(cue) => [trigger_code, cue]
+  }
+}
+
+fn read_body(body: [u8]) -> Command {
+  match body {
+    [code, ..] if code == write_group_code => :write_group(read_settings(body[1..]))
+    [code, cue, ..] if code == stage_code => :stage(cue, read_settings(body[2..]))
+    [code, cue] if code == trigger_code => :trigger(cue)
+    [address, high, low] => :write(read_setting(address, high, low))
+    else => fail Damage.bad_command
+  }
+}
+
+pub fn Command.frame(self) -> List<u8> {
+  var checked = @body()
+  checked.push(checksum(checked))
+  var frame = escape(checked)
+  frame.push(end_byte)
+  frame
+}
+
+// Reads a frame whose end byte has been removed.
+fn read_frame(escaped: [u8]) -> Command {
+  var body = unescape(escaped)
+  sum = body.pop() else fail Damage.bad_command
+  if sum != checksum(body) { fail Damage.bad_checksum }
+  read_body(body)
+}
+
+// Returns the bytes of one tick.
+pub fn encode(commands: [Command]) -> List<u8> { commands.flat_map(command => command.frame()) }
+
+pub fn decode(bytes: [u8]) -> List<Command> {
+  var commands = List<Command>(), rest = bytes
+  while not rest.is_empty() {
+    end = rest.find(end_byte) else fail Damage.unfinished
+    commands.push(read_frame(rest[..end]))
+    rest = rest[end + 1..]
+  }
+
+  commands
+}
+
+pub fn Command.settings(self) -> List<Setting> {
+  match self {
+    :write(setting) => [setting]
+    :write_group(settings) | :stage(_, settings) => settings
+    :trigger(_) => []
+  }
+}
