@@ -1,0 +1,56 @@
+// The figure's joints and its bus, as the workshop describes them in a JSON file.
+import json { Json }
+import ./wire { Address, Position }
+
+// Names go unquoted into tables and CSV headers.
+pub type Name = Text where is_name(it), "must be one word of letters, digits, '_', '-' and '.'"
+
+fn is_name(text: Str) -> Bool {
+  not text.is_empty() and text.bytes.all(b => b.is_letter() or b.is_digit() or b is '_' | '-' | '.')
+}
+
+pub data Joint {
+  name: Name,
+  address: Address,
+  min: Position,
+  max: Position,
+  home: Position,
+  tolerance: u16 = 0,
+  group: Name?,
+} where min <= max, "min is above max", min <= home <= max, "home is outside min and max"
+
+pub type Joints = List<Joint> where it.size > 0, "must list at least one joint"
+pub data Figure { bytes_per_tick: Size, joints: Joints }
+
+pub Figure is Json
+
+pub type Clash = same_name(Text) | same_address(Address) | reserved_name
+
+Clash is Shown {
+  fn text(self) -> LogLine {
+    match self {
+      :same_name(name) => "two joints are named {name}"
+      :same_address(address) => "two joints have the address {address}"
+      :reserved_name => "a joint can't be named tick, which is the name of the first column"
+    }
+  }
+}
+
+pub fn parse(text: Str) -> Figure {
+  // A misspelled "group" must not quietly leave a joint out of its group.
+  figure = json.decode_strict<Figure>(text.trim_prefix("\u{feff}"))
+  for index, joint in figure.joints {
+    earlier = figure.joints[..index]
+    if joint.name == "tick" { fail Clash.reserved_name }
+    if earlier.any(other => other.name == joint.name) { fail Clash.same_name(joint.name) }
+    if earlier.any(other => other.address == joint.address) {
+      fail Clash.same_address(joint.address)
+    }
+  }
+
+  figure
+}
+
+pub fn Joint.allows(self, position: Int) -> Bool { @min <= position <= @max }
+
+pub fn Figure.homes(self) -> List<Position> { @joints.map(joint => joint.home) }
