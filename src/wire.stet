@@ -15,7 +15,7 @@ pub type Settings = List<Setting> where it.size > 0
 
 pub type Command = write(Setting) | write_group(Settings) | stage(Cue, Settings) | trigger(Cue)
 
-pub table Damage | message: Str {
+pub table Damage | message: LogLine {
   unfinished     | "a frame has no end byte"
   bad_escape     | "a frame has a wrong escape"
   bad_checksum   | "a frame's checksum is wrong"
