@@ -54,3 +54,8 @@ pub fn parse(text: Str) -> Figure {
 pub fn Joint.allows(self, position: Int) -> Bool { @min <= position <= @max }
 
 pub fn Figure.homes(self) -> List<Position> { @joints.map(joint => joint.home) }
+
+// The closest that this joint can get to a target.
+pub fn Joint.nearest(self, target: Int) -> Position { Position(target.clamp(@min, @max)) }
+
+pub fn Joint.tolerates(self, error: Int) -> Bool { error.abs() <= @tolerance }
