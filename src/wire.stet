@@ -153,3 +153,42 @@ pub fn Command.settings(self) -> List<Setting> {
     :trigger(_) => []
   }
 }
+
+// Returns the shortest command that writes these settings. Two individual writes repeat a checksum
+// and an end byte, so they never beat a grouped one, even if its checksum has to be escaped.
+pub fn cheapest_write(take settings: Settings) -> Command {
+  if settings.size == 1 { :write(settings[0]) } else { :write_group(settings) }
+}
+
+// What it takes to know a frame's size, without keeping its body.
+data Tally { escaped_size: Int = 0, sum: u8 = first_checksum }
+
+fn Tally.plus(self, bytes: [u8]) -> Tally {
+  Tally {
+    escaped_size: @escaped_size + bytes.size + bytes.count(needs_escape),
+    sum: checksum(bytes, @sum),
+  }
+}
+
+// Adds the checksum and the end byte.
+fn Tally.frame_size(self) -> Int {
+  @escaped_size + if needs_escape(@sum) { 3 } else { 2 }
+}
+
+// The exact size of a frame that's being filled a setting at a time. It's 0 while there are none.
+pub type Meter { pub readonly size: Int = 0, tally: Tally, is_write: Bool }
+
+// Measures the frame of `cheapest_write`.
+pub fn Meter.for_write() -> Meter {
+  Meter { tally: Tally {}.plus([write_group_code]), is_write: true }
+}
+
+pub fn Meter.for_stage(cue: Cue) -> Meter {
+  Meter { tally: Tally {}.plus([stage_code, cue]), is_write: false }
+}
+
+pub fn Meter.plus(self, setting: Setting) -> Meter {
+  tally = @tally.plus(setting.bytes())
+  framed = if @is_write and @size == 0 { Tally {}.plus(setting.bytes()) } else { tally }
+  Meter { ..self, size: framed.frame_size(), tally }
+}

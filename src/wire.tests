@@ -48,3 +48,30 @@ test "damaged bytes are refused, unless they spell other commands exactly" (
   decoded = decode(bytes) catch _ { return }
   expect encode(decoded) == bytes
 }
+
+test "a meter gives the size of the real frame" (settings: Settings, cue: Cue) {
+  var write = Meter.for_write(), stage = Meter.for_stage(cue)
+  expect write.size == 0 and stage.size == 0
+  for index, setting in settings {
+    write = write.plus(setting)
+    stage = stage.plus(setting)
+    expect write.size == cheapest_write(settings[..index + 1]).frame().size
+    expect stage.size == Command.stage(cue, settings[..index + 1]).frame().size
+  }
+}
+
+// These reach every value of the low byte, and so of the checksum, with every cue.
+test "a meter counts each escape" {
+  for cue in 0..256 {
+    for low in 0..256 {
+      setting = Setting { address: 0x7d, position: u16(cue * 256 + low) }
+      write = Meter.for_write().plus(setting)
+      grouped = cheapest_write([setting, setting]).frame().size
+      expect write.size == Command.write(setting).frame().size
+      expect write.plus(setting).size == grouped and grouped <= 2 * write.size
+      expect write.size <= Command.write_group([setting]).frame().size
+      expect Meter.for_stage(u8(cue)).plus(setting).size
+        == Command.stage(u8(cue), [setting]).frame().size
+    }
+  }
+}
