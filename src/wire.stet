@@ -22,8 +22,8 @@ pub table Damage | message: LogLine {
   bad_command    | "a frame holds no known command"
 }
 
-const end_byte: u8 = 0x7e
-const escape_byte: u8 = 0x7d
+pub const end_byte: u8 = 0x7e
+pub const escape_byte: u8 = 0x7d
 const escape_mask: u8 = 0x20
 
 const write_group_code: u8 = 0xf1
