@@ -6,3 +6,16 @@ test "a lost line or a wrong digit is refused" {
   expect parse("0:\n\n2: 7e") fails BadLine { line: 3, tick: 1 }
   expect parse(each("0", "0: 7", "0: 7g", "x: 7e", "7e")) fails BadLine { line: 1, tick: 0 }
 }
+
+test "a line shows each frame and its meaning, and reads back" {
+  names = Map.of_pairs([(Address(1), Name("jaw")), (Address(2), Name("lid"))])
+  jaw = Setting { address: 1, position: 500 }
+  lid = Setting { address: 2, position: 10 }
+  bytes = wire.encode([:trigger(9), :write_group([jaw, lid]), :stage(9, [jaw])])
+  line = format_line(names, 0, bytes)
+  expect line
+    == "0: f309c37e f10101f402000ad67e f2090101f4ee7e"
+      + "  # trigger cue 9; write jaw=500 lid=10; stage for cue 9 jaw=500\n"
+  expect parse(line) == [bytes]
+  expect format_line(names, 4, []) == "4:\n"
+}

@@ -1,12 +1,16 @@
 // These tests run the real main on a simulated machine.
 import json
-import server/scenarios { CommandResult, run_command, write_file }
+import server/scenarios {
+  CommandResult, check_all_or_nothing, check_concurrent, read_file, run_command, write_file,
+}
 import ./samples
+
+const nod = "tick,jaw,left,right\n0,500,,\n1,,,\n2,,10,40\n"
 
 // Runs a test's commands on a machine that has the sample face, on a bus of 12 bytes a tick.
 fn with_face(scene: fn()) {
   face = json.encode(samples.face(12))
-  scenarios.run(main, autostart: false, files: [("face.json", face)], scene)
+  scenarios.run(main, autostart: false, files: [("face.json", face), ("nod.csv", nod)], scene)
 }
 
 fn refused(message: Str) -> CommandResult {
@@ -36,5 +40,64 @@ test "decode says where its input is wrong, and prints no positions" with scenar
     write_file("face.json", `{"bytes_per_tick": 9, "joints": []}`)
     expect run_command("decode face.json frames")
       == refused(`face.json: "joints": must list at least one joint`)
+  })
+}
+
+test "pack saves frames that decode to the targets" with scenarios {
+  with_face(() => {
+    packed = run_command("pack face.json nod.csv --out frames")
+    expect packed.exit_code == 0 and packed.stderr == ""
+    expect packed.stdout.ends_with("The bus kept up.\n\nMissed tolerances: 0\n")
+    expect (read_file("frames") else "").starts_with("0: 0101f4977e  # write jaw=500\n1:\n2: f1")
+    expect run_command("decode face.json frames").stdout
+      == "tick,jaw,left,right\n0,500,0,0\n1,500,0,0\n2,500,10,40\n"
+  })
+}
+
+test "a missed tolerance exits with 1, and the frames are still saved" with scenarios {
+  with_face(() => {
+    write_file("far.csv", "tick,jaw\n0,1010\n")
+    packed = run_command("pack face.json far.csv -o frames")
+    expect packed.exit_code == 1
+    expect packed.stdout.ends_with("0  jaw         1010       1000        -10          5  limit\n")
+    expect run_command("decode face.json frames").stdout == "tick,jaw,left,right\n0,1000,0,0\n"
+  })
+}
+
+test "pack saves nothing if an input is wrong, and never overwrites one" with scenarios {
+  with_face(() => {
+    write_file("bad.csv", "tick,jaw\n0,1\n1,wide\n")
+    expect run_command("pack face.json bad.csv -o frames")
+      == refused("bad.csv: line 3: jaw's target isn't a whole number of 32 bits")
+    expect read_file("frames") is none
+
+    input = each("face.json", "nod.csv")
+    before = read_file(input)
+    expect run_command("pack face.json nod.csv -o ./{input}")
+      == refused("--out would overwrite {input}")
+    expect read_file(input) == before
+  })
+}
+
+test "frames that can't be saved exit with 3, and get no report" with scenarios {
+  with_face(() => {
+    packed = run_command("pack face.json nod.csv -o nowhere/frames")
+    expect packed.exit_code == 3 and packed.stdout == ""
+    expect packed.stderr.starts_with("buspack: the frames weren't saved")
+  })
+}
+
+test "whatever fails, the frames are the old ones or the new ones" with scenarios {
+  with_face(() => {
+    write_file("frames", "0:\n")
+    check_all_or_nothing("pack face.json nod.csv -o frames", reads: ["decode face.json frames"])
+  })
+}
+
+test "frames that are being saved are never read in part" with scenarios {
+  with_face(() => {
+    write_file("frames", "0:\n")
+    other = each("decode face.json frames", "pack face.json nod.csv -o frames")
+    check_concurrent("pack face.json nod.csv -o frames", other)
   })
 }
