@@ -53,3 +53,65 @@ test "a bus with no room sends nothing, and an empty show needs nothing" {
   expect missed(face_show(0, [[9, 9, 99], [0, 0, 0]])) == [(0, 0), (0, 1), (0, 2)]
   expect pack(face_show(12, [])).traffic.is_empty()
 }
+
+// A figure whose joints are all in one group.
+fn hand(fingers: Int, budget: Size) -> Figure {
+  joints = List.filled_by(fingers, index => joint("f{index}", Address(index), group: "hand"))
+  Figure { bytes_per_tick: budget, joints }
+}
+
+// Each position is the target of all the joints for one tick.
+fn in_unison(figure: Figure, positions: [Target]) -> Show {
+  Show { figure, targets: positions.map(position => List.filled(figure.joints.size, position)) }
+}
+
+test "a crowded tick is staged in the quiet ticks before it" {
+  expect plan(face_show(10, [[0, 0, 0], [0, 0, 0], [900, 50, 60]])) == [
+    [:stage(2, [setting(1, 900), setting(2, 50)])],
+    [:stage(2, [setting(3, 60)])],
+    [:trigger(2)],
+  ]
+}
+
+test "what can't be staged is written beside the trigger" {
+  expect plan(face_show(10, [[0, 0, 0], [900, 50, 60]]))
+    == [[:stage(1, [setting(1, 900), setting(2, 50)])], [:trigger(1), :write(setting(3, 60))]]
+}
+
+test "a joint can be written while it holds a staged value" {
+  show = face_show(10, [[0, 0, 0], [300, 0, 0], [900, 50, 60]])
+  expect plan(show)[0] == [:stage(2, [setting(1, 900), setting(2, 50)])]
+  expect pack(show).poses == [[0, 0, 0], [300, 0, 0], [900, 50, 60]]
+}
+
+test "a joint is staged again only once its trigger has gone" {
+  show = in_unison(hand(6, 17), [0, 0, 0, 0, 10, 20])
+  expect missed(show).is_empty()
+  expect plan(show)[4] is [:trigger(4), :stage(5, _)]
+}
+
+test "a group with no time to be staged arrives late, and whole" {
+  expect pack(in_unison(hand(5, 10), [10, 20, 30, 30])).poses.map(pose => pose.sum())
+    == [0, 0, 150, 150]
+}
+
+test "a value isn't staged so early that another trigger has its cue" {
+  var figure = hand(8, 13)
+  for edit finger in figure.joints[4..] { finger.group = "other" }
+  second = each(265, 266, 267)
+  targets = List.filled_by(300, tick => {
+    List.filled_by(8, index => if tick >= (if index < 4 { 10 } else { second }) {
+      i32(9)
+    } else {
+      0
+    })
+  })
+
+  expect missed(Show { figure, targets }).is_empty()
+}
+
+test "a trigger whose cue is escaped still fits" {
+  start = each(124..128)
+  positions = List.filled_by(130, tick => if tick < start { i32(0) } else { 300 })
+  expect missed(in_unison(hand(20, 9), positions)).is_empty()
+}

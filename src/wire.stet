@@ -26,6 +26,10 @@ pub const end_byte: u8 = 0x7e
 pub const escape_byte: u8 = 0x7d
 const escape_mask: u8 = 0x20
 
+// These sizes are without any escapes.
+pub const setting_size = 3
+pub const smallest_stage_size = 7
+
 const write_group_code: u8 = 0xf1
 const stage_code: u8 = 0xf2
 const trigger_code: u8 = 0xf3
