@@ -6,10 +6,24 @@ import ./wire { Command, Cue, Meter, Setting }
 pub data Opening { tick: Size, spare: Size }
 
 pub data Room {
+  tick: Size,
   budget: Size,
-  cue: Cue,
   openings: List<Opening>,  // oldest first
   free_from: [Size],        // for each joint, the tick on which its last staged value was triggered
+}
+
+pub fn Room.cue(self) -> Cue { Cue.wrap(@tick) }
+
+fn Room.could_write(self, move: Move) -> Bool {
+  var meter = Meter.for_write()
+  for change in move.changes { meter = meter.plus(change.setting) }
+  meter.size <= @budget
+}
+
+// Whether the move could be staged, if enough earlier ticks were idle.
+fn Room.could_stage(self, move: Move) -> Bool {
+  meter = Meter.for_stage(@cue())
+  move.changes.all(change => meter.plus(change.setting).size <= @budget)
 }
 
 // A frame that's being filled.
@@ -32,9 +46,9 @@ fn Draft.writing(room: Room) -> Draft {
 
 // Returns none if the tick has no room for a trigger.
 fn Draft.staging(room: Room) -> Draft? {
-  capacity = room.budget - Command.trigger(room.cue).frame().size
+  capacity = room.budget - Command.trigger(room.cue()).frame().size
   if capacity < 0 { return none }
-  meter = Meter.for_stage(room.cue)
+  meter = Meter.for_stage(room.cue())
   var frames = room.openings.map(opening => Frame { capacity: opening.spare, meter })
   frames.push(Frame { capacity, meter: Meter.for_write() })
   Draft { frames }
@@ -75,16 +89,28 @@ fn Draft.add(edit self, room: Room, move: Move) -> Bool {
   true
 }
 
-// Takes the moves in order, and passes over any that doesn't fit.
+// Takes the moves in order, and passes over any that doesn't fit. But it stops at a group that's
+// waiting to be staged, since a busy bus would otherwise never have the spare bytes for it.
 fn Draft.fill(edit self, room: Room, moves: [Move]) {
   for index, move in moves {
-    if @add(room, move) { @sent.push(index) }
+    if @add(room, move) {
+      @sent.push(index)
+    } else if room.could_stage(move) and not room.could_write(move) {
+      return
+    }
   }
 }
 
-fn Draft.joints_helped(self, moves: [Move]) -> Int { @sent.sum(index => moves[index].late_joints) }
+// The better draft sends the move that has been late for longest, and then helps more joints.
+fn Draft.merit(self, room: Room, moves: [Move]) -> (Bool, Int) {
+  oldest = moves.find_where(move => {
+    move.due < room.tick and (room.could_write(move) or room.could_stage(move))
+  })
 
-// Staging costs more bytes, so it's only used where it brings more joints within tolerance.
+  (oldest is some(index) and @sent.has(index), @sent.sum(index => moves[index].late_joints))
+}
+
+// Staging costs more bytes, so it's only used where it does better than writing alone.
 pub fn fit(room: Room, moves: [Move]) -> Draft {
   var writing = Draft.writing(room)
   writing.fill(room, moves)
@@ -92,7 +118,7 @@ pub fn fit(room: Room, moves: [Move]) -> Draft {
 
   var staging = Draft.staging(room) else return writing
   staging.fill(room, moves)
-  if staging.joints_helped(moves) > writing.joints_helped(moves) { staging } else { writing }
+  if staging.merit(room, moves) > writing.merit(room, moves) { staging } else { writing }
 }
 
 pub fn Draft.writes(self) -> List<Setting> {

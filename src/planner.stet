@@ -7,7 +7,7 @@ import ./audit { Performance }
 import ./backlog { Backlog, Move }
 import ./draft { Opening, Room }
 import ./show { Show }
-import ./wire { Command, Cue }
+import ./wire { Command }
 
 // A tick's cue is its number modulo 256. A value that was staged 256 ticks ahead or more could be
 // released by an earlier trigger with the same cue.
@@ -31,14 +31,14 @@ fn Schedule.room(self) -> Room {
     if spare >= wire.smallest_stage_size { openings.push(Opening { tick, spare }) }
   }
 
-  Room { budget: @budget, cue: Cue.wrap(now), openings, free_from: @free_from }
+  Room { tick: now, budget: @budget, openings, free_from: @free_from }
 }
 
 // Returns the indexes of the moves that were sent.
 fn Schedule.add_tick(edit self, moves: [Move]) -> List<Size> {
   room = @room()
   chosen = draft.fit(room, moves)
-  cue = room.cue
+  cue = room.cue()
   stages = chosen.stages(room)
   writes = chosen.writes()
 

@@ -115,3 +115,49 @@ test "a trigger whose cue is escaped still fits" {
   positions = List.filled_by(130, tick => if tick < start { i32(0) } else { 300 })
   expect missed(in_unison(hand(20, 9), positions)).is_empty()
 }
+
+// A jaw that has a new target on every tick, beside a hand that has one on tick 0.
+fn chatter_show(fingers: Int, budget: Size, ticks: Int) -> Show {
+  var figure = hand(fingers, budget)
+  figure.joints.push(joint("jaw", 239))
+  targets = List.filled_by(ticks, tick => {
+    List.filled(fingers, i32(126)) + [if tick % 2 == 0 { i32(1000) } else { 500 }]
+  })
+
+  Show { figure, targets }
+}
+
+test "bytes are saved up for a group that's too large for one tick" {
+  poses = pack(chatter_show(4, 9, 8)).poses
+  expect poses.map(pose => pose[0]) == [0, 0, 0, 0, 0, 126, 126, 126]
+  expect poses.map(pose => pose[4]) == [1000, 1000, 1000, 1000, 1000, 500, 1000, 500]
+}
+
+test "the largest group arrives on a bus of 12 bytes" {
+  expect pack(chatter_show(239, 12, 250)).poses[249][..239].all(position => position == 126)
+}
+
+test "a group that could never be sent doesn't hold up the rest" {
+  expect missed(chatter_show(2, each(5, 6, 7), 8)).all(((_, index)) => index != 2)
+}
+
+test "a joint that has waited isn't passed over again for a larger batch" {
+  // The arm can't be staged and needs the whole tick, which could trigger the larger hand instead.
+  var figure = hand(6, 15)
+  for index in 0..4 {
+    figure.joints.push(joint("a{index}", Address(10 + index), group: "arm"))
+  }
+
+  room = Room {
+    tick: 9,
+    budget: 15,
+    openings: [Opening { tick: 7, spare: 15 }, Opening { tick: 8, spare: 15 }],
+    free_from: [0, 0, 0, 0, 0, 0, 9, 9, 9, 9],
+  }
+
+  var backlog = Backlog(figure)
+  due = each(8, 9)
+  _ = backlog.moves(figure, due, [0, 0, 0, 0, 0, 0, 900, 900, 900, 900])
+  moves = backlog.moves(figure, 9, [5, 5, 5, 5, 5, 5, 900, 900, 900, 900])
+  expect draft.fit(room, moves).sent == if due == 8 { [0] } else { [1] }
+}
