@@ -1,5 +1,5 @@
 // Judges a show's bytes by playing them back. Nothing here takes the planner's word for anything.
-import ./figure { Figure }
+import ./figure { Figure, Joint }
 import ./playback { Pose }
 import ./show { Show, Target }
 import ./wire { Position }
@@ -7,7 +7,11 @@ import ./wire { Position }
 // `joint` is an index into the figure's joints.
 pub data Miss { tick: Size, joint: Size, target: Target, commanded: Position }
 
-pub fn Miss.error(self) -> Int { Int(@commanded) - @target }
+pub fn Miss.error(self) -> Int {
+  claim @target + result == @commanded
+
+  Int(@commanded) - @target
+}
 
 pub type Breach = wrong_length | out_of_step(tick: Size)
 
@@ -27,14 +31,101 @@ pub type Performance {
   pub readonly misses: List<Miss>,
 }
 
+spec fn is_on_target(joint: Joint, position: Int, target: Int) -> Bool {
+  position
+    == if target < joint.min { joint.min } else if target > joint.max { joint.max } else { target }
+}
+
+// If a joint moves, it lands on its target or the nearest limit, and so does all of its group.
+spec fn moves_in_step(
+  figure: Figure,
+  before: [Position],
+  after: [Position],
+  targets: [Target],
+) -> Bool {
+  every moved, mover in figure.joints {
+    every index, joint in figure.joints {
+      is_linked = index == moved or (mover.group is not none and joint.group == mover.group)
+      if after[moved] != before[moved] and is_linked {
+        is_on_target(joint, after[index], targets[index])
+      }
+    }
+  }
+}
+
+spec fn is_missed(show: Show, poses: [Pose], tick: Int, index: Int) -> Bool {
+  tolerance = show.figure.joints[index].tolerance
+  target = show.targets[tick][index]
+  poses[tick][index] < target - tolerance or poses[tick][index] > target + tolerance
+}
+
+spec fn is_true_miss(show: Show, poses: [Pose], miss: Miss) -> Bool {
+  miss.tick < show.targets.size
+    and miss.joint < show.figure.joints.size
+    and is_missed(show, poses, miss.tick, miss.joint)
+    and miss.target == show.targets[miss.tick][miss.joint]
+    and miss.commanded == poses[miss.tick][miss.joint]
+}
+
+spec fn is_listed(misses: [Miss], tick: Int, index: Int) -> Bool {
+  any miss in misses { miss.tick == tick and miss.joint == index }
+}
+
+spec fn Miss.is_before(self, tick: Int, index: Int) -> Bool {
+  @tick < tick or (@tick == tick and @joint < index)
+}
+
+// The list has every miss and nothing else. It's in order, so none is there twice.
+spec fn lists_the_misses(show: Show, poses: [Pose], misses: [Miss]) -> Bool {
+  (every miss in misses { is_true_miss(show, poses, miss) })
+    and (every at in 1..misses.size { misses[at - 1].is_before(misses[at].tick, misses[at].joint) })
+    and every tick in 0..show.targets.size {
+      every index in 0..show.figure.joints.size {
+        if is_missed(show, poses, tick, index) { is_listed(misses, tick, index) }
+      }
+    }
+}
+
+// Rules 1 to 5 of NOTES.md.
+pub spec fn keeps_the_rules(show: Show, performance: Performance) -> Bool {
+  figure = show.figure
+  poses = performance.poses
+  performance.traffic.size == show.targets.size
+    and poses.size == show.targets.size
+    and playback.play(figure, performance.traffic) returns played
+    and played == poses
+    and (every bytes in performance.traffic { playback.is_safe_tick(figure, bytes) })
+    and (every pose in poses { playback.is_within_limits(figure, pose) })
+    and (every tick, pose in poses {
+      before = if tick == 0 { figure.joints.map(joint => joint.home) } else { poses[tick - 1] }
+      moves_in_step(figure, before, pose, show.targets[tick])
+    })
+    and lists_the_misses(show, poses, performance.misses)
+}
+
 // Checks that each joint that moved is on its target, along with the rest of its group.
 fn is_in_step(figure: Figure, before: Pose, after: Pose, targets: [Target]) -> Bool {
+  require before.size == figure.joints.size, after.size == before.size, targets.size == before.size
+  claim if result { moves_in_step(figure, before, after, targets) }
+
   var moved_groups = Set<Text>()
   for index, joint in figure.joints {
+    invariant every done in 0..index {
+      if after[done] != before[done] and figure.joints[done].group is some(group) {
+        moved_groups.has(group)
+      }
+    }
+
     if after[index] != before[index] and joint.group is some(group) { moved_groups.add(group) }
   }
 
   for index, joint in figure.joints {
+    invariant every done in 0..index {
+      is_on_target(figure.joints[done], after[done], targets[done])
+        or (after[done] == before[done]
+          and not (figure.joints[done].group is some(group) and moved_groups.has(group)))
+    }
+
     if after[index] == joint.nearest(targets[index]) { continue }
     if after[index] != before[index] { return false }
     if joint.group is some(group) and moved_groups.has(group) { return false }
@@ -44,6 +135,10 @@ fn is_in_step(figure: Figure, before: Pose, after: Pose, targets: [Target]) -> B
 }
 
 fn find_misses(show: Show, poses: [Pose]) -> List<Miss> {
+  proved require poses.size == show.targets.size
+  proved require every pose in poses { pose.size == show.figure.joints.size }
+  claim lists_the_misses(show, poses, result)
+
   var misses = List<Miss>()
   for tick, targets in show.targets {
     for index, joint in show.figure.joints {
@@ -56,6 +151,10 @@ fn find_misses(show: Show, poses: [Pose]) -> List<Miss> {
 }
 
 pub fn review(show: Show, take traffic: List<List<u8>>) -> Performance {
+  claim if succeeds {
+    result.traffic == old traffic and keeps_the_rules(show, result)
+  }
+
   if traffic.size != show.targets.size { fail Breach.wrong_length }
   poses = playback.play(show.figure, traffic)
   homes = show.figure.homes()

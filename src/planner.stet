@@ -72,6 +72,8 @@ fn plan(show: Show) -> List<List<Command>> {
 }
 
 pub fn pack(show: Show) -> Performance {
+  claim audit.keeps_the_rules(show, result)
+
   traffic = plan(show).map(commands => wire.encode(commands))
   audit.review(show, traffic) catch e { panic("the plan failed its audit: {e}") }
 }

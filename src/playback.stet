@@ -25,12 +25,54 @@ pub Refusal is Shown {
   }
 }
 
+// The setting is for one of the figure's joints, and is within that joint's limits.
+pub spec fn is_safe(figure: Figure, setting: Setting) -> Bool {
+  any joint in figure.joints {
+    joint.address == setting.address and joint.min <= setting.position <= joint.max
+  }
+}
+
+pub spec fn is_safe_command(figure: Figure, command: Command) -> Bool {
+  match command {
+    :write(setting) => is_safe(figure, setting)
+    :write_group(settings) | :stage(_, settings) => every setting in settings {
+      is_safe(figure, setting)
+    }
+    :trigger(_) => true
+  }
+}
+
+// One tick's bytes are within the budget, and hold only safe commands.
+pub spec fn is_safe_tick(figure: Figure, bytes: [u8]) -> Bool {
+  bytes.size <= figure.bytes_per_tick
+    and wire.decode(bytes) returns commands
+    and every command in commands { is_safe_command(figure, command) }
+}
+
+pub spec fn is_within_limits(figure: Figure, pose: [Position]) -> Bool {
+  pose.size == figure.joints.size
+    and every index, joint in figure.joints { joint.min <= pose[index] <= joint.max }
+}
+
 data Staged { cue: Cue, position: Position }
 
 // Each joint has room for one staged value.
 type Controllers { index_by_address: Map<Address, Size>, pose: Pose, staged: List<Staged?> }
 
+spec fn Controllers.suit(self, figure: Figure) -> Bool {
+  is_within_limits(figure, @pose)
+    and @staged.size == figure.joints.size
+    and (every index, joint in figure.joints {
+      if @staged[index] is some(staged) { joint.min <= staged.position <= joint.max }
+    })
+    and every address, index in @index_by_address {
+      index < figure.joints.size and figure.joints[index].address == address
+    }
+}
+
 fn Controllers.new(figure: Figure) -> Controllers {
+  claim result.suit(figure)
+
   var index_by_address = Map<Address, Size>()
   for index, joint in figure.joints { index_by_address[joint.address] = index }
   Controllers { index_by_address, pose: figure.homes(), staged: figure.joints.map(_ => none) }
@@ -44,6 +86,9 @@ fn Controllers.accept(self, figure: Figure, setting: Setting) -> Size {
 }
 
 fn Controllers.obey(edit self, figure: Figure, command: Command) {
+  proved require @suit(figure)
+  claim if succeeds { @suit(figure) and is_safe_command(figure, command) }
+
   match command {
     :write(_) | :write_group(_) => for setting in command.settings() {
       @pose[@accept(figure, setting)] = setting.position
@@ -61,6 +106,9 @@ fn Controllers.obey(edit self, figure: Figure, command: Command) {
 }
 
 fn Controllers.receive(edit self, figure: Figure, bytes: [u8]) {
+  proved require @suit(figure)
+  claim if succeeds { @suit(figure) and is_safe_tick(figure, bytes) }
+
   if bytes.size > figure.bytes_per_tick { fail Problem.over_budget(bytes.size) }
   commands = wire.decode(bytes) catch damage { fail Problem.damaged(damage) }
   for command in commands { @obey(figure, command) }
@@ -68,6 +116,12 @@ fn Controllers.receive(edit self, figure: Figure, bytes: [u8]) {
 
 // Takes the bytes that are sent in each tick, and returns the pose at the end of each.
 pub fn play(figure: Figure, traffic: [List<u8>]) -> List<Pose> {
+  claim if succeeds {
+    result.size == traffic.size
+      and (every bytes in traffic { is_safe_tick(figure, bytes) })
+      and every pose in result { is_within_limits(figure, pose) }
+  }
+
   var controllers = Controllers(figure), poses = List<Pose>()
   for tick, bytes in traffic {
     controllers.receive(figure, bytes) catch problem { fail Refusal { tick, problem } }
