@@ -3,6 +3,8 @@
 // A frame is a command's body and its checksum, both escaped, and then an end byte.
 import crc
 
+part proofs/wire
+
 // The bytes above the last address are kept for the commands that start with a code.
 pub type Address = u8 where it <= 0xef
 pub type Position = u16
@@ -46,8 +48,12 @@ fn checksum(bytes: [u8], earlier: u8 = first_checksum) -> u8 {
 fn needs_escape(byte: u8) -> Bool { byte == end_byte or byte == escape_byte }
 
 fn escape(bytes: [u8]) -> List<u8> {
+  claim result == stuffed(bytes)
+
   var escaped = List<u8>()
-  for byte in bytes {
+  for at, byte in bytes {
+    invariant escaped == stuffed(bytes[..at])
+
     if needs_escape(byte) {
       escaped.push(escape_byte)
       escaped.push(byte ^ escape_mask)
@@ -60,8 +66,15 @@ fn escape(bytes: [u8]) -> List<u8> {
 }
 
 fn unescape(escaped: [u8]) -> List<u8> {
+  claim if is_stuffed(escaped) { succeeds and result == unstuffed(escaped) }
+
   var bytes = List<u8>(), at = 0
   while at < escaped.size {
+    invariant 0 <= at <= escaped.size
+    invariant if is_stuffed(escaped) {
+      is_stuffed(escaped[at..]) and bytes + unstuffed(escaped[at..]) == unstuffed(escaped)
+    }
+
     if escaped[at] == escape_byte {
       byte = (escaped.get(at + 1) else fail Damage.bad_escape) ^ escape_mask
       if not needs_escape(byte) { fail Damage.bad_escape }
@@ -86,12 +99,18 @@ fn read_setting(address: u8, high: u8, low: u8) -> Setting {
 }
 
 fn settings_bytes(settings: [Setting]) -> List<u8> {
+  claim spells(result, settings)
+
   var bytes = List<u8>()
   for setting in settings { bytes.extend(setting.bytes()) }
   bytes
 }
 
 fn read_settings(bytes: [u8]) -> Settings {
+  claim every settings: Settings {
+    if spells(bytes, settings) { succeeds and result == settings }
+  }
+
   if bytes.size == 0 or bytes.size % 3 != 0 { fail Damage.bad_command }
   var settings = List<Setting>()
   for index in 0..bytes.size / 3 {
@@ -140,14 +159,30 @@ fn read_frame(escaped: [u8]) -> Command {
 pub fn encode(commands: [Command]) -> List<u8> { commands.flat_map(command => command.frame()) }
 
 pub fn decode(bytes: [u8]) -> List<Command> {
+  claim every sent: List<Command> {
+    if carries(bytes, sent) { succeeds and result == sent }
+  }
+
   var commands = List<Command>(), rest = bytes
   while not rest.is_empty() {
+    invariant every sent: List<Command> {
+      if carries(bytes, sent) {
+        commands.is_prefix_of(sent) and carries(rest, sent[commands.size..])
+      }
+    }
+
     end = rest.find(end_byte) else fail Damage.unfinished
     commands.push(read_frame(rest[..end]))
     rest = rest[end + 1..]
   }
 
   commands
+}
+
+pub proof fn commands_read_back(commands: List<Command>) {
+  claim if encode(commands) returns bytes { decode(bytes) == commands }
+
+  if encode(commands) returns _ { frames_carry(commands) }
 }
 
 pub fn Command.settings(self) -> List<Setting> {

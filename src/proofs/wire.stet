@@ -1,0 +1,84 @@
+// The terms and lemmas behind `commands_read_back`.
+part of wire
+
+spec fn stuffed(bytes: [u8]) -> [u8] {
+  claim not result.has(0x7e)
+
+  last = bytes.last() else return []
+  stuffed(bytes[..bytes.size - 1])
+    + if last == 0x7e { [0x7d, 0x5e] } else if last == 0x7d { [0x7d, 0x5d] } else { [last] }
+}
+
+spec fn is_stuffed(escaped: [u8]) -> Bool {
+  first = escaped.first() else return true
+  if first != 0x7d { return is_stuffed(escaped[1..]) }
+  escaped.size >= 2 and escaped[1] is 0x5d | 0x5e and is_stuffed(escaped[2..])
+}
+
+spec fn unstuffed(escaped: [u8]) -> [u8] {
+  first = escaped.first() else return []
+  if first != 0x7d or escaped.size < 2 { return [first] + unstuffed(escaped[1..]) }
+  [if escaped[1] == 0x5d { 0x7d } else { 0x7e }] + unstuffed(escaped[2..])
+}
+
+proof fn unstuffing_undoes_stuffing(bytes: [u8], rest: [u8]) {
+  require is_stuffed(rest)
+  claim is_stuffed(stuffed(bytes) + rest)
+  claim unstuffed(stuffed(bytes) + rest) == bytes + unstuffed(rest)
+
+  if bytes.last() is some(last) {
+    unstuffing_undoes_stuffing(bytes[..bytes.size - 1], stuffed([last]) + rest)
+  }
+}
+
+spec fn spells(bytes: [u8], settings: [Setting]) -> Bool {
+  bytes.size == 3 * settings.size and every index, setting in settings {
+    bytes[3 * index] == setting.address
+      and bytes[3 * index + 1] * 256 + bytes[3 * index + 2] == setting.position
+  }
+}
+
+proof fn body_reads_back(command: Command) { claim read_body(command.body()) == command }
+
+proof fn frame_reads_back(command: Command) {
+  claim if command.frame() returns frame {
+    frame.find(0x7e) == frame.size - 1 and read_frame(frame[..frame.size - 1]) == command
+  }
+
+  if command.frame() returns frame {
+    body = command.body()
+    checked = body + [checksum(body)]
+    body_reads_back(command)
+    unstuffing_undoes_stuffing(checked, [])
+    prove frame == stuffed(checked) + [0x7e]
+    prove frame[..frame.size - 1] == stuffed(checked)
+    prove unescape(frame[..frame.size - 1]) == checked
+    prove checked[..checked.size - 1] == body
+  }
+}
+
+// The bytes are a frame for each of the commands, in order.
+spec fn carries(bytes: [u8], commands: [Command]) -> Bool {
+  if commands.size == 0 { return bytes.size == 0 }
+  end = bytes.find(0x7e) else return false
+  end <= 1 << 48
+    and read_frame(bytes[..end]) returns command
+    and command == commands[0]
+    and carries(bytes[end + 1..], commands[1..])
+}
+
+proof fn frames_carry(commands: [Command]) {
+  require every command in commands { command.frame() returns _ }
+  claim carries(commands.flat_map(command => command.frame()), commands)
+
+  if commands.size > 0 {
+    frame_reads_back(commands[0])
+    frames_carry(commands[1..])
+    frame = commands[0].frame()
+    rest = commands[1..].flat_map(command => command.frame())
+    prove commands.flat_map(command => command.frame()) == frame + rest
+    prove (frame + rest).find(0x7e) == frame.size - 1
+    prove (frame + rest)[..frame.size - 1] == frame[..frame.size - 1]
+    prove (frame + rest)[frame.size..] == rest
+  }
+}
