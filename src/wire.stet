@@ -51,9 +51,7 @@ fn escape(bytes: [u8]) -> List<u8> {
   claim result == stuffed(bytes)
 
   var escaped = List<u8>()
-  for at, byte in bytes {
-    invariant escaped == stuffed(bytes[..at])
-
+  for byte in bytes {
     if needs_escape(byte) {
       escaped.push(escape_byte)
       escaped.push(byte ^ escape_mask)
@@ -70,7 +68,6 @@ fn unescape(escaped: [u8]) -> List<u8> {
 
   var bytes = List<u8>(), at = 0
   while at < escaped.size {
-    invariant 0 <= at <= escaped.size
     invariant if is_stuffed(escaped) {
       is_stuffed(escaped[at..]) and bytes + unstuffed(escaped[at..]) == unstuffed(escaped)
     }

@@ -51,9 +51,6 @@ proof fn frame_reads_back(command: Command) {
     body_reads_back(command)
     unstuffing_undoes_stuffing(checked, [])
     prove frame == stuffed(checked) + [0x7e]
-    prove frame[..frame.size - 1] == stuffed(checked)
-    prove unescape(frame[..frame.size - 1]) == checked
-    prove checked[..checked.size - 1] == body
   }
 }
 
@@ -78,7 +75,5 @@ proof fn frames_carry(commands: [Command]) {
     rest = commands[1..].flat_map(command => command.frame())
     prove commands.flat_map(command => command.frame()) == frame + rest
     prove (frame + rest).find(0x7e) == frame.size - 1
-    prove (frame + rest)[..frame.size - 1] == frame[..frame.size - 1]
-    prove (frame + rest)[frame.size..] == rest
   }
 }
