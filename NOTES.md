@@ -18,4 +18,17 @@
 4. A joint never moves early, or to a stale value: it only ever moves to that tick's target.
 5. Every missed tolerance is listed once, with its joint, tick and exact error, and nothing else is.
 6. The frames decode to the commands that were packed.
-7. A busy bus makes a joint late, but never leaves it behind for good.
+7. A busy bus makes a joint late, but never leaves it behind for good. This takes 12 bytes a tick or
+   more, which is the size of a staging frame for one joint with everything escaped.
+
+## Other rules
+- A smaller budget is accepted, even 0. A move that could never fit is passed over and reported.
+- Among moves that have waited equally long, the one furthest beyond its tolerance goes first.
+- A late move goes to the targets of the tick on which it arrives. The ones in between are dropped.
+- A group that's too large for one tick and couldn't be staged in time holds up the moves behind it,
+  until enough bytes have been saved to stage it.
+- A group may be split between a trigger and a write, but only within one tick.
+- A target is a whole number that fits in 32 bits, with a sign.
+- `decode` refuses frames that are damaged, over the budget, beyond a joint's limits or for an
+  unknown address, and then prints no positions. It has no targets, so it doesn't check groups.
+- `--out` may not name an input, and is replaced whole or not at all.
