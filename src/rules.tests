@@ -3,6 +3,7 @@
 import random
 import ./figure { Figure, Joint }
 import ./planner
+import ./samples { JointCount }
 import ./show { Show, Target }
 
 type Team = alone | eyes | hand
@@ -77,7 +78,7 @@ fn bodies(bytes: [u8]) -> List<List<Int>> {
 
 data Model { positions: List<Int>, staged: List<(Int, Int)?> }
 
-fn Model.obey(edit self, body: [Int]) {
+fn Model.obey(edit self, joints: [Joint], body: [Int]) {
   if body[0] == 0xf3 {
     expect @staged.any(held => held is some((cue, _)) and cue == body[1])
     for index in 0..@staged.size {
@@ -97,9 +98,9 @@ fn Model.obey(edit self, body: [Int]) {
   }
 
   for setting in body[header..].chunks(3) {
-    index = 0x7f - setting[0]
+    index = joints.find_where(joint => joint.address == setting[0]) else panic("no such address")
     position = setting[1] * 256 + setting[2]
-    expect 10 <= position <= 40_000
+    expect joints[index].min <= position <= joints[index].max
     if body[0] == 0xf2 {
       expect @staged[index] is none
       @staged[index] = (body[1], position)
@@ -109,25 +110,30 @@ fn Model.obey(edit self, body: [Int]) {
   }
 }
 
-fn reachable(target: Target) -> Int { min(max(Int(target), 10), 40_000) }
+fn reachable(joint: Joint, target: Target) -> Int { min(max(Int(target), joint.min), joint.max) }
 
-fn check_rules(parts: Parts, show: Show) {
+fn check_rules(show: Show) {
+  joints = show.figure.joints
   packed = planner.pack(show)
-  var model = Model { positions: parts.map(_ => 10), staged: parts.map(_ => none) }
+  var model = Model {
+    positions: joints.map(joint => Int(joint.home)),
+    staged: joints.map(_ => none),
+  }
+
   var misses = List<(Int, Int, Int)>()
   for tick, targets in show.targets {
     expect packed.traffic[tick].size <= show.figure.bytes_per_tick
     before = copy model.positions
-    for body in bodies(packed.traffic[tick]) { model.obey(body) }
+    for body in bodies(packed.traffic[tick]) { model.obey(joints, body) }
     expect packed.poses[tick].map(position => Int(position)) == model.positions
 
-    for index, part in parts {
+    for index, joint in joints {
       error = model.positions[index] - targets[index]
-      if error.abs() > (if part.is_loose { 3 } else { 0 }) { misses.push((tick, index, error)) }
+      if error.abs() > joint.tolerance { misses.push((tick, index, error)) }
       if model.positions[index] == before[index] { continue }
-      for other in 0..parts.size {
-        if other == index or (part.team is not :alone and parts[other].team == part.team) {
-          expect model.positions[other] == reachable(targets[other])
+      for other in 0..joints.size {
+        if other == index or (joint.group is not none and joints[other].group == joint.group) {
+          expect model.positions[other] == reachable(joints[other], targets[other])
         }
       }
     }
@@ -138,7 +144,11 @@ fn check_rules(parts: Parts, show: Show) {
 }
 
 test "every show keeps the rules" (parts: Parts, budget: Budget, steps: Steps) {
-  check_rules(parts, make_show(parts, budget, steps))
+  check_rules(make_show(parts, budget, steps))
+}
+
+test "figures of every size and shape keep the rules" (seed: u64, count: JointCount, budget: u8) {
+  check_rules(samples.drawn_show(seed, count, budget, 60))
 }
 
 // Generated shows are short, and this one uses every cue several times.
@@ -151,30 +161,69 @@ test "a long show keeps the rules on each budget" {
     else => Step.wait
   })
 
-  check_rules(parts, make_show(parts, each(0..=30), steps))
+  check_rules(make_show(parts, each(0..=30), steps))
 }
 
 test "a bus with room for everything is never behind" (parts: Parts, steps: Steps) {
   show = make_show(parts, 4 + 6 * parts.size, steps)
-  expect planner.pack(show).misses.all(miss => miss.commanded == reachable(miss.target))
+  expect planner.pack(show).misses.all(miss => {
+    miss.commanded == reachable(show.figure.joints[miss.joint], miss.target)
+  })
+}
+
+// Returns the most ticks in a row for which a joint was out of tolerance, and could have been
+// closer.
+fn longest_wait(show: Show) -> Int {
+  poses = planner.pack(show).poses
+  var longest = 0
+  for index, joint in show.figure.joints {
+    var waited = 0
+    for tick, targets in show.targets {
+      position = poses[tick][index]
+      is_late = position != reachable(joint, targets[index])
+        and (Int(position) - targets[index]).abs() > joint.tolerance
+      waited = if is_late { waited + 1 } else { 0 }
+      longest = max(longest, waited)
+    }
+  }
+
+  longest
 }
 
 // At worst a tick carries one joint, and each group needs one more tick for its trigger.
+fn one_turn_each(figure: Figure) -> Int {
+  figure.joints.size + Set.of(figure.joints.filter_map(joint => joint.group)).size
+}
+
 test "on 12 bytes or more, no joint waits longer than one turn for each of the others" (
   parts: Parts,
   extra: Budget,
   steps: Steps,
 ) {
   show = make_show(parts, 12 + extra, steps + steps + steps)
-  poses = planner.pack(show).poses
-  for index, joint in show.figure.joints {
-    var waited = 0
-    for tick, targets in show.targets {
-      position = poses[tick][index]
-      is_late = position != reachable(targets[index])
-        and (Int(position) - targets[index]).abs() > joint.tolerance
-      waited = if is_late { waited + 1 } else { 0 }
-      expect waited <= parts.size + 3
-    }
-  }
+  expect longest_wait(show) <= one_turn_each(show.figure)
+}
+
+// The show is long enough for a joint that was left behind to be well over the limit.
+test "nor does it in a figure of any size or shape" (seed: u64, count: JointCount, extra: Budget) {
+  show = samples.drawn_show(seed, count, 12 + extra, 2 * count + 40)
+  expect longest_wait(show) <= one_turn_each(show.figure)
+}
+
+// Every position needs an escape, and the targets are out of tolerance again as soon as they're
+// sent. The last joint is only ever one step off, so its error is never the worst.
+test "nor does it when 240 joints compete for the narrowest bus" {
+  group_size = each(1, 2, 3, 7, 120, 239, 240)
+  joints = List.filled_by(240, index => Joint {
+    name: "j{index}",
+    address: u8(index),
+    min: u16(index),
+    max: u16(40_000 + index),
+    home: u16(0x7d7d - 239 + index),
+    group: if group_size == 1 { none } else { "g{index / group_size}" },
+  })
+
+  targets = List.filled_by(500, tick => List.filled(239, Target(0x7eff - tick)) + [Target(0x7d7e)])
+  show = Show { figure: Figure { bytes_per_tick: 12, joints }, targets }
+  expect longest_wait(show) <= one_turn_each(show.figure)
 }

@@ -1,6 +1,8 @@
-// Builds small figures for the other tests.
+// Builds figures and shows for the other tests.
+import random { Rng }
 import ./figure { Figure, Joint, Name }
-import ./wire { Address }
+import ./show { Show, Target }
+import ./wire { Address, Position }
 
 // A joint that rests at 0 and can go up to 1,000.
 pub fn joint(name: Name, address: Address, tolerance: u16 = 0, group: Name? = none) -> Joint {
@@ -16,4 +18,61 @@ pub fn face(bytes_per_tick: Size) -> Figure {
       joint("right", 3, tolerance: 20, group: "lids"),
     ],
   }
+}
+
+// A joint may be fixed in place, have the whole range, or have only positions that need escapes.
+fn drawn_joint(edit rng: Rng, address: Address, groups: Int) -> Joint {
+  start = rng.below(60_000)
+  (low, high) = match rng.below(8) {
+    0 => (start, start)
+    1 => (0, 65_535)
+    2 | 3 => (0x7d7d, 0x7d7e)
+    else => (start, start + rng.below(5000))
+  }
+
+  Joint {
+    name: "{"j".repeat(1 + rng.below(6))}{address}",
+    address,
+    min: Position(low),
+    max: Position(high),
+    home: Position(low + rng.below(high - low + 1)),
+    tolerance: if rng.below(2) == 0 { 0 } else { u16(rng.below((high - low) / 8 + 2)) },
+    group: if groups == 0 or rng.below(4) == 0 { none } else { "g{rng.below(groups)}" },
+  }
+}
+
+// Some targets are a little beyond the joint's limits.
+fn drawn_target(edit rng: Rng, joint: Joint) -> Target {
+  span = Int(joint.max) - joint.min
+  margin = span / 8 + 2
+  Target(Int(joint.min) - margin + rng.below(span + 2 * margin + 1))
+}
+
+pub type JointCount = Int where 1 <= it <= 240
+
+// Each joint has its own address, limits, home and tolerance. Some get a new target on every tick
+// and others seldom, and now and then the whole figure rests.
+pub fn drawn_show(seed: u64, count: JointCount, budget: Size, ticks: Size) -> Show {
+  var rng = random.new(seed), addresses = List.filled_by(240, index => Address(index))
+  rng.shuffle(edit addresses)
+  groups = [0, 1, 3, count / 4, count / 2][rng.below(5)]
+  joints = addresses[..count].map(address => drawn_joint(edit rng, address, groups))
+  paces = joints.map(_ => [1, 2, 10, 200][rng.below(4)])
+
+  var row = joints.map(joint => Target(joint.home)), targets = List<List<Target>>(), rest = 0
+  for _ in 0..ticks {
+    if rest > 0 {
+      rest -= 1
+    } else {
+      for index, joint in joints {
+        if rng.below(paces[index]) == 0 { row[index] = drawn_target(edit rng, joint) }
+      }
+
+      if rng.below(4 + count) == 0 { rest = rng.below(12) }
+    }
+
+    targets.push(row)
+  }
+
+  Show { figure: Figure { bytes_per_tick: budget, joints }, targets }
 }
