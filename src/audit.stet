@@ -92,8 +92,11 @@ pub spec fn keeps_the_rules(show: Show, performance: Performance) -> Bool {
   poses = performance.poses
   performance.traffic.size == show.targets.size
     and poses.size == show.targets.size
-    and playback.play(figure, performance.traffic) returns played
-    and played == poses
+    and playback.follows(
+      figure,
+      poses,
+      performance.traffic.map(bytes => playback.commands_in(bytes)),
+    )
     and (every bytes in performance.traffic { playback.is_safe_tick(figure, bytes) })
     and (every pose in poses { playback.is_within_limits(figure, pose) })
     and (every tick, pose in poses {
@@ -151,6 +154,7 @@ fn find_misses(show: Show, poses: [Pose]) -> List<Miss> {
 }
 
 pub fn review(show: Show, take traffic: List<List<u8>>) -> Performance {
+  proved require show.figure.has_distinct_addresses()
   claim if succeeds {
     result.traffic == old traffic and keeps_the_rules(show, result)
   }

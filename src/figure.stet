@@ -36,7 +36,15 @@ Clash is Shown {
   }
 }
 
+pub spec fn Figure.has_distinct_addresses(self) -> Bool {
+  every index, joint in @joints {
+    every earlier in 0..index { @joints[earlier].address != joint.address }
+  }
+}
+
 pub fn parse(text: Str) -> Figure {
+  claim if succeeds { result.has_distinct_addresses() }
+
   // A misspelled "group" must not quietly leave a joint out of its group.
   figure = json.decode_strict<Figure>(text.trim_prefix("\u{feff}"))
   for index, joint in figure.joints {

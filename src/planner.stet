@@ -72,6 +72,7 @@ fn plan(show: Show) -> List<List<Command>> {
 }
 
 pub fn pack(show: Show) -> Performance {
+  proved require show.figure.has_distinct_addresses()
   claim audit.keeps_the_rules(show, result)
 
   traffic = plan(show).map(commands => wire.encode(commands))

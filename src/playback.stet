@@ -1,4 +1,5 @@
 // Plays the bus's bytes as the figure's controllers would, to find the commanded positions.
+import ./controller { Controller, Staged, after_ticks, position_for }
 import ./figure { Figure }
 import ./wire { Address, Command, Cue, Position, Setting }
 
@@ -49,18 +50,31 @@ pub spec fn is_safe_tick(figure: Figure, bytes: [u8]) -> Bool {
     and every command in commands { is_safe_command(figure, command) }
 }
 
+pub spec fn commands_in(bytes: [u8]) -> List<Command> {
+  if wire.decode(bytes) returns commands { commands } else { [] }
+}
+
+// At the end of each tick, each joint is where the commands so far have put it.
+pub spec fn follows(figure: Figure, poses: [Pose], ticks: [List<Command>]) -> Bool {
+  every tick, pose in poses {
+    pose.size == figure.joints.size and every index, joint in figure.joints {
+      pose[index] == after_ticks(joint, ticks, tick + 1).position
+    }
+  }
+}
+
 pub spec fn is_within_limits(figure: Figure, pose: [Position]) -> Bool {
   pose.size == figure.joints.size
     and every index, joint in figure.joints { joint.min <= pose[index] <= joint.max }
 }
 
-data Staged { cue: Cue, position: Position }
-
 // Each joint has room for one staged value.
 type Controllers { index_by_address: Map<Address, Size>, pose: Pose, staged: List<Staged?> }
 
 spec fn Controllers.suit(self, figure: Figure) -> Bool {
-  is_within_limits(figure, @pose)
+  figure.has_distinct_addresses()
+    and is_within_limits(figure, @pose)
+    and (every index, joint in figure.joints { @index_by_address.get(joint.address) == index })
     and @staged.size == figure.joints.size
     and (every index, joint in figure.joints {
       if @staged[index] is some(staged) { joint.min <= staged.position <= joint.max }
@@ -70,8 +84,16 @@ spec fn Controllers.suit(self, figure: Figure) -> Bool {
     }
 }
 
+spec fn Controllers.at(self, index: Int) -> Controller {
+  Controller { position: @pose[index], staged: @staged[index] }
+}
+
 fn Controllers.new(figure: Figure) -> Controllers {
+  proved require figure.has_distinct_addresses()
   claim result.suit(figure)
+  claim every index, joint in figure.joints {
+    result.pose[index] == joint.home and result.staged[index] is none
+  }
 
   var index_by_address = Map<Address, Size>()
   for index, joint in figure.joints { index_by_address[joint.address] = index }
@@ -87,13 +109,32 @@ fn Controllers.accept(self, figure: Figure, setting: Setting) -> Size {
 
 fn Controllers.obey(edit self, figure: Figure, command: Command) {
   proved require @suit(figure)
-  claim if succeeds { @suit(figure) and is_safe_command(figure, command) }
+  claim succeeds == is_safe_command(figure, command)
+  claim if succeeds {
+    @suit(figure) and every index, joint in figure.joints {
+      @at(index) == (old self).at(index).after(joint.address, command)
+    }
+  }
 
   match command {
-    :write(_) | :write_group(_) => for setting in command.settings() {
+    :write(_) | :write_group(_) => for done, setting in command.settings() {
+      invariant @suit(figure)
+      invariant every index, joint in figure.joints {
+        @pose[index]
+          == (position_for(joint.address, command.settings()[..done]) else (old @pose)[index])
+      }
+
       @pose[@accept(figure, setting)] = setting.position
     }
-    :stage(cue, settings) => for setting in settings {
+    :stage(cue, settings) => for done, setting in settings {
+      invariant @suit(figure)
+      invariant every index, joint in figure.joints {
+        match position_for(joint.address, settings[..done]) {
+          some(position) => @staged[index] == Staged { cue, position }
+          none => @staged[index] == (old @staged)[index]
+        }
+      }
+
       @staged[@accept(figure, setting)] = Staged { cue, position: setting.position }
     }
     :trigger(cue) => for index in 0..@staged.size {
@@ -107,23 +148,43 @@ fn Controllers.obey(edit self, figure: Figure, command: Command) {
 
 fn Controllers.receive(edit self, figure: Figure, bytes: [u8]) {
   proved require @suit(figure)
-  claim if succeeds { @suit(figure) and is_safe_tick(figure, bytes) }
+  claim succeeds == is_safe_tick(figure, bytes)
+  claim if succeeds {
+    @suit(figure) and every index, joint in figure.joints {
+      @at(index) == (old self).at(index).after_all(joint.address, commands_in(bytes))
+    }
+  }
 
   if bytes.size > figure.bytes_per_tick { fail Problem.over_budget(bytes.size) }
   commands = wire.decode(bytes) catch damage { fail Problem.damaged(damage) }
-  for command in commands { @obey(figure, command) }
+  for done, command in commands {
+    invariant @suit(figure)
+    invariant every index, joint in figure.joints {
+      @at(index) == (old self).at(index).after_all(joint.address, commands[..done])
+    }
+
+    @obey(figure, command)
+  }
 }
 
 // Takes the bytes that are sent in each tick, and returns the pose at the end of each.
 pub fn play(figure: Figure, traffic: [List<u8>]) -> List<Pose> {
+  proved require figure.has_distinct_addresses()
+  claim succeeds == every bytes in traffic { is_safe_tick(figure, bytes) }
   claim if succeeds {
     result.size == traffic.size
-      and (every bytes in traffic { is_safe_tick(figure, bytes) })
+      and follows(figure, result, traffic.map(bytes => commands_in(bytes)))
       and every pose in result { is_within_limits(figure, pose) }
   }
 
   var controllers = Controllers(figure), poses = List<Pose>()
+  spec ticks = traffic.map(bytes => commands_in(bytes))
   for tick, bytes in traffic {
+    invariant controllers.suit(figure) and poses.size == tick and follows(figure, poses, ticks)
+    invariant every index, joint in figure.joints {
+      controllers.at(index) == after_ticks(joint, ticks, tick)
+    }
+
     controllers.receive(figure, bytes) catch problem { fail Refusal { tick, problem } }
     poses.push(controllers.pose)
   }
