@@ -38,11 +38,18 @@ const trigger_code: u8 = 0xf3
 
 const crc8 = crc.HighCrc.of(0x07, 8)
 
+// A proof can follow a checksum through this table a byte at a time, but not through `update_raw`.
+const crc_table: List<u8> = List.filled_by(256, byte => u8(crc8.update_raw(0, [u8(byte)])))
+
 // Starting from 0 would give a run of zero bytes a valid checksum.
 const first_checksum: u8 = 0xff
 
 fn checksum(bytes: [u8], earlier: u8 = first_checksum) -> u8 {
-  u8.wrap(crc8.update_raw(earlier, bytes))
+  claim result == crc_after(earlier, bytes)
+
+  var sum = earlier
+  for byte in bytes { sum = crc_table[sum ^ byte] }
+  sum
 }
 
 fn needs_escape(byte: u8) -> Bool { byte == end_byte or byte == escape_byte }
@@ -96,7 +103,7 @@ fn read_setting(address: u8, high: u8, low: u8) -> Setting {
 }
 
 fn settings_bytes(settings: [Setting]) -> List<u8> {
-  claim spells(result, settings)
+  claim spells(result, settings) and result == spelled(settings)
 
   var bytes = List<u8>()
   for setting in settings { bytes.extend(setting.bytes()) }
@@ -118,6 +125,8 @@ fn read_settings(bytes: [u8]) -> Settings {
 }
 
 fn Command.body(self) -> List<u8> {
+  claim result == body_of(self)
+
   match self {
     :write(setting) => concat([setting.bytes()])
     :write_group(settings) => concat([[write_group_code], settings_bytes(settings)])
@@ -136,7 +145,12 @@ fn read_body(body: [u8]) -> Command {
   }
 }
 
+// The size of a command's frame, with its escapes, its checksum and its end byte.
+pub spec fn Command.size(self) -> Int { framed_size(body_of(self)) }
+
 pub fn Command.frame(self) -> List<u8> {
+  claim result.size == @size()
+
   var checked = @body()
   checked.push(checksum(checked))
   var frame = escape(checked)
@@ -153,7 +167,11 @@ fn read_frame(escaped: [u8]) -> Command {
 }
 
 // Returns the bytes of one tick.
-pub fn encode(commands: [Command]) -> List<u8> { commands.flat_map(command => command.frame()) }
+pub fn encode(commands: [Command]) -> List<u8> {
+  claim result.size == commands.sum(command => command.size())
+
+  commands.flat_map(command => command.frame())
+}
 
 pub fn decode(bytes: [u8]) -> List<Command> {
   claim every sent: List<Command> {
@@ -193,11 +211,17 @@ pub fn Command.settings(self) -> List<Setting> {
 // Returns the shortest command that writes these settings. Two individual writes repeat a checksum
 // and an end byte, so they never beat a grouped one, even if its checksum has to be escaped.
 pub fn cheapest_write(take settings: Settings) -> Command {
+  claim result.size() == size_for(none, old settings)
+
   if settings.size == 1 { :write(settings[0]) } else { :write_group(settings) }
 }
 
 // What it takes to know a frame's size, without keeping its body.
 data Tally { escaped_size: Int = 0, sum: u8 = first_checksum }
+
+spec fn Tally.counts(self, body: [u8]) -> Bool {
+  @escaped_size == stuffed_size(body) and @sum == crc_after(first_checksum, body)
+}
 
 fn Tally.plus(self, bytes: [u8]) -> Tally {
   Tally {
@@ -211,20 +235,36 @@ fn Tally.frame_size(self) -> Int {
   @escaped_size + if needs_escape(@sum) { 3 } else { 2 }
 }
 
-// The exact size of a frame that's being filled a setting at a time. It's 0 while there are none.
-pub type Meter { pub readonly size: Int = 0, tally: Tally, is_write: Bool }
+// The size of the frame that stages these settings for a cue, or with no cue, of their cheapest
+// write. No settings need no frame.
+pub spec fn size_for(cue: Cue?, settings: [Setting]) -> Int {
+  if settings.size == 0 { return 0 }
+  if cue is none and settings.size == 1 { return framed_size(spelled(settings)) }
+  framed_size(header(cue) + spelled(settings))
+}
+
+// The exact size of a frame that's being filled a setting at a time.
+pub type Meter {
+  pub readonly size: Int = 0,
+  pub readonly cue: Cue?,
+  pub readonly settings: ProofOnly<List<Setting>> = proof_only([]),
+  tally: Tally,
+}
+  claim @size == size_for(@cue, @settings)
+  claim @tally.counts(header(@cue) + spelled(@settings))
 
 // Measures the frame of `cheapest_write`.
 pub fn Meter.for_write() -> Meter {
-  Meter { tally: Tally {}.plus([write_group_code]), is_write: true }
+  Meter { cue: none, tally: Tally {}.plus([write_group_code]) }
 }
 
-pub fn Meter.for_stage(cue: Cue) -> Meter {
-  Meter { tally: Tally {}.plus([stage_code, cue]), is_write: false }
-}
+pub fn Meter.for_stage(cue: Cue) -> Meter { Meter { cue, tally: Tally {}.plus([stage_code, cue]) } }
 
 pub fn Meter.plus(self, setting: Setting) -> Meter {
+  claim result.cue == @cue and result.settings == @settings + [setting]
+
+  proof crc_continues(first_checksum, header(@cue) + spelled(@settings), setting.bytes())
   tally = @tally.plus(setting.bytes())
-  framed = if @is_write and @size == 0 { Tally {}.plus(setting.bytes()) } else { tally }
-  Meter { ..self, size: framed.frame_size(), tally }
+  framed = if @cue is none and @size == 0 { Tally {}.plus(setting.bytes()) } else { tally }
+  Meter { size: framed.frame_size(), cue: @cue, settings: proof_only(@settings + [setting]), tally }
 }

@@ -1,4 +1,4 @@
-// The terms and lemmas behind `commands_read_back`.
+// The terms and lemmas behind `commands_read_back`, and behind the sizes of frames.
 part of wire
 
 spec fn stuffed(bytes: [u8]) -> [u8] {
@@ -77,3 +77,39 @@ proof fn frames_carry(commands: [Command]) {
     prove (frame + rest).find(0x7e) == frame.size - 1
   }
 }
+
+spec fn spelled(settings: [Setting]) -> [u8] {
+  last = settings.last() else return []
+  spelled(settings[..settings.size - 1])
+    + [last.address, u8(last.position / 256), u8(last.position % 256)]
+}
+
+spec fn header(cue: Cue?) -> [u8] {
+  if cue is some(number) { [0xf2, number] } else { [0xf1] }
+}
+
+spec fn body_of(command: Command) -> [u8] {
+  match command {
+    :write(setting) => spelled([setting])
+    :write_group(settings) => header(none) + spelled(settings)
+    :stage(cue, settings) => header(cue) + spelled(settings)
+    :trigger(cue) => [0xf3, cue]
+  }
+}
+
+spec fn crc_after(earlier: u8, bytes: [u8]) -> u8 {
+  last = bytes.last() else return earlier
+  crc_table[crc_after(earlier, bytes[..bytes.size - 1]) ^ last]
+}
+
+proof fn crc_continues(earlier: u8, bytes: [u8], more: [u8]) {
+  claim crc_after(earlier, bytes + more) == crc_after(crc_after(earlier, bytes), more)
+}
+
+spec fn stuffed_size(bytes: [u8]) -> Int {
+  claim result == stuffed(bytes).size
+
+  bytes.size + bytes.count(byte => byte == 0x7e or byte == 0x7d)
+}
+
+spec fn framed_size(body: [u8]) -> Int { stuffed_size(body + [crc_after(0xff, body)]) + 1 }
