@@ -2,6 +2,8 @@
 import ./backlog { Change, Move }
 import ./wire { Command, Cue, Meter, Setting }
 
+part proofs/draft
+
 // An earlier tick with bytes to spare.
 pub data Opening { tick: Size, spare: Size }
 
@@ -26,6 +28,25 @@ fn Room.could_stage(self, move: Move) -> Bool {
   move.changes.all(change => meter.plus(change.setting).size <= @budget)
 }
 
+// The changes to stage in one of a room's openings.
+pub data Stage { opening: Size, changes: List<Change> }
+
+// What a tick sends. `sent` has indexes into the tick's moves.
+pub data Choice { sent: List<Size>, writes: List<Change>, stages: List<Stage> }
+
+// Each stage fits in an opening of its own, and the write fits in the tick, beside any trigger.
+pub spec fn Choice.fits(self, room: Room) -> Bool {
+  trigger_size = if @stages.size == 0 { 0 } else { Command.trigger(room.cue()).size() }
+  trigger_size + wire.size_for(none, @writes.map(change => change.setting)) <= room.budget
+    and every index, stage in @stages {
+      stage.opening < room.openings.size
+        and stage.changes.size > 0
+        and wire.size_for(room.cue(), stage.changes.map(change => change.setting))
+          <= room.openings[stage.opening].spare
+        and every earlier in 0..index { @stages[earlier].opening < stage.opening }
+    }
+}
+
 // A frame that's being filled.
 data Frame { capacity: Int, meter: Meter }
 
@@ -34,18 +55,18 @@ data Placement { change: Change, frame: Size, before: Meter }
 
 // One way to send a tick's moves. It has a staging frame for each opening that it may use, and
 // last the tick's own write.
-pub type Draft {
-  frames: List<Frame>,
-  placements: List<Placement> = [],
-  pub readonly sent: List<Size> = [],  // indexes into the tick's moves
-}
+type Draft { frames: List<Frame>, placements: List<Placement> = [], sent: List<Size> = [] }
 
 fn Draft.writing(room: Room) -> Draft {
+  claim result.suits(room)
+
   Draft { frames: [Frame { capacity: room.budget, meter: Meter.for_write() }] }
 }
 
 // Returns none if the tick has no room for a trigger.
 fn Draft.staging(room: Room) -> Draft? {
+  claim if result is some(draft) { draft.suits(room) }
+
   capacity = room.budget - Command.trigger(room.cue()).frame().size
   if capacity < 0 { return none }
   meter = Meter.for_stage(room.cue())
@@ -58,6 +79,9 @@ fn Draft.write_frame(self) -> Size { @frames.size - 1 }
 
 // Uses the oldest opening that it can, since newer ones suit more joints and more ticks.
 fn Draft.place(edit self, room: Room, change: Change) -> Bool {
+  proved require @suits(room)
+  claim @suits(room)
+
   free_from = room.free_from[change.joint]
   first = room.openings[..@write_frame()].partition_point(opening => opening.tick < free_from)
   for index in first..@frames.size {
@@ -73,16 +97,24 @@ fn Draft.place(edit self, room: Room, change: Change) -> Bool {
   false
 }
 
+// Undoes the last placement.
+fn Draft.take_back(edit self) {
+  proved require @is_metered() and @placements.size > 0
+  claim @is_metered() and @placements == (old @placements)[..old @placements.size - 1]
+
+  placement = @placements.remove(@placements.size - 1)
+  @frames[placement.frame].meter = placement.before
+}
+
 // Adds all of a move's changes, or none of them.
 fn Draft.add(edit self, room: Room, move: Move) -> Bool {
+  proved require @suits(room)
+  claim @suits(room)
+
   start = @placements.size
   for change in move.changes {
     if @place(room, change) { continue }
-    for placement in reverse @placements[start..] {
-      @frames[placement.frame].meter = placement.before
-    }
-
-    @placements.truncate(start)
+    while @placements.size > start { @take_back() }
     return false
   }
 
@@ -92,6 +124,9 @@ fn Draft.add(edit self, room: Room, move: Move) -> Bool {
 // Takes the moves in order, and passes over any that doesn't fit. But it stops at a group that's
 // waiting to be staged, since a busy bus would otherwise never have the spare bytes for it.
 fn Draft.fill(edit self, room: Room, moves: [Move]) {
+  proved require @suits(room)
+  claim @suits(room)
+
   for index, move in moves {
     if @add(room, move) {
       @sent.push(index)
@@ -110,8 +145,32 @@ fn Draft.merit(self, room: Room, moves: [Move]) -> (Bool, Int) {
   (oldest is some(index) and @sent.has(index), @sent.sum(index => moves[index].late_joints))
 }
 
+fn Draft.finish(self) -> Choice {
+  proved require @is_metered()
+  claim @comes_to(result)
+
+  var changes = List.filled(@frames.size, List<Change>())
+  for done, placed in @placements {
+    invariant changes.size == @frames.size
+    invariant every frame in 0..@frames.size {
+      changes[frame] == changes_in(@placements[..done], frame)
+    }
+
+    changes[placed.frame].push(placed.change)
+  }
+
+  var stages = List<Stage>()
+  for opening in 0..@write_frame() {
+    if not changes[opening].is_empty() { stages.push(Stage { opening, changes: changes[opening] }) }
+  }
+
+  Choice { sent: @sent, writes: changes[@write_frame()], stages }
+}
+
 // Staging costs more bytes, so it's only used where it does better than writing alone.
-pub fn fit(room: Room, moves: [Move]) -> Draft {
+fn best_draft(room: Room, moves: [Move]) -> Draft {
+  claim result.suits(room)
+
   var writing = Draft.writing(room)
   writing.fill(room, moves)
   if writing.sent.size == moves.size { return writing }
@@ -121,17 +180,8 @@ pub fn fit(room: Room, moves: [Move]) -> Draft {
   if staging.merit(room, moves) > writing.merit(room, moves) { staging } else { writing }
 }
 
-pub fn Draft.writes(self) -> List<Setting> {
-  @placements.filter(placed => placed.frame == @write_frame()).map(placed => placed.change.setting)
-}
+pub fn fit(room: Room, moves: [Move]) -> Choice {
+  claim result.fits(room)
 
-// Returns the changes to stage, by the tick that sends them.
-pub fn Draft.stages(self, room: Room) -> Map<Size, List<Change>> {
-  var stages = Map<Size, List<Change>>()
-  for placed in @placements {
-    if placed.frame == @write_frame() { continue }
-    stages.get_or_insert(room.openings[placed.frame].tick, []).push(placed.change)
-  }
-
-  stages
+  best_draft(room, moves).finish()
 }
