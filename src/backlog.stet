@@ -2,10 +2,18 @@
 import ./figure { Figure }
 import ./playback { Pose }
 import ./show { Target }
-import ./wire { Setting }
+import ./wire { Position, Setting }
 
 // `joint` is an index into the figure's joints.
 pub data Change { joint: Size, setting: Setting }
+
+// The change takes its joint to its target, or to the nearest limit.
+pub spec fn Change.is_aimed(self, figure: Figure, targets: [Target]) -> Bool {
+  @joint < figure.joints.size
+    and @joint < targets.size
+    and @setting.address == figure.joints[@joint].address
+    and @setting.position == figure.joints[@joint].nearest(targets[@joint])
+}
 
 // The changes that take one unit to its targets. They're sent on the same tick or not at all.
 pub data Move {
@@ -16,14 +24,53 @@ pub data Move {
   excess: Int,       // how far the worst of those is beyond its tolerance
 }
 
+// The move leaves out no joint of its group, except those that are already in place.
+pub spec fn Move.is_whole(self, figure: Figure, pose: [Position], targets: [Target]) -> Bool {
+  every change in @changes {
+    change.is_aimed(figure, targets) and every index, joint in figure.joints {
+      if figure.links(change.joint, index) and pose[index] != joint.nearest(targets[index]) {
+        any other in @changes { other.joint == index }
+      }
+    }
+  }
+}
+
 // A group, or a joint that's in none. `due` is the tick since which it has needed to move.
 data Unit { joints: List<Size>, due: Size? = none }
 
-pub type Backlog { units: List<Unit>, pose: Pose }
+pub type Backlog { units: List<Unit>, pub readonly pose: Pose }
+
+spec fn Unit.is_whole(self, figure: Figure) -> Bool {
+  every member in @joints {
+    member < figure.joints.size and every index in 0..figure.joints.size {
+      if figure.links(member, index) { @joints.has(index) }
+    }
+  }
+}
+
+pub spec fn Backlog.suits(self, figure: Figure) -> Bool {
+  @pose.size == figure.joints.size and every unit in @units { unit.is_whole(figure) }
+}
 
 pub fn Backlog.new(figure: Figure) -> Backlog {
+  claim result.suits(figure) and result.pose == figure.homes()
+
   var units = List<Unit>(), unit_of_group = Map<Text, Size>()
   for index, joint in figure.joints {
+    invariant every _, number in unit_of_group { number < units.size }
+    invariant every done in 0..index {
+      if figure.joints[done].group is some(group) {
+        unit_of_group.get(group) is some(number) and units[number].joints.has(done)
+      }
+    }
+
+    invariant every number in 0..units.size {
+      every member in units[number].joints {
+        member < index
+          and if figure.joints[member].group is some(group) { unit_of_group.get(group) == number }
+      }
+    }
+
     unit = match joint.group {
       some(group) => unit_of_group.get_or_insert(group, units.size)
       none => units.size
@@ -37,8 +84,20 @@ pub fn Backlog.new(figure: Figure) -> Backlog {
 }
 
 fn Backlog.needed_move(self, figure: Figure, unit: Size, tick: Size, targets: [Target]) -> Move? {
+  proved require @suits(figure) and targets.size == figure.joints.size
+  claim if result is some(move) { move.unit == unit and move.is_whole(figure, @pose, targets) }
+
   var changes = List<Change>(), late_joints = 0, excess = 0
-  for index in @units[unit].joints {
+  for done, index in @units[unit].joints {
+    invariant every change in changes {
+      change.is_aimed(figure, targets) and @units[unit].joints.has(change.joint)
+    }
+
+    invariant every member in @units[unit].joints[..done] {
+      @pose[member] == figure.joints[member].nearest(targets[member])
+        or any change in changes { change.joint == member }
+    }
+
     joint = figure.joints[index]
     position = joint.nearest(targets[index])
     if position == @pose[index] { continue }
@@ -58,6 +117,10 @@ fn Backlog.needed_move(self, figure: Figure, unit: Size, tick: Size, targets: [T
 // Returns the moves that this tick needs, with the longest wait first and then the worst error.
 // Ordering by error alone would let a restless joint shut a quiet one out for good.
 pub fn Backlog.moves(edit self, figure: Figure, tick: Size, targets: [Target]) -> List<Move> {
+  proved require @suits(figure) and targets.size == figure.joints.size
+  claim @suits(figure) and @pose == old @pose
+  claim every move in result { move.is_whole(figure, @pose, targets) }
+
   var moves = List<Move>()
   for unit in 0..@units.size {
     move = @needed_move(figure, unit, tick, targets)

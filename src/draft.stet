@@ -47,6 +47,20 @@ pub spec fn Choice.fits(self, room: Room) -> Bool {
     }
 }
 
+pub spec fn Choice.has(self, change: Change) -> Bool {
+  @writes.has(change) or any stage in @stages { stage.changes.has(change) }
+}
+
+// It has every change of the moves that it sends, and no other.
+pub spec fn Choice.carries(self, moves: [Move]) -> Bool {
+  (every index in @sent { index < moves.size })
+    and every change: Change { @has(change) == is_sent(moves, @sent, change) }
+}
+
+pub spec fn is_sent(moves: [Move], sent: [Size], change: Change) -> Bool {
+  any index in sent { index < moves.size and moves[index].changes.has(change) }
+}
+
 // A frame that's being filled.
 data Frame { capacity: Int, meter: Meter }
 
@@ -81,6 +95,7 @@ fn Draft.write_frame(self) -> Size { @frames.size - 1 }
 fn Draft.place(edit self, room: Room, change: Change) -> Bool {
   proved require @suits(room)
   claim @suits(room)
+  claim @changes() == if result { (old self).changes() + [change] } else { (old self).changes() }
 
   free_from = room.free_from[change.joint]
   first = room.openings[..@write_frame()].partition_point(opening => opening.tick < free_from)
@@ -110,6 +125,8 @@ fn Draft.take_back(edit self) {
 fn Draft.add(edit self, room: Room, move: Move) -> Bool {
   proved require @suits(room)
   claim @suits(room)
+  claim @changes()
+    == if result { (old self).changes() + move.changes } else { (old self).changes() }
 
   start = @placements.size
   for change in move.changes {
@@ -124,8 +141,8 @@ fn Draft.add(edit self, room: Room, move: Move) -> Bool {
 // Takes the moves in order, and passes over any that doesn't fit. But it stops at a group that's
 // waiting to be staged, since a busy bus would otherwise never have the spare bytes for it.
 fn Draft.fill(edit self, room: Room, moves: [Move]) {
-  proved require @suits(room)
-  claim @suits(room)
+  proved require @suits(room) and @carries(moves)
+  claim @suits(room) and @carries(moves)
 
   for index, move in moves {
     if @add(room, move) {
@@ -148,6 +165,7 @@ fn Draft.merit(self, room: Room, moves: [Move]) -> (Bool, Int) {
 fn Draft.finish(self) -> Choice {
   proved require @is_metered()
   claim @comes_to(result)
+  claim every change: Change { result.has(change) == @changes().has(change) }
 
   var changes = List.filled(@frames.size, List<Change>())
   for done, placed in @placements {
@@ -169,7 +187,7 @@ fn Draft.finish(self) -> Choice {
 
 // Staging costs more bytes, so it's only used where it does better than writing alone.
 fn best_draft(room: Room, moves: [Move]) -> Draft {
-  claim result.suits(room)
+  claim result.suits(room) and result.carries(moves)
 
   var writing = Draft.writing(room)
   writing.fill(room, moves)
@@ -181,7 +199,7 @@ fn best_draft(room: Room, moves: [Move]) -> Draft {
 }
 
 pub fn fit(room: Room, moves: [Move]) -> Choice {
-  claim result.fits(room)
+  claim result.fits(room) and result.carries(moves)
 
   best_draft(room, moves).finish()
 }

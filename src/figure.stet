@@ -42,6 +42,11 @@ pub spec fn Figure.has_distinct_addresses(self) -> Bool {
   }
 }
 
+// The two indexes are of the same joint, or of joints in the same group.
+pub spec fn Figure.links(self, one: Int, other: Int) -> Bool {
+  one == other or (@joints[one].group is not none and @joints[other].group == @joints[one].group)
+}
+
 pub fn parse(text: Str) -> Figure {
   claim if succeeds { result.has_distinct_addresses() }
 

@@ -2,6 +2,11 @@
 part of draft
 
 spec fn changes_in(placements: [Placement], frame: Int) -> [Change] {
+  claim every change: Change {
+    result.has(change)
+      == any placed in placements { placed.frame == frame and placed.change == change }
+  }
+
   last = placements.last() else return []
   earlier = changes_in(placements[..placements.size - 1], frame)
   if last.frame == frame { earlier + [last.change] } else { earlier }
@@ -39,10 +44,21 @@ spec fn Draft.suits(self, room: Room) -> Bool {
     }
 }
 
+spec fn Draft.changes(self) -> [Change] { @placements.map(placed => placed.change) }
+
+spec fn Draft.carries(self, moves: [Move]) -> Bool {
+  (every index in @sent { index < moves.size })
+    and every change: Change { @changes().has(change) == is_sent(moves, @sent, change) }
+}
+
 // The choice has the changes in each of the draft's frames.
 spec fn Draft.comes_to(self, choice: Choice) -> Bool {
   choice.sent == @sent
     and choice.writes == changes_in(@placements, @frames.size - 1)
+    and (every frame in 0..@frames.size - 1 {
+      changes_in(@placements, frame).size == 0
+        or any stage in choice.stages { stage.opening == frame }
+    })
     and every index, stage in choice.stages {
       stage.opening < @frames.size - 1
         and stage.changes.size > 0
