@@ -1,6 +1,6 @@
 // What the commands mean to one joint's controller: README.md's table, for claims to refer to.
 // Nothing here is built into the program.
-import ./figure { Joint }
+import ./figure { Figure, Joint }
 import ./wire { Address, Command, Cue, Position, Setting }
 
 pub data Staged { cue: Cue, position: Position }
@@ -51,4 +51,8 @@ pub spec fn Controller.after_all(self, address: Address, commands: [Command]) ->
 pub spec fn after_ticks(joint: Joint, ticks: [List<Command>], count: Int) -> Controller {
   if count <= 0 or count > ticks.size { return Controller { position: joint.home, staged: none } }
   after_ticks(joint, ticks, count - 1).after_all(joint.address, ticks[count - 1])
+}
+
+pub spec fn pose_after(figure: Figure, ticks: [List<Command>], count: Int) -> [Position] {
+  figure.joints.map(joint => after_ticks(joint, ticks, count).position)
 }

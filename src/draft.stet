@@ -16,6 +16,18 @@ pub data Room {
 
 pub fn Room.cue(self) -> Cue { Cue.wrap(@tick) }
 
+pub spec fn Room.is_in_order(self) -> Bool {
+  every index, opening in @openings {
+    every earlier in 0..index { @openings[earlier].tick < opening.tick }
+  }
+}
+
+pub spec fn Room.is_free(self, joint: Size, opening: Size) -> Bool {
+  joint < @free_from.size
+    and opening < @openings.size
+    and @free_from[joint] <= @openings[opening].tick
+}
+
 fn Room.could_write(self, move: Move) -> Bool {
   var meter = Meter.for_write()
   for change in move.changes { meter = meter.plus(change.setting) }
@@ -34,17 +46,28 @@ pub data Stage { opening: Size, changes: List<Change> }
 // What a tick sends. `sent` has indexes into the tick's moves.
 pub data Choice { sent: List<Size>, writes: List<Change>, stages: List<Stage> }
 
-// Each stage fits in an opening of its own, and the write fits in the tick, beside any trigger.
+// The bytes that it sends in its own tick: a trigger if anything is staged, and the write.
+pub spec fn Choice.own_size(self, cue: Cue) -> Int {
+  trigger_size = if @stages.size == 0 { 0 } else { Command.trigger(cue).size() }
+  trigger_size + wire.size_for(none, @writes.map(change => change.setting))
+}
+
+// It fits in its own tick, and each stage fits in an opening of its own.
 pub spec fn Choice.fits(self, room: Room) -> Bool {
-  trigger_size = if @stages.size == 0 { 0 } else { Command.trigger(room.cue()).size() }
-  trigger_size + wire.size_for(none, @writes.map(change => change.setting)) <= room.budget
-    and every index, stage in @stages {
-      stage.opening < room.openings.size
-        and stage.changes.size > 0
-        and wire.size_for(room.cue(), stage.changes.map(change => change.setting))
-          <= room.openings[stage.opening].spare
-        and every earlier in 0..index { @stages[earlier].opening < stage.opening }
-    }
+  @own_size(room.cue()) <= room.budget and every index, stage in @stages {
+    stage.opening < room.openings.size
+      and stage.changes.size > 0
+      and wire.size_for(room.cue(), stage.changes.map(change => change.setting))
+        <= room.openings[stage.opening].spare
+      and every earlier in 0..index { @stages[earlier].opening < stage.opening }
+  }
+}
+
+// No joint is staged before its last staged value has been triggered.
+pub spec fn Choice.waits_for_triggers(self, room: Room) -> Bool {
+  every stage in @stages {
+    every change in stage.changes { room.is_free(change.joint, stage.opening) }
+  }
 }
 
 pub spec fn Choice.has(self, change: Change) -> Bool {
@@ -72,6 +95,7 @@ data Placement { change: Change, frame: Size, before: Meter }
 type Draft { frames: List<Frame>, placements: List<Placement> = [], sent: List<Size> = [] }
 
 fn Draft.writing(room: Room) -> Draft {
+  proved require room.is_in_order()
   claim result.suits(room)
 
   Draft { frames: [Frame { capacity: room.budget, meter: Meter.for_write() }] }
@@ -79,6 +103,7 @@ fn Draft.writing(room: Room) -> Draft {
 
 // Returns none if the tick has no room for a trigger.
 fn Draft.staging(room: Room) -> Draft? {
+  proved require room.is_in_order()
   claim if result is some(draft) { draft.suits(room) }
 
   capacity = room.budget - Command.trigger(room.cue()).frame().size
@@ -187,6 +212,7 @@ fn Draft.finish(self) -> Choice {
 
 // Staging costs more bytes, so it's only used where it does better than writing alone.
 fn best_draft(room: Room, moves: [Move]) -> Draft {
+  proved require room.is_in_order()
   claim result.suits(room) and result.carries(moves)
 
   var writing = Draft.writing(room)
@@ -199,7 +225,8 @@ fn best_draft(room: Room, moves: [Move]) -> Draft {
 }
 
 pub fn fit(room: Room, moves: [Move]) -> Choice {
-  claim result.fits(room) and result.carries(moves)
+  proved require room.is_in_order()
+  claim result.fits(room) and result.carries(moves) and result.waits_for_triggers(room)
 
   best_draft(room, moves).finish()
 }

@@ -5,9 +5,14 @@
 // takes a byte from a move that's due, and nothing is staged that won't be triggered.
 import ./audit { Performance }
 import ./backlog { Backlog, Change, Move }
-import ./draft { Opening, Room }
-import ./show { Show }
-import ./wire { Command, Cue }
+import ./controller { Controller, Staged, after_ticks, position_for }
+import ./draft { Choice, Opening, Room, Stage }
+import ./figure { Figure, Joint }
+import ./playback
+import ./show { Show, Target }
+import ./wire { Address, Command, Cue, Settings }
+
+part proofs/planner, proofs/staging
 
 // A tick's cue is its number modulo 256. A value that was staged 256 ticks ahead or more could be
 // released by an earlier trigger with the same cue.
@@ -22,21 +27,28 @@ fn Tick.send(edit self, take command: Command) {
   @commands.push(command)
 }
 
+// The trigger goes first, so that the rest of this tick can stage the same joints again.
+fn Tick.new(budget: Size, cue: Cue, choice: Choice) -> Tick {
+  proved require choice.own_size(cue) <= budget
+  claim result.adds_up_to(budget) and releases(result.commands, cue, choice)
+
+  var tick = Tick { spare: budget }
+  if not choice.stages.is_empty() { tick.send(:trigger(cue)) }
+  if not choice.writes.is_empty() {
+    tick.send(wire.cheapest_write(choice.writes.map(change => change.setting)))
+  }
+
+  tick
+}
+
 // The ticks that have been planned so far.
 type Schedule { budget: Size, ticks: List<Tick> = [], free_from: List<Size> }
 
-spec fn Schedule.is_in_budget(self) -> Bool {
-  every tick in @ticks {
-    tick.commands.sum(command => command.size()) + tick.spare == @budget
-  }
-}
-
 fn Schedule.room(self) -> Room {
   claim result.tick == @ticks.size and result.budget == @budget and result.free_from == @free_from
-  claim every index, opening in result.openings {
-    opening.tick < @ticks.size <= opening.tick + 255
-      and opening.spare == @ticks[opening.tick].spare
-      and every earlier in 0..index { result.openings[earlier].tick < opening.tick }
+  claim result.is_in_order()
+  claim every opening in result.openings {
+    opening.tick < @ticks.size <= opening.tick + 255 and opening.spare == @ticks[opening.tick].spare
   }
 
   now = @ticks.size
@@ -50,39 +62,100 @@ fn Schedule.room(self) -> Room {
 }
 
 // Stages changes in an earlier tick, for the tick that's being planned.
-fn Schedule.stage(edit self, earlier: Size, changes: [Change]) {
-  proved require @is_in_budget() and earlier < @ticks.size and changes.size > 0
-  proved require wire.size_for(Cue.wrap(@ticks.size), changes.map(change => change.setting))
-    <= @ticks[earlier].spare
-  claim @is_in_budget() and @ticks.size == old @ticks.size
+fn Schedule.stage(
+  edit self,
+  earlier: Size,
+  changes: [Change],
+  figure: ProofOnly<Figure>,
+  targets: ProofOnly<List<Target>>,
+) {
+  proved require @is_sound(figure) and @can_stage(figure, targets, earlier, changes)
+  claim @is_sound(figure) and @has_staged(old self, figure, targets, changes)
   claim every index, tick in @ticks { index == earlier or tick.spare == (old @ticks)[index].spare }
 
   @ticks[earlier].send(:stage(Cue.wrap(@ticks.size), changes.map(change => change.setting)))
-  for change in changes { @free_from[change.joint] = @ticks.size }
+  proof staging_is_sound(old self, self, figure, targets, earlier, changes)
+}
+
+// Adds the tick that triggers what the choice staged, and writes the rest.
+fn Schedule.release(
+  edit self,
+  choice: Choice,
+  figure: ProofOnly<Figure>,
+  targets: ProofOnly<List<Target>>,
+) {
+  proved require @is_sound(figure) and @holds(figure, targets, choice.stages)
+  proved require choice.own_size(Cue.wrap(@ticks.size)) <= @budget
+    and is_aimed(choice, figure, targets)
+  claim @is_settled(figure) and @has_released(old self, figure, targets, choice)
+
+  mark_triggered(edit @free_from, choice.stages, @ticks.size)
+  @ticks.push(Tick(@budget, Cue.wrap(@ticks.size), choice))
+  proof releasing_settles(old self, self, figure, targets, choice)
+}
+
+fn mark_triggered(edit free_from: List<Size>, stages: [Stage], tick: Size) {
+  claim are_marked(old free_from, free_from, stages, tick)
+
+  for done, stage in stages {
+    invariant are_marked(old free_from, free_from, stages[..done], tick)
+
+    spec before = free_from
+    for marked, change in stage.changes {
+      invariant free_from.size == before.size
+      invariant every index, first in free_from {
+        first == if has_joint(stage.changes[..marked], index) { tick } else { before[index] }
+      }
+
+      free_from[change.joint] = tick
+    }
+  }
 }
 
 // Returns the indexes of the moves that were sent.
-fn Schedule.add_tick(edit self, moves: [Move]) -> List<Size> {
-  proved require @is_in_budget()
-  claim @is_in_budget()
+fn Schedule.add_tick(
+  edit self,
+  moves: [Move],
+  figure: ProofOnly<Figure>,
+  targets: ProofOnly<List<Target>>,
+) -> List<Size> {
+  proved require @is_settled(figure) and targets.size == figure.joints.size
+  proved require every move in moves { are_aimed(move.changes, figure, targets) }
+  claim @is_settled(figure) and @ticks.size == old @ticks.size + 1
+  claim keeps_the_past(figure, (old self).commands(), @commands())
+  claim every sent in result { sent < moves.size }
+  claim every index, joint in figure.joints {
+    @position(joint)
+      == if any sent in result { has_joint(moves[sent].changes, index) } {
+        joint.nearest(targets[index])
+      } else {
+        (old self).position(joint)
+      }
+  }
 
   room = @room()
   choice = draft.fit(room, moves)
   openings = room.openings
+  proof carried_moves(figure, targets, choice, moves)
+  for done, stage in choice.stages {
+    invariant @is_sound(figure) and @ticks.size == old @ticks.size
+    invariant @holds(figure, targets, choice.stages[..done])
+    invariant keeps_the_past(figure, (old self).commands(), @commands())
+    invariant every left in done..choice.stages.size {
+      opening = openings[choice.stages[left].opening]
+      @ticks[opening.tick].spare == opening.spare
+    }
 
-  // The trigger goes first, so that the rest of this tick can stage the same joints again.
-  var tick = Tick { spare: @budget }
-  if not choice.stages.is_empty() { tick.send(:trigger(room.cue())) }
-  if not choice.writes.is_empty() {
-    tick.send(wire.cheapest_write(choice.writes.map(change => change.setting)))
+    @stage(openings[stage.opening].tick, stage.changes, figure, targets)
   }
 
-  for stage in choice.stages { @stage(openings[stage.opening].tick, stage.changes) }
-  @ticks.push(tick)
+  @release(choice, figure, targets)
   choice.sent
 }
 
 fn plan(show: Show) -> List<List<Command>> {
+  proved require show.figure.has_distinct_addresses()
+  claim are_safe(show.figure, result)
   claim every commands in result {
     commands.sum(command => command.size()) <= show.figure.bytes_per_tick
   }
@@ -95,7 +168,9 @@ fn plan(show: Show) -> List<List<Command>> {
 
   for tick, targets in show.targets {
     moves = backlog.moves(show.figure, tick, targets)
-    for index in schedule.add_tick(moves) { backlog.mark_sent(moves[index]) }
+    for index in schedule.add_tick(moves, proof_only(show.figure), proof_only(targets)) {
+      backlog.mark_sent(moves[index])
+    }
   }
 
   schedule.ticks.map(tick => tick.commands)

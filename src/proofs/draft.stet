@@ -36,6 +36,10 @@ spec fn Draft.suits(self, room: Room) -> Bool {
   trigger_size = if last == 0 { 0 } else { Command.trigger(room.cue()).size() }
   @is_metered()
     and last <= room.openings.size
+    and room.is_in_order()
+    and (every placed in @placements {
+      placed.frame == last or room.is_free(placed.change.joint, placed.frame)
+    })
     and @frames[last].meter.cue is none
     and @frames[last].capacity + trigger_size <= room.budget
     and every index in 0..last {
