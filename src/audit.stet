@@ -1,8 +1,9 @@
 // Judges a show's bytes by playing them back. Nothing here takes the planner's word for anything.
+import ./controller { pose_after }
 import ./figure { Figure, Joint }
 import ./playback { Pose }
 import ./show { Show, Target }
-import ./wire { Position }
+import ./wire { Command, Position }
 
 // `joint` is an index into the figure's joints.
 pub data Miss { tick: Size, joint: Size, target: Target, commanded: Position }
@@ -37,7 +38,7 @@ spec fn is_on_target(joint: Joint, position: Int, target: Int) -> Bool {
 }
 
 // If a joint moves, it lands on its target or the nearest limit, and so does all of its group.
-spec fn moves_in_step(
+pub spec fn moves_in_step(
   figure: Figure,
   before: [Position],
   after: [Position],
@@ -51,6 +52,22 @@ spec fn moves_in_step(
       }
     }
   }
+}
+
+// Obeying these commands, the figure moves in step on every tick.
+pub spec fn stays_in_step(show: Show, ticks: [List<Command>]) -> Bool {
+  figure = show.figure
+  ticks.size <= show.targets.size and every tick in 0..ticks.size {
+    before = pose_after(figure, ticks, tick)
+    moves_in_step(figure, before, pose_after(figure, ticks, tick + 1), show.targets[tick])
+  }
+}
+
+// Rules 1 to 4 of NOTES.md.
+pub spec fn is_sound(show: Show, traffic: [List<u8>]) -> Bool {
+  traffic.size == show.targets.size
+    and (every bytes in traffic { playback.is_safe_tick(show.figure, bytes) })
+    and stays_in_step(show, traffic.map(bytes => playback.commands_in(bytes)))
 }
 
 spec fn is_missed(show: Show, poses: [Pose], tick: Int, index: Int) -> Bool {
@@ -88,31 +105,28 @@ spec fn lists_the_misses(show: Show, poses: [Pose], misses: [Miss]) -> Bool {
 
 // Rules 1 to 5 of NOTES.md.
 pub spec fn keeps_the_rules(show: Show, performance: Performance) -> Bool {
-  figure = show.figure
   poses = performance.poses
-  performance.traffic.size == show.targets.size
+  ticks = performance.traffic.map(bytes => playback.commands_in(bytes))
+  is_sound(show, performance.traffic)
     and poses.size == show.targets.size
-    and playback.follows(
-      figure,
-      poses,
-      performance.traffic.map(bytes => playback.commands_in(bytes)),
-    )
-    and (every bytes in performance.traffic { playback.is_safe_tick(figure, bytes) })
-    and (every pose in poses { playback.is_within_limits(figure, pose) })
-    and (every tick, pose in poses {
-      before = if tick == 0 { figure.joints.map(joint => joint.home) } else { poses[tick - 1] }
-      moves_in_step(figure, before, pose, show.targets[tick])
-    })
+    and playback.follows(show.figure, poses, ticks)
+    and (every pose in poses { playback.is_within_limits(show.figure, pose) })
     and lists_the_misses(show, poses, performance.misses)
 }
 
 // Checks that each joint that moved is on its target, along with the rest of its group.
 fn is_in_step(figure: Figure, before: Pose, after: Pose, targets: [Target]) -> Bool {
   require before.size == figure.joints.size, after.size == before.size, targets.size == before.size
-  claim if result { moves_in_step(figure, before, after, targets) }
+  claim result == moves_in_step(figure, before, after, targets)
 
   var moved_groups = Set<Text>()
   for index, joint in figure.joints {
+    invariant every group in moved_groups {
+      any done in 0..index {
+        after[done] != before[done] and figure.joints[done].group == group
+      }
+    }
+
     invariant every done in 0..index {
       if after[done] != before[done] and figure.joints[done].group is some(group) {
         moved_groups.has(group)
@@ -155,12 +169,15 @@ fn find_misses(show: Show, poses: [Pose]) -> List<Miss> {
 
 pub fn review(show: Show, take traffic: List<List<u8>>) -> Performance {
   proved require show.figure.has_distinct_addresses()
+  claim succeeds == is_sound(show, old traffic)
   claim if succeeds {
     result.traffic == old traffic and keeps_the_rules(show, result)
   }
 
   if traffic.size != show.targets.size { fail Breach.wrong_length }
   poses = playback.play(show.figure, traffic)
+  spec ticks = traffic.map(bytes => playback.commands_in(bytes))
+  prove every tick, pose in poses { pose == pose_after(show.figure, ticks, tick + 1) }
   homes = show.figure.homes()
   for tick, pose in poses {
     before = if tick == 0 { homes } else { poses[tick - 1] }

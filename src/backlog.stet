@@ -133,6 +133,20 @@ pub fn Backlog.moves(edit self, figure: Figure, tick: Size, targets: [Target]) -
 }
 
 pub fn Backlog.mark_sent(edit self, move: Move) {
+  claim every figure: Figure {
+    if (old self).suits(figure) { @suits(figure) }
+  }
+
+  claim @pose.size == old @pose.size and every index, position in @pose {
+    if any change in move.changes { change.joint == index } {
+      any change in move.changes {
+        change.joint == index and change.setting.position == position
+      }
+    } else {
+      position == (old @pose)[index]
+    }
+  }
+
   @units[move.unit].due = none
   for change in move.changes { @pose[change.joint] = change.setting.position }
 }

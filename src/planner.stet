@@ -5,7 +5,7 @@
 // takes a byte from a move that's due, and nothing is staged that won't be triggered.
 import ./audit { Performance }
 import ./backlog { Backlog, Change, Move }
-import ./controller { Controller, Staged, after_ticks, position_for }
+import ./controller { Controller, Staged, after_ticks, pose_after, position_for }
 import ./draft { Choice, Opening, Room, Stage }
 import ./figure { Figure, Joint }
 import ./playback
@@ -153,9 +153,29 @@ fn Schedule.add_tick(
   choice.sent
 }
 
+fn Schedule.plan_tick(edit self, edit backlog: Backlog, figure: Figure, targets: List<Target>) {
+  proved require @tracks(figure, backlog) and targets.size == figure.joints.size
+  claim @tracks(figure, backlog) and @ticks.size == old @ticks.size + 1
+  claim keeps_the_past(figure, (old self).commands(), @commands())
+  claim audit.moves_in_step(figure, old backlog.pose, backlog.pose, targets)
+
+  moves = backlog.moves(figure, @ticks.size, targets)
+  sent = @add_tick(moves, proof_only(figure), proof_only(targets))
+  for done, index in sent {
+    invariant backlog.suits(figure)
+    invariant every at, joint in figure.joints {
+      is_sent = any earlier in sent[..done] { has_joint(moves[earlier].changes, at) }
+      backlog.pose[at] == if is_sent { joint.nearest(targets[at]) } else { (old backlog.pose)[at] }
+    }
+
+    backlog.mark_sent(moves[index])
+  }
+}
+
 fn plan(show: Show) -> List<List<Command>> {
   proved require show.figure.has_distinct_addresses()
-  claim are_safe(show.figure, result)
+  claim result.size == show.targets.size
+  claim are_safe(show.figure, result) and audit.stays_in_step(show, result)
   claim every commands in result {
     commands.sum(command => command.size()) <= show.figure.bytes_per_tick
   }
@@ -167,19 +187,32 @@ fn plan(show: Show) -> List<List<Command>> {
   }
 
   for tick, targets in show.targets {
-    moves = backlog.moves(show.figure, tick, targets)
-    for index in schedule.add_tick(moves, proof_only(show.figure), proof_only(targets)) {
-      backlog.mark_sent(moves[index])
+    invariant schedule.tracks(show.figure, backlog) and schedule.ticks.size == tick
+    invariant audit.stays_in_step(show, schedule.commands())
+
+    spec before = schedule.commands()
+    schedule.plan_tick(edit backlog, show.figure, targets)
+    prove every count in 0..=tick {
+      pose_after(show.figure, schedule.commands(), count) == pose_after(show.figure, before, count)
     }
   }
 
   schedule.ticks.map(tick => tick.commands)
 }
 
+fn planned_traffic(show: Show) -> List<List<u8>> {
+  proved require show.figure.has_distinct_addresses()
+  claim audit.is_sound(show, result)
+
+  ticks = plan(show)
+  traffic = ticks.map(commands => wire.encode(commands))
+  prove traffic.map(bytes => playback.commands_in(bytes)) == ticks
+  traffic
+}
+
 pub fn pack(show: Show) -> Performance {
   proved require show.figure.has_distinct_addresses()
   claim audit.keeps_the_rules(show, result)
 
-  traffic = plan(show).map(commands => wire.encode(commands))
-  audit.review(show, traffic) catch e { panic("the plan failed its audit: {e}") }
+  audit.review(show, planned_traffic(show)) catch e { panic("the plan failed its audit: {e}") }
 }

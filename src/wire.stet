@@ -169,8 +169,11 @@ fn read_frame(escaped: [u8]) -> Command {
 // Returns the bytes of one tick.
 pub fn encode(commands: [Command]) -> List<u8> {
   claim result.size == commands.sum(command => command.size())
+  claim decode(result) returns decoded and decoded == commands
 
-  commands.flat_map(command => command.frame())
+  bytes = commands.flat_map(command => command.frame())
+  proof frames_carry(commands)
+  bytes
 }
 
 pub fn decode(bytes: [u8]) -> List<Command> {

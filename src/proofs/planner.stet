@@ -31,6 +31,13 @@ spec fn Schedule.is_settled(self, figure: Figure) -> Bool {
   @is_sound(figure) and every joint in figure.joints { held(joint, @commands()) is none }
 }
 
+// The backlog is right about where the commands so far have left the figure.
+spec fn Schedule.tracks(self, figure: Figure, backlog: Backlog) -> Bool {
+  @is_settled(figure)
+    and backlog.suits(figure)
+    and backlog.pose == pose_after(figure, @commands(), @ticks.size)
+}
+
 spec fn keeps_the_past(figure: Figure, before: [List<Command>], after: [List<Command>]) -> Bool {
   every joint in figure.joints { moves_alike(joint, before, after) }
 }
@@ -77,8 +84,7 @@ spec fn is_aimed(choice: Choice, figure: Figure, targets: [Target]) -> Bool {
 
 // As no two joints share an address, the settings reach just the joints that the changes are for.
 proof fn aimed_settings(figure: Figure, targets: [Target], changes: [Change]) {
-  require figure.has_distinct_addresses(),
-    every change in changes { change.is_aimed(figure, targets) }
+  require figure.has_distinct_addresses(), are_aimed(changes, figure, targets)
 
   spec settings = changes.map(change => change.setting)
   claim every setting in settings { playback.is_safe(figure, setting) }
