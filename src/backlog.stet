@@ -41,7 +41,7 @@ data Unit { joints: List<Size>, due: Size? = none }
 pub type Backlog { units: List<Unit>, pub readonly pose: Pose }
 
 spec fn Unit.is_whole(self, figure: Figure) -> Bool {
-  every member in @joints {
+  @joints.size <= figure.joints.size and every member in @joints {
     member < figure.joints.size and every index in 0..figure.joints.size {
       if figure.links(member, index) { @joints.has(index) }
     }
@@ -57,6 +57,7 @@ pub fn Backlog.new(figure: Figure) -> Backlog {
 
   var units = List<Unit>(), unit_of_group = Map<Text, Size>()
   for index, joint in figure.joints {
+    invariant every other in units { other.joints.size <= index }
     invariant every _, number in unit_of_group { number < units.size }
     invariant every done in 0..index {
       if figure.joints[done].group is some(group) {
@@ -85,7 +86,11 @@ pub fn Backlog.new(figure: Figure) -> Backlog {
 
 fn Backlog.needed_move(self, figure: Figure, unit: Size, tick: Size, targets: [Target]) -> Move? {
   proved require @suits(figure) and targets.size == figure.joints.size
-  claim if result is some(move) { move.unit == unit and move.is_whole(figure, @pose, targets) }
+  claim if result is some(move) {
+    move.unit == unit
+      and 0 < move.late_joints <= figure.joints.size
+      and move.is_whole(figure, @pose, targets)
+  }
 
   var changes = List<Change>(), late_joints = 0, excess = 0
   for done, index in @units[unit].joints {
@@ -120,6 +125,9 @@ pub fn Backlog.moves(edit self, figure: Figure, tick: Size, targets: [Target]) -
   proved require @suits(figure) and targets.size == figure.joints.size
   claim @suits(figure) and @pose == old @pose
   claim every move in result { move.is_whole(figure, @pose, targets) }
+  claim every move in result {
+    move.unit < @units.size and 0 < move.late_joints <= figure.joints.size
+  }
 
   var moves = List<Move>()
   for unit in 0..@units.size {
@@ -133,6 +141,9 @@ pub fn Backlog.moves(edit self, figure: Figure, tick: Size, targets: [Target]) -
 }
 
 pub fn Backlog.mark_sent(edit self, move: Move) {
+  proved require move.unit < @units.size
+    and every change in move.changes { change.joint < @pose.size }
+  claim @units.size == old @units.size
   claim every figure: Figure {
     if (old self).suits(figure) { @suits(figure) }
   }

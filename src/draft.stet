@@ -22,6 +22,14 @@ pub spec fn Room.is_in_order(self) -> Bool {
   }
 }
 
+// The moves are of the room's joints, which each have an address.
+pub spec fn Room.knows(self, moves: [Move]) -> Bool {
+  @free_from.size <= 240 and every move in moves {
+    0 < move.late_joints <= @free_from.size
+      and every change in move.changes { change.joint < @free_from.size }
+  }
+}
+
 pub spec fn Room.is_free(self, joint: Size, opening: Size) -> Bool {
   joint < @free_from.size
     and opening < @openings.size
@@ -118,6 +126,7 @@ fn Draft.write_frame(self) -> Size { @frames.size - 1 }
 
 // Uses the oldest opening that it can, since newer ones suit more joints and more ticks.
 fn Draft.place(edit self, room: Room, change: Change) -> Bool {
+  proved require change.joint < room.free_from.size
   proved require @suits(room)
   claim @suits(room)
   claim @changes() == if result { (old self).changes() + [change] } else { (old self).changes() }
@@ -148,6 +157,7 @@ fn Draft.take_back(edit self) {
 
 // Adds all of a move's changes, or none of them.
 fn Draft.add(edit self, room: Room, move: Move) -> Bool {
+  proved require every change in move.changes { change.joint < room.free_from.size }
   proved require @suits(room)
   claim @suits(room)
   claim @changes()
@@ -166,6 +176,7 @@ fn Draft.add(edit self, room: Room, move: Move) -> Bool {
 // Takes the moves in order, and passes over any that doesn't fit. But it stops at a group that's
 // waiting to be staged, since a busy bus would otherwise never have the spare bytes for it.
 fn Draft.fill(edit self, room: Room, moves: [Move]) {
+  proved require room.knows(moves)
   proved require @suits(room) and @carries(moves)
   claim @suits(room) and @carries(moves)
 
@@ -180,6 +191,8 @@ fn Draft.fill(edit self, room: Room, moves: [Move]) {
 
 // The better draft sends the move that has been late for longest, and then helps more joints.
 fn Draft.merit(self, room: Room, moves: [Move]) -> (Bool, Int) {
+  proved require @carries(moves) and room.knows(moves)
+
   oldest = moves.find_where(move => {
     move.due < room.tick and (room.could_write(move) or room.could_stage(move))
   })
@@ -212,6 +225,7 @@ fn Draft.finish(self) -> Choice {
 
 // Staging costs more bytes, so it's only used where it does better than writing alone.
 fn best_draft(room: Room, moves: [Move]) -> Draft {
+  proved require room.knows(moves)
   proved require room.is_in_order()
   claim result.suits(room) and result.carries(moves)
 
@@ -225,6 +239,7 @@ fn best_draft(room: Room, moves: [Move]) -> Draft {
 }
 
 pub fn fit(room: Room, moves: [Move]) -> Choice {
+  proved require room.knows(moves)
   proved require room.is_in_order()
   claim result.fits(room) and result.carries(moves) and result.waits_for_triggers(room)
 

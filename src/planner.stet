@@ -7,7 +7,7 @@ import ./audit { Performance }
 import ./backlog { Backlog, Change, Move }
 import ./controller { Controller, Staged, after_ticks, pose_after, position_for }
 import ./draft { Choice, Opening, Room, Stage }
-import ./figure { Figure, Joint }
+import ./figure { Figure, Joint, has_few_joints }
 import ./playback
 import ./show { Show, Target }
 import ./wire { Address, Command, Cue, Settings }
@@ -120,7 +120,10 @@ fn Schedule.add_tick(
   targets: ProofOnly<List<Target>>,
 ) -> List<Size> {
   proved require @is_settled(figure) and targets.size == figure.joints.size
-  proved require every move in moves { are_aimed(move.changes, figure, targets) }
+  proved require every move in moves {
+    are_aimed(move.changes, figure, targets) and 0 < move.late_joints <= figure.joints.size
+  }
+
   claim @is_settled(figure) and @ticks.size == old @ticks.size + 1
   claim keeps_the_past(figure, (old self).commands(), @commands())
   claim every sent in result { sent < moves.size }
@@ -133,6 +136,7 @@ fn Schedule.add_tick(
       }
   }
 
+  proof has_few_joints(figure)
   room = @room()
   choice = draft.fit(room, moves)
   openings = room.openings
@@ -210,9 +214,12 @@ fn planned_traffic(show: Show) -> List<List<u8>> {
   traffic
 }
 
+// The audit is proved never to refuse a plan. It still runs, to find the poses and the misses.
 pub fn pack(show: Show) -> Performance {
   proved require show.figure.has_distinct_addresses()
   claim audit.keeps_the_rules(show, result)
+  claim never panics
+  claim terminates
 
   audit.review(show, planned_traffic(show)) catch e { panic("the plan failed its audit: {e}") }
 }

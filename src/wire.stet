@@ -254,6 +254,7 @@ pub type Meter {
   tally: Tally,
 }
   claim @size == size_for(@cue, @settings)
+  claim 0 <= @size <= 6 + 6 * @settings.size and 0 <= @tally.escaped_size <= @size + 3
   claim @tally.counts(header(@cue) + spelled(@settings))
 
 // Measures the frame of `cheapest_write`.
@@ -264,6 +265,7 @@ pub fn Meter.for_write() -> Meter {
 pub fn Meter.for_stage(cue: Cue) -> Meter { Meter { cue, tally: Tally {}.plus([stage_code, cue]) } }
 
 pub fn Meter.plus(self, setting: Setting) -> Meter {
+  proved require @size <= 1 << 56
   claim result.cue == @cue and result.settings == @settings + [setting]
 
   proof crc_continues(first_checksum, header(@cue) + spelled(@settings), setting.bytes())

@@ -79,6 +79,8 @@ proof fn frames_carry(commands: [Command]) {
 }
 
 spec fn spelled(settings: [Setting]) -> [u8] {
+  claim result.size == 3 * settings.size
+
   last = settings.last() else return []
   spelled(settings[..settings.size - 1])
     + [last.address, u8(last.position / 256), u8(last.position % 256)]
