@@ -3,17 +3,76 @@ import ./audit { Miss, Performance }
 import ./figure { Figure }
 import ./wire
 
+// The joint's limits allow a position that's closer to the target than the one it was given.
+spec fn could_be_closer(figure: Figure, miss: Miss) -> Bool {
+  joint = figure.joints.get(miss.joint) else return false
+  (miss.commanded < miss.target and miss.commanded < joint.max)
+    or (miss.commanded > miss.target and miss.commanded > joint.min)
+}
+
+pub spec fn are_possible(figure: Figure, misses: [Miss]) -> Bool {
+  every miss in misses {
+    figure.joints.get(miss.joint) is some(joint) and joint.min <= miss.commanded <= joint.max
+  }
+}
+
 // A joint that's already as close as its limits allow isn't waiting for the bus.
 fn is_bus_to_blame(figure: Figure, miss: Miss) -> Bool {
+  proved require are_possible(figure, [miss])
+  claim result == could_be_closer(figure, miss)
+
+  // A limit is never blamed for a miss that a faster bus would have made smaller.
+  claim result or every position in figure.joints[miss.joint].min..=figure.joints[miss.joint].max {
+    (Int(position) - miss.target).abs() >= miss.error().abs()
+  }
+
   miss.commanded != figure.joints[miss.joint].nearest(miss.target)
 }
 
 // Consecutive ticks on which the bus was behind, and the joints that waited.
 data Stretch { first: Size, last: Size, joints: Set<Size> }
 
+// The bus was behind on each of its ticks, and each of its joints waited on one of them.
+spec fn Stretch.is_true(self, figure: Figure, misses: [Miss]) -> Bool {
+  @first <= @last
+    and (every tick in @first..=@last {
+      any miss in misses { miss.tick == tick and could_be_closer(figure, miss) }
+    })
+    and every joint in @joints {
+      any miss in misses {
+        miss.joint == joint and @first <= miss.tick <= @last and could_be_closer(figure, miss)
+      }
+    }
+}
+
+spec fn Stretch.covers(self, miss: Miss) -> Bool {
+  @first <= miss.tick <= @last and @joints.has(miss.joint)
+}
+
+// The stretches are true, leave out no joint that waited, and are in order with a gap between them.
+spec fn are_the_stretches(figure: Figure, misses: [Miss], found: [Stretch]) -> Bool {
+  (every stretch in found { stretch.is_true(figure, misses) })
+    and (every miss in misses {
+      if could_be_closer(figure, miss) {
+        any stretch in found { stretch.covers(miss) }
+      }
+    })
+    and every at in 1..found.size { found[at - 1].last + 1 < found[at].first }
+}
+
+pub spec fn are_in_order(misses: [Miss]) -> Bool {
+  every at in 1..misses.size { misses[at - 1].tick <= misses[at].tick }
+}
+
 fn stretches(figure: Figure, misses: [Miss]) -> List<Stretch> {
+  proved require are_possible(figure, misses) and are_in_order(misses)
+  claim are_the_stretches(figure, misses, result)
+
   var found = List<Stretch>()
-  for miss in misses {
+  for done, miss in misses {
+    invariant are_the_stretches(figure, misses[..done], found)
+    invariant found.size == 0 or (done > 0 and found[found.size - 1].last <= misses[done - 1].tick)
+
     if not is_bus_to_blame(figure, miss) { continue }
     if not (found.last() is some(latest) and miss.tick <= latest.last + 1) {
       found.push(Stretch { first: miss.tick, last: miss.tick, joints: Set() })
@@ -65,6 +124,8 @@ fn row(name_width: Int, tick: Str, joint: Str, numbers: [Text], cause: Str) -> T
 }
 
 fn miss_row(figure: Figure, name_width: Int, miss: Miss) -> Text {
+  proved require are_possible(figure, [miss])
+
   joint = figure.joints[miss.joint]
   error = if miss.error() > 0 { "+{miss.error()}" } else { "{miss.error()}" }
   numbers = ["{miss.target}", "{miss.commanded}", error, "{joint.tolerance}"]
@@ -73,6 +134,8 @@ fn miss_row(figure: Figure, name_width: Int, miss: Miss) -> Text {
 }
 
 pub fn write<E>(figure: Figure, performance: Performance, add: fn(Str) fails E) {
+  proved require are_possible(figure, performance.misses) and are_in_order(performance.misses)
+
   add(usage(figure, performance.traffic))
 
   behind = stretches(figure, performance.misses)

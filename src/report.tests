@@ -46,3 +46,58 @@ test "a limit isn't blamed on the bus" {
   text = face_report(12, [[1200, 0, 0]])
   expect text.contains("The bus kept up.") and text.ends_with("-200          5  limit\n")
 }
+
+// Works out the lines of the stretches and the words of each miss's row, from the poses alone.
+fn model(show: Show, poses: [List<u16>]) -> (List<Text>, List<Text>) {
+  joints = show.figure.joints
+  var rows = List<Text>(), waited = poses.map(_ => joints.map(_ => false))
+  for tick, pose in poses {
+    for index, joint in joints {
+      error = Int(pose[index]) - show.targets[tick][index]
+      if error.abs() <= joint.tolerance { continue }
+      waited[tick][index] = pose[index] != if error > 0 { joint.min } else { joint.max }
+      numbers =
+        "{show.targets[tick][index]} {pose[index]} {if error > 0 { "+" } else { "" }}{error}"
+      cause = if waited[tick][index] { "bus" } else { "limit" }
+      rows.push("{tick} {joint.name} {numbers} {joint.tolerance} {cause}")
+    }
+  }
+
+  var behind = List<Text>(), first = 0
+  for run in waited.chunks_by(flags => flags.has(true)) {
+    var names = List<Text>()
+    for index, joint in joints {
+      if run.any(flags => flags[index]) { names.push(joint.name) }
+    }
+
+    ticks = if run.size == 1 { "tick {first}" } else { "ticks {first}-{first + run.size - 1}" }
+    if not names.is_empty() { behind.push("  {ticks}: {names.join(", ")}") }
+    first += run.size
+  }
+
+  (behind, rows)
+}
+
+type FewJoints = Int where 1 <= it <= 16
+type Budget = Int where 0 <= it <= 30
+
+test "the stretches and the rows agree with a plain model" (
+  seed: u64,
+  count: FewJoints,
+  budget: Budget,
+) {
+  show = samples.drawn_show(seed, count, budget, 60)
+  performance = planner.pack(show)
+  var text = ""
+  write(show.figure, performance, piece => text.add(piece))
+
+  (behind, rows) = model(show, performance.poses)
+  sections = text.split_text("\n\n").map(section => section.lines().map(line => Text(line)))
+  expect sections.size == 3
+  expect sections[1][0]
+    == if behind.is_empty() { "The bus kept up." } else { "The bus fell behind:" }
+  expect sections[1][1..] == behind
+  expect sections[2][0] == "Missed tolerances: {rows.size}"
+  expect sections[2].size == if rows.is_empty() { 1 } else { 2 + rows.size }
+  expect sections[2].last_items(rows.size).map(line => line.words().list().join(" ")) == rows
+}
