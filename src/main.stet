@@ -2,6 +2,7 @@
 import cli
 import io
 import system
+import ./audit { Miss, Performance }
 import ./figure { Figure }
 import ./frames_file
 import ./planner
@@ -39,24 +40,61 @@ fn refuse_to_overwrite(input: cli.File, out: cli.File) {
   }
 }
 
+fn save_frames(figure: Figure, performance: Performance, out: cli.File) {
+  io.save_or_print(
+    out.path(),
+    add => frames_file.write(figure, performance, line => add(line)),
+  ) catch e {
+    fail Failure.write_failed("the frames weren't saved: {e.unquoted()}")
+  }
+}
+
+fn print_report(figure: Figure, summary: Str, misses: [Miss]) {
+  proved require report.are_possible(figure, misses)
+  claim if succeeds { io.printed() == summary.bytes + report.rows(figure, misses) }
+
+  io.with_stdout(add => {
+    add(summary)
+    report.write_rows(figure, misses, row => add(row))
+  }) catch e {
+    fail Failure.write_failed("the report is incomplete: {e}")
+  }
+}
+
 fn pack(figure_file: cli.File, targets: cli.File, out: cli.File) -> u8 {
+  // The frames, the report and the exit code all come from one packing of the show that was read.
+  claim before planner.pack(packed) { last show.parse returned parsed and parsed == packed }
+  claim planner.pack.calls.size <= 1 and print_report.calls.size <= 1
+  claim before save_frames(saved_for, saved, _) {
+    last planner.pack(packed) returned performance
+      and saved_for == packed.figure
+      and saved == performance
+  }
+
+  claim before print_report(printed_for, summary, misses) {
+    save_frames returned _
+      and last planner.pack(packed) returned performance
+      and printed_for == packed.figure
+      and report.is_summary(summary, packed.figure, performance)
+      and misses == performance.misses
+  }
+
+  claim if succeeds {
+    print_report returned _
+      and last planner.pack returned performance
+      and result == if performance.misses.size == 0 { 0 } else { 1 }
+  }
+
+  claim never uses Stdout except [save_frames, print_report]
+
   described = load(figure_file, text => figure.parse(text))
   wanted = load(targets, text => show.parse(described, text))
   refuse_to_overwrite(figure_file, out)
   refuse_to_overwrite(targets, out)
 
   performance = planner.pack(wanted)
-  io.save_or_print(
-    out.path(),
-    add => frames_file.write(described, performance, line => add(line)),
-  ) catch e {
-    fail Failure.write_failed("the frames weren't saved: {e.unquoted()}")
-  }
-
-  io.with_stdout(add => report.write(described, performance, text => add(text))) catch e {
-    fail Failure.write_failed("the report is incomplete: {e}")
-  }
-
+  save_frames(described, performance, out)
+  print_report(described, report.summary(described, performance), performance.misses)
   if performance.misses.is_empty() { 0 } else { 1 }
 }
 

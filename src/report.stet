@@ -1,7 +1,10 @@
 // Tells the workshop how full the bus was, and where it fell behind.
 import ./audit { Miss, Performance }
-import ./figure { Figure }
-import ./wire
+import ./figure { Figure, Joint }
+import ./playback
+import ./wire { Command }
+
+part proofs/report
 
 // The joint's limits allow a position that's closer to the target than the one it was given.
 spec fn could_be_closer(figure: Figure, miss: Miss) -> Bool {
@@ -87,44 +90,75 @@ fn stretches(figure: Figure, misses: [Miss]) -> List<Stretch> {
 }
 
 fn Stretch.line(self, figure: Figure) -> Text {
+  claim result == stretch_text(figure, self)
+
   ticks = if @first == @last { "tick {@first}" } else { "ticks {@first}-{@last}" }
-  names = @joints.keys().sorted().map(index => figure.joints[index].name)
+  var names = List<Text>()
+  for index, joint in figure.joints {
+    if @joints.has(index) { names.push(joint.name) }
+  }
+
   "  {ticks}: {names.join(", ")}\n"
 }
 
-fn usage(figure: Figure, traffic: [List<u8>]) -> Text {
+data Usage {
+  ticks: Int,
+  total: Int,
+  escapes: Int,
+  busiest: Int,
+  writes: Int,
+  grouped: Int,
+  stages: Int,
+  triggers: Int,
+}
+
+fn Usage.of(traffic: [List<u8>]) -> Usage {
+  claim result.measures(traffic)
+
   var writes = 0, grouped = 0, stages = 0, triggers = 0, busiest = 0
-  for bytes in traffic {
+  for tick, bytes in traffic {
+    invariant writes == frame_count(traffic[..tick], :individual)
+    invariant grouped == frame_count(traffic[..tick], :grouped)
+    invariant stages == frame_count(traffic[..tick], :staging)
+    invariant triggers == frame_count(traffic[..tick], :trigger)
+    invariant busiest == largest_size(traffic[..tick])
+
     busiest = max(busiest, bytes.size)
-    for command in wire.decode(bytes) catch _ { panic("audited bytes decode") } {
-      match command {
-        :write(_) => writes += 1
-        :write_group(_) => grouped += 1
-        :stage(_, _) => stages += 1
-        :trigger(_) => triggers += 1
-      }
-    }
+    commands = wire.decode(bytes) catch _ { panic("audited bytes decode") }
+    writes += commands.count(command => command is :write(_))
+    grouped += commands.count(command => command is :write_group(_))
+    stages += commands.count(command => command is :stage(_, _))
+    triggers += commands.count(command => command is :trigger(_))
   }
 
   total = traffic.sum(bytes => bytes.size)
   escapes = traffic.sum(bytes => bytes.count(byte => byte == wire.escape_byte))
+  Usage { ticks: traffic.size, total, escapes, busiest, writes, grouped, stages, triggers }
+}
+
+fn Usage.text(self, budget: Size) -> Text {
+  claim result == usage_text(self, budget)
+
   """
-    Ticks:  {traffic.size}
-    Bytes:  {total}, with {escapes} for escapes. The busiest tick has {busiest} of {figure.bytes_per_tick}.
-    Frames: {writes} individual, {grouped} grouped, {stages} staging, {triggers} trigger
+    Ticks:  {@ticks}
+    Bytes:  {@total}, with {@escapes} for escapes. The busiest tick has {@busiest} of {budget}.
+    Frames: {@writes} individual, {@grouped} grouped, {@stages} staging, {@triggers} trigger
 
     """
 }
 
 // The columns have set widths, so that a long list can be written a row at a time.
 fn row(name_width: Int, tick: Str, joint: Str, numbers: [Text], cause: Str) -> Text {
+  claim result == row_text(name_width, tick, joint, numbers.flat_map(number => cell(number)), cause)
+
   var line = "{tick.pad_start(6)}  {joint.pad_end(name_width)}"
   for number in numbers { line.add("  {number.pad_start(9)}") }
   line + "  {cause}\n"
 }
 
 fn miss_row(figure: Figure, name_width: Int, miss: Miss) -> Text {
-  proved require are_possible(figure, [miss])
+  proved require are_possible(figure, [miss]) and name_width == widest_name(figure.joints)
+  claim result == miss_text(figure, miss)
 
   joint = figure.joints[miss.joint]
   error = if miss.error() > 0 { "+{miss.error()}" } else { "{miss.error()}" }
@@ -133,19 +167,70 @@ fn miss_row(figure: Figure, name_width: Int, miss: Miss) -> Text {
   row(name_width, "{miss.tick}", joint.name, numbers, cause)
 }
 
-pub fn write<E>(figure: Figure, performance: Performance, add: fn(Str) fails E) {
+fn name_column_width(figure: Figure) -> Int {
+  claim result == widest_name(figure.joints)
+
+  var width = "joint".size
+  for joint in figure.joints { width = max(width, joint.name.size) }
+  width
+}
+
+fn describe_stretches(figure: Figure, behind: [Stretch]) -> Text {
+  claim result == behind_text(figure, behind)
+
+  if behind.is_empty() { return "\nThe bus kept up.\n" }
+  var text = "\nThe bus fell behind:\n"
+  for stretch in behind { text.add(stretch.line(figure)) }
+  text
+}
+
+fn heading(figure: Figure, miss_count: Size) -> Text {
+  claim result == heading_text(figure, miss_count)
+
+  title = "\nMissed tolerances: {miss_count}\n"
+  if miss_count == 0 { return title }
+  title + row(
+    name_column_width(figure),
+    "tick",
+    "joint",
+    ["target", "commanded", "error", "tolerance"],
+    "cause",
+  )
+}
+
+// All that comes before the misses' rows.
+pub spec fn is_summary(text: [u8], figure: Figure, performance: Performance) -> Bool {
+  any usage: Usage {
+    any behind: List<Stretch> {
+      usage.measures(performance.traffic)
+        and are_the_stretches(figure, performance.misses, behind)
+        and text
+          == usage_text(usage, figure.bytes_per_tick)
+            + behind_text(figure, behind)
+            + heading_text(figure, performance.misses.size)
+    }
+  }
+}
+
+pub fn summary(figure: Figure, performance: Performance) -> Text {
   proved require are_possible(figure, performance.misses) and are_in_order(performance.misses)
+  claim is_summary(result, figure, performance)
 
-  add(usage(figure, performance.traffic))
-
+  usage = Usage.of(performance.traffic)
   behind = stretches(figure, performance.misses)
-  add(if behind.is_empty() { "\nThe bus kept up.\n" } else { "\nThe bus fell behind:\n" })
-  for stretch in behind { add(stretch.line(figure)) }
+  usage.text(figure.bytes_per_tick)
+    + describe_stretches(figure, behind)
+    + heading(figure, performance.misses.size)
+}
 
-  add("\nMissed tolerances: {performance.misses.size}\n")
-  if performance.misses.is_empty() { return }
-  var name_width = "joint".size
-  for joint in figure.joints { name_width = max(name_width, joint.name.size) }
-  add(row(name_width, "tick", "joint", ["target", "commanded", "error", "tolerance"], "cause"))
-  for miss in performance.misses { add(miss_row(figure, name_width, miss)) }
+// A row for each miss, with its tick, its joint, its exact error and its cause.
+pub spec fn rows(figure: Figure, misses: [Miss]) -> [u8] {
+  misses.flat_map(miss => miss_text(figure, miss))
+}
+
+pub fn write_rows<E>(figure: Figure, misses: [Miss], add: fn(Str) fails E) {
+  proved require are_possible(figure, misses)
+
+  name_width = name_column_width(figure)
+  for miss in misses { add(miss_row(figure, name_width, miss)) }
 }

@@ -2,11 +2,15 @@ import ./planner
 import ./samples
 import ./show { Show, Target }
 
+fn whole_report(figure: Figure, performance: Performance) -> Text {
+  var text = summary(figure, performance)
+  write_rows(figure, performance.misses, piece => text.add(piece))
+  text
+}
+
 fn face_report(budget: Size, targets: List<List<Target>>) -> Text {
   face = samples.face(budget)
-  var text = ""
-  write(face, planner.pack(Show { figure: face, targets }), piece => text.add(piece))
-  text
+  whole_report(face, planner.pack(Show { figure: face, targets }))
 }
 
 test "a show that fits has a short report" {
@@ -88,8 +92,7 @@ test "the stretches and the rows agree with a plain model" (
 ) {
   show = samples.drawn_show(seed, count, budget, 60)
   performance = planner.pack(show)
-  var text = ""
-  write(show.figure, performance, piece => text.add(piece))
+  text = whole_report(show.figure, performance)
 
   (behind, rows) = model(show, performance.poses)
   sections = text.split_text("\n\n").map(section => section.lines().map(line => Text(line)))
