@@ -4,25 +4,48 @@ import ./audit { Performance }
 import ./figure { Figure, Name }
 import ./wire { Address, Command, Setting }
 
+part proofs/frames_file
+
 pub data BadLine { line: Size, tick: Size }
 
 pub BadLine is Shown {
   fn text(self) -> LogLine { "line {@line}: expected \"{@tick}:\" and then frames in hex" }
 }
 
+fn parse_frames(text: Str) -> List<u8>? {
+  claim every sent: List<u8> {
+    if is_hex_for(text, sent) { result == sent }
+  }
+
+  var bytes = List<u8>()
+  for word in text.words() { bytes.append(try codec.from_hex(word)) }
+  bytes
+}
+
 // Returns none if the line isn't this tick's.
 fn parse_line(line: Str, tick: Size) -> List<u8>? {
+  claim every sent: List<u8> {
+    if is_content_for(line, tick, sent) { result == sent }
+  }
+
+  proof tick_is_digits(tick)
   (number, frames) = line.cut(':')
   if number.trim().parse_digits(10) != tick { return none }
-  var bytes = List<u8>()
-  for word in (try frames).words() { bytes.append(try codec.from_hex(word)) }
-  bytes
+  parse_frames(try frames)
 }
 
 // Returns the bytes of each tick.
 pub fn parse(text: Str) -> List<List<u8>> {
+  claim every sent: List<List<u8>> {
+    if is_file_for(text, sent) { succeeds and result == sent }
+  }
+
   var traffic = List<List<u8>>()
   for index, line in text.trim_prefix("\u{feff}").lines() {
+    invariant every sent: List<List<u8>> {
+      if is_file_for(text, sent) { index <= sent.size and traffic == sent[..index] }
+    }
+
     (content, _) = line.cut('#')
     if content.is_blank() { continue }
     tick = traffic.size
@@ -33,6 +56,8 @@ pub fn parse(text: Str) -> List<List<u8>> {
 }
 
 fn describe_settings(names: Map<Address, Name>, settings: [Setting]) -> Text {
+  claim is_one_line(result)
+
   settings
     .map(setting => {
       name =
@@ -43,6 +68,8 @@ fn describe_settings(names: Map<Address, Name>, settings: [Setting]) -> Text {
 }
 
 fn describe(names: Map<Address, Name>, command: Command) -> Text {
+  claim is_one_line(result)
+
   match command {
     :write(_) | :write_group(_) => "write {describe_settings(names, command.settings())}"
     :stage(cue, settings) => "stage for cue {cue} {describe_settings(names, settings)}"
@@ -50,19 +77,33 @@ fn describe(names: Map<Address, Name>, command: Command) -> Text {
   }
 }
 
-fn format_line(names: Map<Address, Name>, tick: Size, bytes: [u8]) -> Text {
-  var line = "{tick}:", start = 0
+// Puts a space before each frame.
+fn frames_in_hex(bytes: [u8]) -> Text {
+  proved require bytes.size == 0 or bytes[bytes.size - 1] == wire.end_byte
+  claim is_hex_for(result, bytes)
+
+  var text = "", start = 0
   for index, byte in bytes {
+    invariant 0 <= start <= index and is_hex_for(text, bytes[..start])
+    invariant start == index or bytes[index - 1] != wire.end_byte
+
     if byte != wire.end_byte { continue }
-    line.add(" {codec.hex(bytes[start..index + 1])}")
+    proof one_more_frame(text, bytes[..start], bytes[start..index + 1])
+    text.add(" {codec.hex(bytes[start..index + 1])}")
     start = index + 1
   }
 
-  commands = wire.decode(bytes) catch _ { panic("audited bytes decode") }
-  if not commands.is_empty() {
-    line.add("  # {commands.map(command => describe(names, command)).join("; ")}")
-  }
+  text
+}
 
+fn format_line(names: Map<Address, Name>, tick: Size, bytes: [u8]) -> Text {
+  claim is_ended_line_for(result, tick, bytes)
+
+  commands = wire.decode(bytes) catch _ { panic("audited bytes decode") }
+  frames = frames_in_hex(bytes)
+  comment = commands.map(command => describe(names, command)).join("; ")
+  proof line_reads_back(tick, frames, bytes, comment)
+  line = if commands.is_empty() { "{tick}:{frames}" } else { "{tick}:{frames}  # {comment}" }
   line + "\n"
 }
 
@@ -70,4 +111,23 @@ fn format_line(names: Map<Address, Name>, tick: Size, bytes: [u8]) -> Text {
 pub fn write<E>(figure: Figure, performance: Performance, add: fn(Str) fails E) {
   names = Map.of(figure.joints, joint => (joint.address, joint.name))
   for tick, bytes in performance.traffic { add(format_line(names, tick, bytes)) }
+}
+
+// All that `write` writes is parsed as the same bytes, on the same ticks. Only proofs and tests use
+// it.
+pub fn reads_back(figure: Figure, performance: Performance) -> Bool {
+  claim succeeds and result
+
+  var text = ""
+  spec var done = 0
+  write(figure, performance, line => {
+    invariant 0 <= done <= performance.traffic.size
+      and is_file_for(text, performance.traffic[..done])
+
+    proof one_more_tick(text, performance.traffic, done, line)
+    text.add(line)
+    spec done += 1
+  })
+
+  parse(text) == performance.traffic
 }

@@ -1,3 +1,6 @@
+import ./planner
+import ./samples { JointCount }
+
 test "spaces, comments and blank lines are skipped" {
   expect parse("# a show\n0:\n\n1: 01FF 7e  # note: 00\r\n2: # idle") == [[], [1, 255, 0x7e], []]
 }
@@ -18,4 +21,9 @@ test "a line shows each frame and its meaning, and reads back" {
       + "  # trigger cue 9; write jaw=500 lid=10; stage for cue 9 jaw=500\n"
   expect parse(line) == [bytes]
   expect format_line(names, 4, []) == "4:\n"
+}
+
+test "a packed show's file reads back" (seed: u64, count: JointCount, budget: u8) {
+  show = samples.drawn_show(seed, count, budget, 20)
+  expect reads_back(show.figure, planner.pack(show))
 }

@@ -177,6 +177,7 @@ pub fn encode(commands: [Command]) -> List<u8> {
 }
 
 pub fn decode(bytes: [u8]) -> List<Command> {
+  claim if succeeds and bytes.size > 0 { bytes[bytes.size - 1] == end_byte }
   claim every sent: List<Command> {
     if carries(bytes, sent) { succeeds and result == sent }
   }
