@@ -98,20 +98,50 @@ fn pack(figure_file: cli.File, targets: cli.File, out: cli.File) -> u8 {
   if performance.misses.is_empty() { 0 } else { 1 }
 }
 
+spec fn positions_row(tick: Int, pose: [u16]) -> [u8] {
+  "{tick}".bytes + pose.flat_map(position => ",{position}".bytes) + "\n"
+}
+
+fn format_pose(tick: Size, pose: Pose) -> Text {
+  claim result == positions_row(tick, pose)
+
+  var row = "{tick}"
+  for position in pose { row.add(",{position}") }
+  row + "\n"
+}
+
+fn positions_header(figure: Figure) -> Text {
+  "tick,{figure.joints.map(joint => joint.name).join(",")}\n"
+}
+
 fn print_positions(figure: Figure, poses: [Pose]) {
+  claim if succeeds {
+    io.printed()
+      == positions_header(figure).bytes
+        + range_list(0, poses.size).flat_map(tick => positions_row(tick, poses.get(tick) else []))
+  }
+
+  header = positions_header(figure)
   io.with_stdout(add => {
-    add("tick,{figure.joints.map(joint => joint.name).join(",")}\n")
-    for tick, pose in poses {
-      var row = "{tick}"
-      for position in pose { row.add(",{position}") }
-      add("{row}\n")
-    }
+    add(header)
+    for tick, pose in poses { add(format_pose(tick, pose)) }
   }) catch e {
     fail Failure.write_failed("the positions are incomplete: {e}")
   }
 }
 
 fn decode(figure_file: cli.File, frames: cli.File) -> u8 {
+  // It prints where the commands in the file put each joint, on each of the file's ticks.
+  claim before print_positions(printed_for, poses) {
+    last figure.parse returned parsed
+      and printed_for == parsed
+      and last frames_file.parse returned read
+      and poses.size == read.size
+      and playback.follows(parsed, poses, read.map(bytes => playback.commands_in(bytes)))
+  }
+
+  claim if succeeds { print_positions returned _ }
+
   described = load(figure_file, text => figure.parse(text))
   traffic = load(frames, text => frames_file.parse(text))
   poses = playback.play(described, traffic) catch e {
