@@ -32,6 +32,11 @@ pub type Performance {
   pub readonly misses: List<Miss>,
 }
 
+// Returns the commands in one tick of a performance's traffic.
+pub fn commands_of(bytes: [u8]) -> List<Command> {
+  wire.decode(bytes) catch _ { panic("audited bytes decode") }
+}
+
 spec fn is_on_target(joint: Joint, position: Int, target: Int) -> Bool {
   position
     == if target < joint.min { joint.min } else if target > joint.max { joint.max } else { target }

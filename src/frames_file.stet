@@ -2,6 +2,7 @@
 import codec
 import ./audit { Performance }
 import ./figure { Figure, Name }
+import ./playback
 import ./wire { Address, Command, Setting }
 
 part proofs/frames_file
@@ -56,6 +57,7 @@ pub fn parse(text: Str) -> List<List<u8>> {
 }
 
 fn describe_settings(names: Map<Address, Name>, settings: [Setting]) -> Text {
+  proved require every setting in settings { names.has(setting.address) }
   claim is_one_line(result)
 
   settings
@@ -68,6 +70,7 @@ fn describe_settings(names: Map<Address, Name>, settings: [Setting]) -> Text {
 }
 
 fn describe(names: Map<Address, Name>, command: Command) -> Text {
+  proved require is_named(names, command)
   claim is_one_line(result)
 
   match command {
@@ -97,9 +100,10 @@ fn frames_in_hex(bytes: [u8]) -> Text {
 }
 
 fn format_line(names: Map<Address, Name>, tick: Size, bytes: [u8]) -> Text {
+  proved require every command in playback.commands_in(bytes) { is_named(names, command) }
   claim is_ended_line_for(result, tick, bytes)
 
-  commands = wire.decode(bytes) catch _ { panic("audited bytes decode") }
+  commands = audit.commands_of(bytes)
   frames = frames_in_hex(bytes)
   comment = commands.map(command => describe(names, command)).join("; ")
   proof line_reads_back(tick, frames, bytes, comment)
@@ -109,6 +113,8 @@ fn format_line(names: Map<Address, Name>, tick: Size, bytes: [u8]) -> Text {
 
 // Writes each frame as one word, with a comment that says what the tick's frames mean.
 pub fn write<E>(figure: Figure, performance: Performance, add: fn(Str) fails E) {
+  proved require every bytes in performance.traffic { playback.is_safe_tick(figure, bytes) }
+
   names = Map.of(figure.joints, joint => (joint.address, joint.name))
   for tick, bytes in performance.traffic { add(format_line(names, tick, bytes)) }
 }
@@ -116,6 +122,7 @@ pub fn write<E>(figure: Figure, performance: Performance, add: fn(Str) fails E) 
 // All that `write` writes is parsed as the same bytes, on the same ticks. Only proofs and tests use
 // it.
 pub fn reads_back(figure: Figure, performance: Performance) -> Bool {
+  proved require every bytes in performance.traffic { playback.is_safe_tick(figure, bytes) }
   claim succeeds and result
 
   var text = ""

@@ -41,6 +41,9 @@ fn refuse_to_overwrite(input: cli.File, out: cli.File) {
 }
 
 fn save_frames(figure: Figure, performance: Performance, out: cli.File) {
+  proved require every bytes in performance.traffic { playback.is_safe_tick(figure, bytes) }
+  claim never panics
+
   io.save_or_print(
     out.path(),
     add => frames_file.write(figure, performance, line => add(line)),
@@ -51,6 +54,7 @@ fn save_frames(figure: Figure, performance: Performance, out: cli.File) {
 
 fn print_report(figure: Figure, summary: Str, misses: [Miss]) {
   proved require report.are_possible(figure, misses)
+  claim never panics
   claim if succeeds { io.printed() == summary.bytes + report.rows(figure, misses) }
 
   io.with_stdout(add => {
@@ -62,6 +66,8 @@ fn print_report(figure: Figure, summary: Str, misses: [Miss]) {
 }
 
 fn pack(figure_file: cli.File, targets: cli.File, out: cli.File) -> u8 {
+  claim never panics
+
   // The frames, the report and the exit code all come from one packing of the show that was read.
   claim before planner.pack(packed) { last show.parse returned parsed and parsed == packed }
   claim planner.pack.calls.size <= 1 and print_report.calls.size <= 1
@@ -131,6 +137,8 @@ fn print_positions(figure: Figure, poses: [Pose]) {
 }
 
 fn decode(figure_file: cli.File, frames: cli.File) -> u8 {
+  claim never panics
+
   // It prints where the commands in the file put each joint, on each of the file's ticks.
   claim before print_positions(printed_for, poses) {
     last figure.parse returned parsed
@@ -160,6 +168,8 @@ fn run(command: Command) -> u8 {
 }
 
 fn main() -> u8 {
+  claim never panics
+
   command = cli.read<Command>("buspack") catch e { return cli.report(e) }
   run(command) catch failure {
     match failure {

@@ -101,39 +101,40 @@ fn Stretch.line(self, figure: Figure) -> Text {
   "  {ticks}: {names.join(", ")}\n"
 }
 
+// It's wide enough that no total over a show can overflow.
+type Total = i128
+
 data Usage {
-  ticks: Int,
-  total: Int,
-  escapes: Int,
-  busiest: Int,
-  writes: Int,
-  grouped: Int,
-  stages: Int,
-  triggers: Int,
+  ticks: Size = 0,
+  busiest: Size = 0,
+  total: Total = 0,
+  escapes: Total = 0,
+  writes: Total = 0,
+  grouped: Total = 0,
+  stages: Total = 0,
+  triggers: Total = 0,
 }
 
 fn Usage.of(traffic: [List<u8>]) -> Usage {
+  proved require every bytes in traffic { wire.decode(bytes) returns _ }
   claim result.measures(traffic)
 
-  var writes = 0, grouped = 0, stages = 0, triggers = 0, busiest = 0
+  var usage = Usage {}
   for tick, bytes in traffic {
-    invariant writes == frame_count(traffic[..tick], :individual)
-    invariant grouped == frame_count(traffic[..tick], :grouped)
-    invariant stages == frame_count(traffic[..tick], :staging)
-    invariant triggers == frame_count(traffic[..tick], :trigger)
-    invariant busiest == largest_size(traffic[..tick])
+    invariant usage.measures(traffic[..tick]) and usage.largest_total() <= tick * (1 << 48)
 
-    busiest = max(busiest, bytes.size)
-    commands = wire.decode(bytes) catch _ { panic("audited bytes decode") }
-    writes += commands.count(command => command is :write(_))
-    grouped += commands.count(command => command is :write_group(_))
-    stages += commands.count(command => command is :stage(_, _))
-    triggers += commands.count(command => command is :trigger(_))
+    commands = audit.commands_of(bytes)
+    usage.ticks += 1
+    usage.busiest = max(usage.busiest, bytes.size)
+    usage.total += bytes.size
+    usage.escapes += bytes.count(byte => byte == wire.escape_byte)
+    usage.writes += commands.count(command => command is :write(_))
+    usage.grouped += commands.count(command => command is :write_group(_))
+    usage.stages += commands.count(command => command is :stage(_, _))
+    usage.triggers += commands.count(command => command is :trigger(_))
   }
 
-  total = traffic.sum(bytes => bytes.size)
-  escapes = traffic.sum(bytes => bytes.count(byte => byte == wire.escape_byte))
-  Usage { ticks: traffic.size, total, escapes, busiest, writes, grouped, stages, triggers }
+  usage
 }
 
 fn Usage.text(self, budget: Size) -> Text {
@@ -213,8 +214,10 @@ pub spec fn is_summary(text: [u8], figure: Figure, performance: Performance) -> 
 }
 
 pub fn summary(figure: Figure, performance: Performance) -> Text {
+  proved require every bytes in performance.traffic { wire.decode(bytes) returns _ }
   proved require are_possible(figure, performance.misses) and are_in_order(performance.misses)
   claim is_summary(result, figure, performance)
+  claim never panics
 
   usage = Usage.of(performance.traffic)
   behind = stretches(figure, performance.misses)

@@ -130,3 +130,13 @@ spec fn is_file_for(text: [u8], traffic: [List<u8>]) -> Bool {
     and lines.size == traffic.size
     and every tick, bytes in traffic { is_line_for(lines[tick], tick, bytes) }
 }
+
+spec fn is_named(names: Map<Address, Name>, command: Command) -> Bool {
+  match command {
+    :write(setting) => names.has(setting.address)
+    :write_group(settings) | :stage(_, settings) => every setting in settings {
+      names.has(setting.address)
+    }
+    :trigger(_) => true
+  }
+}

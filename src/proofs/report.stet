@@ -32,6 +32,10 @@ spec fn Usage.measures(self, traffic: [List<u8>]) -> Bool {
     and @triggers == frame_count(traffic, :trigger)
 }
 
+spec fn Usage.largest_total(self) -> Int {
+  max(max(@total, @escapes), max(max(@writes, @grouped), max(@stages, @triggers)))
+}
+
 spec fn usage_text(usage: Usage, budget: Int) -> [u8] {
   "Ticks:  {usage.ticks}\nBytes:  {usage.total}, with {usage.escapes}".bytes
     + " for escapes. The busiest tick has {usage.busiest} of {budget}.\nFrames: {usage.writes}"
