@@ -54,6 +54,45 @@ test "pack saves frames that decode to the targets" with scenarios {
   })
 }
 
+// The columns are in the opposite order to the joints, and a target that stays the same is left
+// out.
+fn as_csv(wanted: show.Show) -> Text {
+  joints = wanted.figure.joints
+  var text = "tick,{joints.map(joint => joint.name).reversed().join(",")}\n"
+  for tick, row in wanted.targets {
+    text.add("{tick}")
+    for index, target in reverse row {
+      before = if tick == 0 { i32(joints[index].home) } else { wanted.targets[tick - 1][index] }
+      text.add(if target == before { "," } else { ",{target}" })
+    }
+
+    text.add("\n")
+  }
+
+  text
+}
+
+// This covers what lies on either side of the proofs: reading the inputs, and saving the file.
+test "the file and the report are those of the show in the inputs" (seed: u64, budget: u8)
+    with scenarios {
+  wanted = samples.drawn_show(seed, 20, budget, 30)
+  performance = planner.pack(wanted)
+  var frames = "", printed = report.summary(wanted.figure, performance)
+  frames_file.write(wanted.figure, performance, line => frames.add(line))
+  report.write_rows(wanted.figure, performance.misses, row => printed.add(row))
+
+  with_face(() => {
+    write_file("figure.json", json.encode(wanted.figure))
+    write_file("show.csv", as_csv(wanted))
+    expect run_command("pack figure.json show.csv -o frames") == CommandResult {
+      exit_code: if performance.misses.is_empty() { 0 } else { 1 },
+      stdout: printed,
+    }
+
+    expect read_file("frames") == frames
+  })
+}
+
 test "a missed tolerance exits with 1, and the frames are still saved" with scenarios {
   with_face(() => {
     write_file("far.csv", "tick,jaw\n0,1010\n")

@@ -49,6 +49,13 @@ test "the worst error goes first, but a joint that has waited goes before it" {
     == [[0, 900], [1, 900], [1, 0]]
 }
 
+test "a late joint whose target comes back loses its place in the queue" {
+  figure = Figure { bytes_per_tick: 6, joints: [joint("jaw", 1), joint("restless", 2)] }
+  show = Show { figure, targets: [[50, 900], [0, 0], [50, 900], [0, 0], [50, 900], [50, 0]] }
+  expect pack(show).poses.map(pose => pose[0]) == [0, 0, 0, 0, 0, 50]
+  expect missed(show) == [(0, 0), (2, 0), (4, 0), (5, 1)]
+}
+
 test "a bus with no room sends nothing, and an empty show needs nothing" {
   expect missed(face_show(0, [[9, 9, 99], [0, 0, 0]])) == [(0, 0), (0, 1), (0, 2)]
   expect pack(face_show(12, [])).traffic.is_empty()
