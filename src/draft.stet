@@ -207,7 +207,6 @@ fn Draft.finish(self) -> Choice {
 
   var changes = List.filled(@frames.size, List<Change>())
   for done, placed in @placements {
-    invariant changes.size == @frames.size
     invariant every frame in 0..@frames.size {
       changes[frame] == changes_in(@placements[..done], frame)
     }

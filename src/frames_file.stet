@@ -29,7 +29,6 @@ fn parse_line(line: Str, tick: Size) -> List<u8>? {
     if is_content_for(line, tick, sent) { result == sent }
   }
 
-  proof tick_is_digits(tick)
   (number, frames) = line.cut(':')
   if number.trim().parse_digits(10) != tick { return none }
   parse_frames(try frames)
@@ -87,8 +86,8 @@ fn frames_in_hex(bytes: [u8]) -> Text {
 
   var text = "", start = 0
   for index, byte in bytes {
+    // The text has each frame before the one that starts at `start`.
     invariant 0 <= start <= index and is_hex_for(text, bytes[..start])
-    invariant start == index or bytes[index - 1] != wire.end_byte
 
     if byte != wire.end_byte { continue }
     proof one_more_frame(text, bytes[..start], bytes[start..index + 1])

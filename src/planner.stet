@@ -97,12 +97,9 @@ fn Schedule.release(
 fn mark_triggered(edit free_from: List<Size>, stages: [Stage], tick: Size) {
   claim are_marked(old free_from, free_from, stages, tick)
 
-  for done, stage in stages {
-    invariant are_marked(old free_from, free_from, stages[..done], tick)
-
+  for stage in stages {
     spec before = free_from
     for marked, change in stage.changes {
-      invariant free_from.size == before.size
       invariant every index, first in free_from {
         first == if has_joint(stage.changes[..marked], index) { tick } else { before[index] }
       }
@@ -142,7 +139,6 @@ fn Schedule.add_tick(
   openings = room.openings
   proof carried_moves(figure, targets, choice, moves)
   for done, stage in choice.stages {
-    invariant @is_sound(figure) and @ticks.size == old @ticks.size
     invariant @holds(figure, targets, choice.stages[..done])
     invariant keeps_the_past(figure, (old self).commands(), @commands())
     invariant every left in done..choice.stages.size {
@@ -166,7 +162,6 @@ fn Schedule.plan_tick(edit self, edit backlog: Backlog, figure: Figure, targets:
   moves = backlog.moves(figure, @ticks.size, targets)
   sent = @add_tick(moves, proof_only(figure), proof_only(targets))
   for done, index in sent {
-    invariant backlog.suits(figure)
     invariant every at, joint in figure.joints {
       is_sent = any earlier in sent[..done] { has_joint(moves[earlier].changes, at) }
       backlog.pose[at] == if is_sent { joint.nearest(targets[at]) } else { (old backlog.pose)[at] }
@@ -210,6 +205,8 @@ fn planned_traffic(show: Show) -> List<List<u8>> {
 
   ticks = plan(show)
   traffic = ticks.map(commands => wire.encode(commands))
+
+  // The bytes decode to the plan, so what holds of the plan holds of them.
   prove traffic.map(bytes => playback.commands_in(bytes)) == ticks
   traffic
 }

@@ -126,14 +126,8 @@ fn Controllers.obey(edit self, figure: Figure, command: Command) {
 
       @pose[@accept(figure, setting)] = setting.position
     }
-    :stage(cue, settings) => for done, setting in settings {
+    :stage(cue, settings) => for setting in settings {
       invariant @suit(figure)
-      invariant every index, joint in figure.joints {
-        match position_for(joint.address, settings[..done]) {
-          some(position) => @staged[index] == Staged { cue, position }
-          none => @staged[index] == (old @staged)[index]
-        }
-      }
 
       @staged[@accept(figure, setting)] = Staged { cue, position: setting.position }
     }
@@ -158,7 +152,6 @@ fn Controllers.receive(edit self, figure: Figure, bytes: [u8]) {
   if bytes.size > figure.bytes_per_tick { fail Problem.over_budget(bytes.size) }
   commands = wire.decode(bytes) catch damage { fail Problem.damaged(damage) }
   for done, command in commands {
-    invariant @suit(figure)
     invariant every index, joint in figure.joints {
       @at(index) == (old self).at(index).after_all(joint.address, commands[..done])
     }

@@ -200,8 +200,6 @@ pub fn decode(bytes: [u8]) -> List<Command> {
 
 pub proof fn commands_read_back(commands: List<Command>) {
   claim if encode(commands) returns bytes { decode(bytes) == commands }
-
-  if encode(commands) returns _ { frames_carry(commands) }
 }
 
 pub fn Command.settings(self) -> List<Setting> {

@@ -106,13 +106,8 @@ proof fn carried_moves(figure: Figure, targets: [Target], choice: Choice, moves:
       == any sent in choice.sent { has_joint(moves[sent].changes, index) }
   }
 
-  prove every change in choice.writes { choice.has(change) }
   prove every stage in choice.stages {
     every change in stage.changes { choice.has(change) }
-  }
-
-  prove every sent in choice.sent {
-    every change in moves[sent].changes { choice.has(change) }
   }
 }
 
@@ -260,8 +255,6 @@ proof fn releasing_settles(
     every count in 0..=tick {
       after_ticks(joint, after, count) == after_ticks(joint, before, count)
     }
-  } by {
-    the_past_stays(joint, before, commands)
   }
 
   prove every joint in figure.joints {

@@ -153,9 +153,3 @@ proof fn staging_moves_nothing(
     staging_up_to(joint, before, after, earlier, cue, settings, count)
   }
 }
-
-proof fn the_past_stays(joint: Joint, ticks: [List<Command>], next: List<Command>) {
-  claim every count in 0..=ticks.size {
-    after_ticks(joint, ticks + [next], count) == after_ticks(joint, ticks, count)
-  }
-}
