@@ -10,6 +10,9 @@
   limit, and the error is still measured from the target that the workshop wrote.
 - **Can anything be sent before the show?** No. The figure is at its home positions before tick 0,
   so a show that opens with a large move needs a few still ticks first.
+- **Should a joint that missed a short gesture go first next time?** Here it doesn't. Its wait ends
+  when its target comes back within tolerance. So on a full bus, a fluttering jaw or a quick blink
+  can be dropped every time, though each miss is reported.
 
 ## Rules that must always hold
 1. No tick sends more bytes than its budget, counting every escape, checksum and end byte.

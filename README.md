@@ -66,22 +66,41 @@ staged in bytes that the 255 ticks before it left unused. What still doesn't fit
 longest wait goes first. This is a greedy plan, so a miss doesn't show that no plan could avoid it.
 
 ## What's proved, checked and tested
-**Proved:**
-- Any commands that are encoded decode to the same commands.
-- The list of misses has every joint and tick whose decoded position is out of tolerance, once each,
-  with its exact error, and nothing else.
-
-**Checked on every run.** The planner itself isn't proved. `pack` plays its own bytes back before it
-saves them, and would stop with a panic if one of these rules were broken. It's proved that bytes
-which pass that check keep them:
-- No tick is over its budget.
+**Proved of every show that `pack` accepts:**
+- Planning ends, and gives frames for every tick.
+- No tick is over its budget, counting every escape, checksum and end byte.
 - No command, even a staged one, is beyond its joint's limits.
 - A joint only moves to that tick's target, or the limit nearest to it, and when it does, every
   joint of its group is at its target or nearest limit too.
+- The commands decode to themselves, and the frames' text reads back as the same bytes on the same
+  ticks.
+- The printed report has a row for every joint and tick that's out of tolerance, once each, with its
+  exact error, and for nothing else. The cause is `limit` exactly when the joint's limits allow no
+  closer position.
+- The printed stretches are exactly the runs of ticks with a `bus` miss, each with the joints that
+  had one. The counts of ticks, bytes, escapes and frames are exact too.
+- The report is printed only after the frames have been saved, and both come from the same plan.
 
-**Only tested:** that playback treats writes, stages and triggers as the table says (against a
-separate model); that the planner passes its check, uses the bus well and leaves no joint behind;
-that damaged frames are refused; and reading and writing the files and the report's text.
+**Also proved:** the positions that the report judges, and those that `decode` prints, are where
+writes, stages and triggers put the joints by the table above, which
+[controller.stet](src/controller.stet) restates. No input makes either command panic, though a large
+enough one can use up the memory.
+
+**Only tested:**
+- That the planner uses the bus well. One that sent nothing, and reported every miss, would keep all
+  the rules above. So [lifelike.tests](src/lifelike.tests) packs smooth moves for 37 joints on five
+  budgets, and fails if the misses grow by more than about 5%, in number or in size.
+- That no joint is left behind. On 12 bytes a tick or more, no joint in a drawn figure of up to 240
+  is late for more ticks in a row than the figure has joints and groups.
+- That the frames' bytes and checksums are the ones described above, and that damaged frames are
+  refused. The proofs only show that this program's encoder and decoder agree.
+- Reading the figure, the targets, and a frames file that was edited by hand. The proofs start from
+  whatever those were read as.
+- Getting the frames' text into the file, whole or not at all, and the comments in it.
+- The header of `decode`'s CSV, the error messages and their exit codes.
+
+**Checked on every run:** `pack` plays its own bytes back before it saves them, and checks the
+budget, the limits and the groups again. That check is proved never to fail.
 
 An hour's show at 50 ticks a second, for 240 joints, packs in about 3 seconds and 430 MB. With a
 budget so small that nearly everything is missed, it takes about 18 seconds and 1.3 GB.
