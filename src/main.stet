@@ -42,6 +42,7 @@ fn refuse_to_overwrite(input: cli.File, out: cli.File) {
 
 fn save_frames(figure: Figure, performance: Performance, out: cli.File) {
   proved require every bytes in performance.traffic { playback.is_safe_tick(figure, bytes) }
+  claim if succeeds { io.save_or_print returned _ }
   claim never panics
 
   io.save_or_print(
