@@ -49,11 +49,21 @@ test "the worst error goes first, but a joint that has waited goes before it" {
     == [[0, 900], [1, 900], [1, 0]]
 }
 
-test "a late joint whose target comes back loses its place in the queue" {
+test "a joint that missed a short gesture goes first next time" {
   figure = Figure { bytes_per_tick: 6, joints: [joint("jaw", 1), joint("restless", 2)] }
-  show = Show { figure, targets: [[50, 900], [0, 0], [50, 900], [0, 0], [50, 900], [50, 0]] }
-  expect pack(show).poses.map(pose => pose[0]) == [0, 0, 0, 0, 0, 50]
-  expect missed(show) == [(0, 0), (2, 0), (4, 0), (5, 1)]
+  show = Show { figure, targets: [[50, 900], [0, 0], [50, 900]] }
+  expect pack(show).poses == [[0, 900], [0, 0], [50, 0]]
+}
+
+test "the eyelids still blink while other joints fill the bus" {
+  lids = [joint("left", 20, group: "lids"), joint("right", 21, group: "lids")]
+  others = List.filled_by(15, index => joint("j{index}", Address(index)))
+  targets = List.filled_by(200, tick => {
+    List.filled(15, Target(300 + tick)) + List.filled(2, if tick % 50 < 47 { i32(0) } else { 800 })
+  })
+
+  show = Show { figure: Figure { bytes_per_tick: 13, joints: others + lids }, targets }
+  expect pack(show).poses.any(pose => pose[15..] == [800, 800])
 }
 
 test "a bus with no room sends nothing, and an empty show needs nothing" {
