@@ -112,6 +112,12 @@ fn Model.obey(edit self, joints: [Joint], body: [Int]) {
 
 fn reachable(joint: Joint, target: Target) -> Int { min(max(Int(target), joint.min), joint.max) }
 
+// Returns the indexes of a joint and of the others in its group.
+fn group_of(joints: [Joint], index: Int) -> List<Int> {
+  group = joints[index].group else return [index]
+  List.filled_by(joints.size, other => other).filter(other => joints[other].group == group)
+}
+
 fn check_rules(show: Show) {
   joints = show.figure.joints
   packed = planner.pack(show)
@@ -131,10 +137,8 @@ fn check_rules(show: Show) {
       error = model.positions[index] - targets[index]
       if error.abs() > joint.tolerance { misses.push((tick, index, error)) }
       if model.positions[index] == before[index] { continue }
-      for other in 0..joints.size {
-        if other == index or (joint.group is not none and joints[other].group == joint.group) {
-          expect model.positions[other] == reachable(joints[other], targets[other])
-        }
+      for other in group_of(joints, index) {
+        expect model.positions[other] == reachable(joints[other], targets[other])
       }
     }
   }
@@ -164,26 +168,36 @@ test "a long show keeps the rules on each budget" {
   check_rules(make_show(parts, each(0..=30), steps))
 }
 
+// The size of a grouped write with everything escaped.
+fn largest_write(joints: Int) -> Int { 4 + 6 * joints }
+
 test "a bus with room for everything is never behind" (parts: Parts, steps: Steps) {
-  show = make_show(parts, 4 + 6 * parts.size, steps)
+  show = make_show(parts, largest_write(parts.size), steps)
   expect planner.pack(show).misses.all(miss => {
     miss.commanded == reachable(show.figure.joints[miss.joint], miss.target)
   })
 }
 
-// Returns the most ticks in a row for which a joint was out of tolerance, and could have been
-// closer.
+// Returns the most ticks on which a joint was out of tolerance, and could have been closer, without
+// it or its group moving. For a group that may be too large for one tick, they have to be in a row.
 fn longest_wait(show: Show) -> Int {
+  joints = show.figure.joints
   poses = planner.pack(show).poses
   var longest = 0
-  for index, joint in show.figure.joints {
+  for index, joint in joints {
+    group = group_of(joints, index)
+    may_not_fit = largest_write(group.size) > show.figure.bytes_per_tick
     var waited = 0
     for tick, targets in show.targets {
       position = poses[tick][index]
       is_late = position != reachable(joint, targets[index])
         and (Int(position) - targets[index]).abs() > joint.tolerance
-      waited = if is_late { waited + 1 } else { 0 }
-      longest = max(longest, waited)
+      if is_late {
+        waited += 1
+        longest = max(longest, waited)
+      } else if waited > 0 {
+        if may_not_fit or group.any(at => poses[tick][at] != poses[tick - 1][at]) { waited = 0 }
+      }
     }
   }
 
@@ -207,6 +221,21 @@ test "on 12 bytes or more, no joint waits longer than one turn for each of the o
 // The show is long enough for a joint that was left behind to be well over the limit.
 test "nor does it in a figure of any size or shape" (seed: u64, count: JointCount, extra: Budget) {
   show = samples.drawn_show(seed, count, 12 + extra, 2 * count + 40)
+  expect longest_wait(show) <= one_turn_each(show.figure)
+}
+
+// Each joint leaves its home for a few ticks at a time, over and over, to a rhythm of its own.
+test "nor does it when its gestures are short" (seed: u64, parts: Parts, extra: Budget) {
+  var rng = random.new(seed), show = make_show(parts, 12 + extra, List.filled(100, Step.wait))
+  for index in 0..parts.size {
+    period = [2, 2, 3, 4, 7][rng.below(5)]
+    (start, length) = (rng.below(period), 1 + rng.below(period - 1))
+    spot = Spot.all[rng.below(7)]
+    for tick in 0..100 {
+      if (start + tick) % period < length { show.targets[tick][index] = spot.target }
+    }
+  }
+
   expect longest_wait(show) <= one_turn_each(show.figure)
 }
 
