@@ -10,9 +10,6 @@
   limit, and the error is still measured from the target that the workshop wrote.
 - **Can anything be sent before the show?** No. The figure is at its home positions before tick 0,
   so a show that opens with a large move needs a few still ticks first.
-- **Should a joint that missed a short gesture go first next time?** Here it doesn't. Its wait ends
-  when its target comes back within tolerance. So on a full bus, a fluttering jaw or a quick blink
-  can be dropped every time, though each miss is reported.
 
 ## Rules that must always hold
 1. No tick sends more bytes than its budget, counting every escape, checksum and end byte.
@@ -22,10 +19,13 @@
 5. Every missed tolerance is listed once, with its joint, tick and exact error, and nothing else is.
 6. The frames decode to the commands that were packed.
 7. A busy bus makes a joint late, but never leaves it behind for good. This takes 12 bytes a tick or
-   more, which is the size of a staging frame for one joint with everything escaped.
+   more, which is the size of a staging frame for one joint with everything escaped. A group that's
+   too large for one tick also needs a gesture that lasts until it has had its turn and been staged.
 
 ## Other rules
 - A smaller budget is accepted, even 0. A move that could never fit is passed over and reported.
+- A joint or group that misses a gesture keeps its place in the queue for its next one, unless the
+  move that it missed was too large for one tick.
 - Among moves that have waited equally long, the one furthest beyond its tolerance goes first.
 - A late move goes to the targets of the tick on which it arrives. The ones in between are dropped.
 - A group that's too large for one tick and couldn't be staged in time holds up the moves behind it,

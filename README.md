@@ -91,7 +91,8 @@ enough one can use up the memory.
   the rules above. So [lifelike.tests](src/lifelike.tests) packs smooth moves for 37 joints on five
   budgets, and fails if the misses grow by more than about 5%, in number or in size.
 - That no joint is left behind. On 12 bytes a tick or more, no joint in a drawn figure of up to 240
-  is late for more ticks in a row than the figure has joints and groups.
+  is late for more ticks than the figure has joints and groups before it moves, however short its
+  gestures are. For a group that may be too large for one tick, only ticks in a row are counted.
 - That the frames' bytes and checksums are the ones described above, and that damaged frames are
   refused. The proofs only show that this program's encoder and decoder agree.
 - Reading the figure, the targets, and a frames file that was edited by hand. The proofs start from

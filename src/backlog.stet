@@ -2,7 +2,7 @@
 import ./figure { Figure }
 import ./playback { Pose }
 import ./show { Target }
-import ./wire { Position, Setting }
+import ./wire { Meter, Position, Setting }
 
 // `joint` is an index into the figure's joints.
 pub data Change { joint: Size, setting: Setting }
@@ -24,6 +24,12 @@ pub data Move {
   excess: Int,       // how far the worst of those is beyond its tolerance
 }
 
+pub fn Move.fits_one_tick(self, budget: Size) -> Bool {
+  var meter = Meter.for_write()
+  for change in @changes { meter = meter.plus(change.setting) }
+  meter.size <= budget
+}
+
 // The move leaves out no joint of its group, except those that are already in place.
 pub spec fn Move.is_whole(self, figure: Figure, pose: [Position], targets: [Target]) -> Bool {
   every change in @changes {
@@ -35,8 +41,19 @@ pub spec fn Move.is_whole(self, figure: Figure, pose: [Position], targets: [Targ
   }
 }
 
-// A group, or a joint that's in none. `due` is the tick since which it has needed to move.
-data Unit { joints: List<Size>, due: Size? = none }
+// A group, or a joint that's in none. `due` is the tick on which it joined the queue.
+data Unit { joints: List<Size>, due: Size? = none, is_too_large: Bool = false }
+
+// A unit keeps its place when its target comes back, or a short gesture would never get a turn. But
+// a move that's too large for one tick gives it up, or it would hold up the bus for every gesture.
+fn Unit.update_place(edit self, needed: Move?, budget: Size) {
+  if needed is some(move) {
+    @due = move.due
+    @is_too_large = not move.fits_one_tick(budget)
+  } else if @is_too_large {
+    @due = none
+  }
+}
 
 pub type Backlog { units: List<Unit>, pub readonly pose: Pose }
 
@@ -132,7 +149,7 @@ pub fn Backlog.moves(edit self, figure: Figure, tick: Size, targets: [Target]) -
   var moves = List<Move>()
   for unit in 0..@units.size {
     move = @needed_move(figure, unit, tick, targets)
-    @units[unit].due = move?.due
+    @units[unit].update_place(move, figure.bytes_per_tick)
     if move is some(needed) { moves.push(needed) }
   }
 

@@ -36,12 +36,6 @@ pub spec fn Room.is_free(self, joint: Size, opening: Size) -> Bool {
     and @free_from[joint] <= @openings[opening].tick
 }
 
-fn Room.could_write(self, move: Move) -> Bool {
-  var meter = Meter.for_write()
-  for change in move.changes { meter = meter.plus(change.setting) }
-  meter.size <= @budget
-}
-
 // Whether the move could be staged, if enough earlier ticks were idle.
 fn Room.could_stage(self, move: Move) -> Bool {
   meter = Meter.for_stage(@cue())
@@ -183,7 +177,7 @@ fn Draft.fill(edit self, room: Room, moves: [Move]) {
   for index, move in moves {
     if @add(room, move) {
       @sent.push(index)
-    } else if room.could_stage(move) and not room.could_write(move) {
+    } else if room.could_stage(move) and not move.fits_one_tick(room.budget) {
       return
     }
   }
@@ -194,7 +188,7 @@ fn Draft.merit(self, room: Room, moves: [Move]) -> (Bool, Int) {
   proved require @carries(moves) and room.knows(moves)
 
   oldest = moves.find_where(move => {
-    move.due < room.tick and (room.could_write(move) or room.could_stage(move))
+    move.due < room.tick and (move.fits_one_tick(room.budget) or room.could_stage(move))
   })
 
   (oldest is some(index) and @sent.has(index), @sent.sum(index => moves[index].late_joints))

@@ -158,6 +158,16 @@ test "a group that could never be sent doesn't hold up the rest" {
   expect missed(chatter_show(2, each(5, 6, 7), 8)).all(((_, index)) => index != 2)
 }
 
+test "a large group whose gestures are too short to stage doesn't take over the queue" {
+  var figure = hand(20, 12)
+  figure.joints.push(joint("jaw", 239))
+  targets = List.filled_by(6, tick => {
+    if tick % 2 == 0 { List.filled(20, i32(50)) + [i32(900)] } else { List.filled(21, i32(0)) }
+  })
+
+  expect pack(Show { figure, targets }).poses.map(pose => pose[20]) == [900, 0, 900, 0, 900, 0]
+}
+
 test "a joint that has waited isn't passed over again for a larger batch" {
   // The arm can't be staged and needs the whole tick, which could trigger the larger hand instead.
   var figure = hand(6, 15)
