@@ -43,6 +43,14 @@ test "decode says where its input is wrong, and prints no positions" with scenar
   })
 }
 
+test "decode refuses lines that end in a lone CR" with scenarios {
+  with_face(() => {
+    write_file("frames", "0: f2090101f4ee7e  # stage\r1:\r2: f309c37e  # trigger\r")
+    decoded = run_command("decode face.json frames")
+    expect (decoded.exit_code, decoded.stdout) == (2, "")
+  })
+}
+
 test "pack saves frames that decode to the targets" with scenarios {
   with_face(() => {
     packed = run_command("pack face.json nod.csv --out frames")
