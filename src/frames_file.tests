@@ -10,6 +10,34 @@ test "a lost line or a wrong digit is refused" {
   expect parse(each("0", "0: 7", "0: 7g", "x: 7e", "7e")) fails BadLine { line: 1, tick: 0 }
 }
 
+table LineEnd | bytes: Str {
+  lf          | "\n"
+  crlf        | "\r\n"
+  cr          | "\r"
+}
+
+data Line { has_tick: Bool, frames: List<u8>, has_comment: Bool, end: LineEnd }
+
+test "however its lines end, a file is read whole or refused" (lines: List<Line>) {
+  var text = "", traffic = List<List<u8>>()
+  for line in lines {
+    if line.has_tick {
+      text.add("{traffic.size}: {codec.hex(line.frames)}")
+      traffic.push(line.frames)
+    }
+
+    if line.has_comment { text.add(" # a note") }
+    text.add(line.end.bytes)
+  }
+
+  parsed = parse(text) catch _ {
+    expect lines.any(line => line.end is :cr)
+    return
+  }
+
+  expect parsed == traffic
+}
+
 test "a line shows each frame and its meaning, and reads back" {
   names = Map.of_pairs([(Address(1), Name("jaw")), (Address(2), Name("lid"))])
   jaw = Setting { address: 1, position: 500 }
