@@ -47,7 +47,8 @@ of `joints`, each with:
 0, 1, 2 and so on, and the others are named for joints. An empty cell keeps the joint's last target,
 and a joint with no column stays at home.
 
-**The frames** have a line for each tick, with each frame in hex. `#` starts a comment.
+**The frames** have a line for each tick, with each frame in hex. `#` starts a comment. Here and in
+the targets, lines end in LF or CRLF.
 
 ## The bus
 A frame is a body, a CRC-8 of the body (polynomial `07`, starting from `ff`), and the end byte `7e`.

@@ -13,6 +13,14 @@ pub BadLine is Shown {
   fn text(self) -> LogLine { "line {@line}: expected \"{@tick}:\" and then frames in hex" }
 }
 
+pub data LoneReturn { line: Size }
+
+pub LoneReturn is Shown {
+  fn text(self) -> LogLine {
+    "line {@line}: a line has to end in LF or CRLF, and not in CR"
+  }
+}
+
 fn parse_frames(text: Str) -> List<u8>? {
   claim every sent: List<u8> {
     if is_hex_for(text, sent) { result == sent }
@@ -46,6 +54,8 @@ pub fn parse(text: Str) -> List<List<u8>> {
       if is_file_for(text, sent) { index <= sent.size and traffic == sent[..index] }
     }
 
+    // A comment would run on past a lone CR, and hide the ticks after it.
+    if line.trim_end().has('\r') { fail LoneReturn { line: index + 1 } }
     (content, _) = line.cut('#')
     if content.is_blank() { continue }
     tick = traffic.size

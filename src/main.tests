@@ -46,8 +46,8 @@ test "decode says where its input is wrong, and prints no positions" with scenar
 test "decode refuses lines that end in a lone CR" with scenarios {
   with_face(() => {
     write_file("frames", "0: f2090101f4ee7e  # stage\r1:\r2: f309c37e  # trigger\r")
-    decoded = run_command("decode face.json frames")
-    expect (decoded.exit_code, decoded.stdout) == (2, "")
+    expect run_command("decode face.json frames")
+      == refused("frames: line 1: a line has to end in LF or CRLF, and not in CR")
   })
 }
 
