@@ -80,7 +80,8 @@ longest wait goes first. This is a greedy plan, so a miss doesn't show that no p
   closer position.
 - The printed stretches are exactly the runs of ticks with a `bus` miss, each with the joints that
   had one. The counts of ticks, bytes, escapes and frames are exact too.
-- The report is printed only after the frames have been saved, and both come from the same plan.
+- The report is printed only after the frames have been saved, and both come from the same plan,
+  which is for the figure and the targets that were read.
 
 **Also proved:** the positions that the report judges, and those that `decode` prints, are where
 writes, stages and triggers put the joints by the table above, which
@@ -99,6 +100,8 @@ enough one can use up the memory.
 - Reading the figure, the targets, and a frames file that was edited by hand. The proofs start from
   whatever those were read as.
 - Getting the frames' text into the file, whole or not at all, and the comments in it.
+- That an input is never overwritten. It's proved only that `--out` is checked against both inputs
+  before anything is saved.
 - The header of `decode`'s CSV, the error messages and their exit codes.
 
 **Checked on every run:** `pack` plays its own bytes back before it saves them, and checks the

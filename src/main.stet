@@ -31,6 +31,8 @@ fn load<T: Owned, E: Shown>(file: cli.File, parse: fn(Str) -> T fails E) -> T {
 }
 
 fn refuse_to_overwrite(input: cli.File, out: cli.File) {
+  claim if succeeds { io.is_same_file returned false }
+
   is_same = io.is_same_file(input.path(), out.path()) catch e {
     fail Failure.write_failed(e.unquoted())
   }
@@ -71,6 +73,7 @@ fn pack(figure_file: cli.File, targets: cli.File, out: cli.File) -> u8 {
 
   // The frames, the report and the exit code all come from one packing of the show that was read.
   claim before planner.pack(packed) { last show.parse returned parsed and parsed == packed }
+  claim before planner.pack(packed) { last figure.parse returned read and read == packed.figure }
   claim planner.pack.calls.size <= 1 and print_report.calls.size <= 1
   claim before save_frames(saved_for, saved, _) {
     last planner.pack(packed) returned performance
@@ -93,6 +96,13 @@ fn pack(figure_file: cli.File, targets: cli.File, out: cli.File) -> u8 {
   }
 
   claim never uses Stdout except [save_frames, print_report]
+
+  // The frames go to --out, and only once it's known to be neither input.
+  claim before save_frames(_, _, file) {
+    file == out
+      and refuse_to_overwrite(input: figure_file, out: out) returned _
+      and refuse_to_overwrite(input: targets, out: out) returned _
+  }
 
   described = load(figure_file, text => figure.parse(text))
   wanted = load(targets, text => show.parse(described, text))
