@@ -71,8 +71,8 @@ longest wait goes first. This is a greedy plan, so a miss doesn't show that no p
 - Planning ends, and gives frames for every tick.
 - No tick is over its budget, counting every escape, checksum and end byte.
 - No command, even a staged one, is beyond its joint's limits.
-- A joint only moves to that tick's target, or the limit nearest to it, and when it does, every
-  joint of its group is at its target or nearest limit too.
+- A joint ends each tick where it was, or at that tick's target or the limit nearest to it. If it
+  has moved, every joint of its group is at its target or nearest limit too.
 - The commands decode to themselves, and the frames' text reads back as the same bytes on the same
   ticks.
 - The printed report has a row for every joint and tick that's out of tolerance, once each, with its
@@ -95,6 +95,7 @@ enough one can use up the memory.
 - That no joint is left behind. On 12 bytes a tick or more, no joint in a drawn figure of up to 240
   is late for more ticks than the figure has joints and groups before it moves, however short its
   gestures are. For a group that may be too large for one tick, only ticks in a row are counted.
+- That no frame sends a joint somewhere else in the middle of a tick.
 - That the frames' bytes and checksums are the ones described above, and that damaged frames are
   refused. The proofs only show that this program's encoder and decoder agree.
 - Reading the figure, the targets, and a frames file that was edited by hand. The proofs start from

@@ -130,7 +130,15 @@ fn check_rules(show: Show) {
   for tick, targets in show.targets {
     expect packed.traffic[tick].size <= show.figure.bytes_per_tick
     before = copy model.positions
-    for body in bodies(packed.traffic[tick]) { model.obey(joints, body) }
+    for body in bodies(packed.traffic[tick]) {
+      // The claims only look at the end of a tick, so they'd allow a twitch within one.
+      earlier = copy model.positions
+      model.obey(joints, body)
+      for index, position in model.positions {
+        expect position == earlier[index] or position == reachable(joints[index], targets[index])
+      }
+    }
+
     expect packed.poses[tick].map(position => Int(position)) == model.positions
 
     for index, joint in joints {
