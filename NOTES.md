@@ -10,6 +10,16 @@
   limit, and the error is still measured from the target that the workshop wrote.
 - **Can anything be sent before the show?** No. The figure is at its home positions before tick 0,
   so a show that opens with a large move needs a few still ticks first.
+- **Should the bus wait for a large group whose gesture is too short to stage?** Here it does, since
+  the planner doesn't look ahead. If five fingers twitch for one tick on a busy bus of 12 bytes,
+  that tick can go out empty, and the other joints miss too. Such a gesture can be dropped every
+  time. The alternatives are to skip it at once, or to make others late beforehand to stage it.
+- **Should a budget under 12 bytes be refused?** Here it isn't. But on 7 or 8 bytes, a very large
+  group may fit with only some cues. It then holds up the others on those ticks, and may never move.
+- **Should a group of one joint be refused?** Here it isn't, so if one eyelid's group is misspelled,
+  the two can move apart without a warning.
+- **Should the part of an error that's beyond a limit count in the queue?** Here it does, so a joint
+  that's one step from its limit can go before one that the bus could have put on its target.
 
 ## Rules that must always hold
 1. No tick sends more bytes than its budget, counting every escape, checksum and end byte.
