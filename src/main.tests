@@ -148,3 +148,88 @@ test "frames that are being saved are never read in part" with scenarios {
     check_concurrent("pack face.json nod.csv -o frames", other)
   })
 }
+
+// A jaw, a neck and a group of five fingers, on a bus of 12 bytes a tick.
+fn pack_hand(rows: [Str]) -> CommandResult {
+  fingers = List.filled_by(5, index => samples.joint("f{index}", u8(10 + index), group: "hand"))
+  joints = [samples.joint("jaw", 1), samples.joint("neck", 2)] + fingers
+  write_file("figure.json", json.encode(Figure { bytes_per_tick: 12, joints }))
+  write_file("show.csv", "tick,jaw,neck,f0,f1,f2,f3,f4\n{rows.join("\n")}\n")
+  run_command("pack figure.json show.csv --out frames")
+}
+
+const miss_header = "  tick  joint     target  commanded      error  tolerance  cause\n"
+
+fn finger_misses(tick: Int) -> Text {
+  List
+    .filled_by(5, index => {
+      "     {tick}  f{index}           900          0       -900          0  bus\n"
+    })
+    .join("")
+}
+
+test "nobody waits for a twitch that's too short to stage" with scenarios {
+  with_face(() => {
+    packed =
+      pack_hand(["0,100,200,0,0,0,0,0", "1,200,300,900,900,900,900,900", "2,300,400,0,0,0,0,0"])
+    expect packed == CommandResult {
+      exit_code: 1,
+      stdout: "Ticks:  3\nBytes:  27, with 0 for escapes. The busiest tick has 9 of 12.\n"
+        + "Frames: 0 individual, 3 grouped, 0 staging, 0 trigger\n\n"
+        + "The bus fell behind:\n  tick 1: f0, f1, f2, f3, f4\n\n"
+        + "Missed tolerances: 5\n{miss_header}{finger_misses(1)}",
+    }
+
+    expect run_command("decode figure.json frames") == CommandResult {
+      stdout: "tick,jaw,neck,f0,f1,f2,f3,f4\n"
+        + "0,100,200,0,0,0,0,0\n1,200,300,0,0,0,0,0\n2,300,400,0,0,0,0,0\n",
+    }
+  })
+}
+
+test "nobody waits for a group that the end of the show would cut off" with scenarios {
+  with_face(() => {
+    packed = pack_hand(["0,100,200,0,0,0,0,0", "1,200,300,900,900,900,900,900", "2,300,400,,,,,"])
+    expect packed == CommandResult {
+      exit_code: 1,
+      stdout: "Ticks:  3\nBytes:  27, with 0 for escapes. The busiest tick has 9 of 12.\n"
+        + "Frames: 0 individual, 3 grouped, 0 staging, 0 trigger\n\n"
+        + "The bus fell behind:\n  ticks 1-2: f0, f1, f2, f3, f4\n\n"
+        + "Missed tolerances: 10\n{miss_header}{finger_misses(1)}{finger_misses(2)}",
+    }
+  })
+}
+
+test "the bus waits for a group that arrives on its gesture's last tick" with scenarios {
+  with_face(() => {
+    packed = pack_hand([
+      "0,100,200,0,0,0,0,0", "1,200,300,900,900,900,900,900", "2,300,400,,,,,", "3,400,500,,,,,",
+    ])
+    expect packed == CommandResult {
+      exit_code: 1,
+      stdout: "Ticks:  4\nBytes:  38, with 0 for escapes. The busiest tick has 10 of 12.\n"
+        + "Frames: 1 individual, 1 grouped, 2 staging, 1 trigger\n\n"
+        + "The bus fell behind:\n  ticks 1-3: jaw, neck, f0, f1, f2, f3, f4\n\n"
+        + "Missed tolerances: 16\n{miss_header}"
+        + "     1  jaw          200        100       -100          0  bus\n"
+        + "     1  neck         300        200       -100          0  bus\n"
+        + finger_misses(1)
+        + "     2  jaw          300        100       -200          0  bus\n"
+        + "     2  neck         400        200       -200          0  bus\n"
+        + finger_misses(2)
+        + "     3  jaw          400        100       -300          0  bus\n"
+        + "     3  neck         500        200       -300          0  bus\n",
+    }
+  })
+}
+
+test "a twitch is made if the ticks before it were quiet" with scenarios {
+  with_face(() => {
+    packed = pack_hand(["0,0,0,0,0,0,0,0", "1,,,,,,,", "2,,,,,,,", "3,100,0,900,900,900,900,900"])
+    expect packed == CommandResult {
+      stdout: "Ticks:  4\nBytes:  34, with 0 for escapes. The busiest tick has 10 of 12.\n"
+        + "Frames: 0 individual, 0 grouped, 3 staging, 1 trigger\n\n"
+        + "The bus kept up.\n\nMissed tolerances: 0\n",
+    }
+  })
+}
