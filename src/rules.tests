@@ -21,7 +21,7 @@ table Spot      | target: Target {
 
 data Part { team: Team, is_loose: Bool }
 type Parts = List<Part> where 1 <= it.size <= 12
-type Budget = Int where 0 <= it <= 30
+pub type Budget = Int where 0 <= it <= 30
 type Step = wait | one(joint: u8, Spot) | all(Spot) | fan(first: u8)
 type Steps = List<Step> where it.size <= 40
 
@@ -52,7 +52,7 @@ fn make_show(parts: Parts, budget: Size, steps: [Step]) -> Show {
 }
 
 // Returns the body of each frame, after checking its checksum a bit at a time.
-fn bodies(bytes: [u8]) -> List<List<Int>> {
+pub fn bodies(bytes: [u8]) -> List<List<Int>> {
   var found = List<List<Int>>(), body = List<Int>(), is_escaped = false, crc = 0xff
   for byte in bytes {
     if byte == 0x7e {
@@ -110,10 +110,10 @@ fn Model.obey(edit self, joints: [Joint], body: [Int]) {
   }
 }
 
-fn reachable(joint: Joint, target: Target) -> Int { min(max(Int(target), joint.min), joint.max) }
+pub fn reachable(joint: Joint, target: Target) -> Int { min(max(Int(target), joint.min), joint.max) }
 
 // Returns the indexes of a joint and of the others in its group.
-fn group_of(joints: [Joint], index: Int) -> List<Int> {
+pub fn group_of(joints: [Joint], index: Int) -> List<Int> {
   group = joints[index].group else return [index]
   List.filled_by(joints.size, other => other).filter(other => joints[other].group == group)
 }

@@ -1,0 +1,202 @@
+// Holds the planner to when the bus may wait for a large group, and when it has to. The model is
+// written from README.md, and looks only at the targets and at the bytes that were sent.
+import random
+import ./figure { Figure, Joint }
+import ./planner
+import ./playback { Pose }
+import ./rules { Budget, bodies, group_of, reachable }
+import ./samples
+import ./show { Show, Target }
+
+// A few lone joints and a few groups. Each leaves its home at a pace of its own, and soon returns.
+fn gesturing_show(seed: u64, budget: Size) -> Show {
+  var rng = random.new(seed), joints = List<Joint>(), targets = List.filled(60, List<Target>())
+  sizes =
+    List.filled(1 + rng.below(4), 1) + List.filled_by(1 + rng.below(3), _ => 2 + rng.below(16))
+  for unit, size in sizes {
+    for _ in 0..size {
+      group = if size == 1 { none } else { some("g{unit}") }
+      joints.push(samples.joint("j{joints.size}", u8(joints.size), u16(5 * rng.below(2)), group))
+    }
+
+    pace = [1, 1, 2, 3, 6, 12][rng.below(6)]
+    var row = List.filled(size, Target(0))
+    for edit whole_row in targets {
+      if rng.below(pace) == 0 {
+        is_rest = rng.below(3) == 0
+        for edit target in row {
+          target = if is_rest { 0 } else { [i32(0), 3, 126, 500, 700, 900, 1200][rng.below(7)] }
+        }
+      }
+
+      whole_row.extend(row)
+    }
+  }
+
+  Show { figure: Figure { bytes_per_tick: budget, joints }, targets }
+}
+
+// `takes_effect` is the frame's own tick, unless it stages values for a later one.
+data Frame { size: Int, body: List<Int>, takes_effect: Int }
+
+fn frames_of(tick: Int, bytes: [u8]) -> List<Frame> {
+  sizes = bytes.split(0x7e).map(frame => frame.size + 1)
+  var frames = List<Frame>()
+  for index, body in bodies(bytes) {
+    lead = if body[0] == 0xf2 { (body[1] - tick).floor_mod(256) } else { 0 }
+    frames.push(Frame { size: sizes[index], body, takes_effect: tick + lead })
+  }
+
+  frames
+}
+
+// A packed show. `poses` has the pose before each tick, and last the one after the show.
+data Run { show: Show, frames: List<List<Frame>>, poses: List<Pose> }
+
+fn Run.new(show: Show) -> Run {
+  packed = planner.pack(show)
+  frames = List.filled_by(show.targets.size, tick => frames_of(tick, packed.traffic[tick]))
+  Run { show, frames, poses: [show.figure.homes()] + packed.poses }
+}
+
+// Each group, and each joint that's in none.
+fn Run.units(self) -> List<List<Int>> {
+  joints = @show.figure.joints
+  Set.of(List.filled_by(joints.size, index => group_of(joints, index))).keys()
+}
+
+fn Run.goal(self, joint: Int, tick: Int) -> Int {
+  reachable(@show.figure.joints[joint], @show.targets[tick][joint])
+}
+
+// The joints that would have to be sent on `tick`, if the unit stayed where it was before `now`.
+fn Run.to_send(self, unit: [Int], now: Int, tick: Int) -> List<Int> {
+  pose = @poses[now]
+  off = unit.filter(joint => pose[joint] != @goal(joint, tick))
+  is_late = off.any(joint => {
+    (Int(pose[joint]) - @show.targets[tick][joint]).abs() > @show.figure.joints[joint].tolerance
+  })
+
+  if is_late { off } else { [] }
+}
+
+fn Run.moves(self, unit: [Int], tick: Int) -> Bool {
+  unit.any(joint => @poses[tick + 1][joint] != @poses[tick][joint])
+}
+
+fn Run.is_left_late(self, unit: [Int], tick: Int) -> Bool {
+  not @to_send(unit, tick, tick).is_empty() and not @moves(unit, tick)
+}
+
+fn plain_write_size(joints: Int) -> Int {
+  if joints <= 1 { 5 * joints } else { 3 + 3 * joints }
+}
+
+// The most that these joints could add to a tick's write, or need for a write of their own.
+fn Run.most_bytes(self, joints: [Int], tick: Int) -> Int {
+  escapes = joints.sum(joint => {
+    goal = @goal(joint, tick)
+    [Int(@show.figure.joints[joint].address), goal / 256, goal % 256].count(b => b is 0x7d | 0x7e)
+  })
+
+  plain_write_size(joints.size) + escapes + 1
+}
+
+// The bytes of a tick that weren't taken by moves from before `now`.
+fn Run.unused(self, tick: Int, now: Int) -> Int {
+  @show.figure.bytes_per_tick
+    - @frames[tick].sum(f => if f.takes_effect < now { f.size } else { 0 })
+}
+
+// Whether the joint holds a value for a move from before `now`, after this tick or a later one.
+fn Run.is_taken(self, joint: Int, tick: Int, now: Int) -> Bool {
+  address = @show.figure.joints[joint].address
+  @frames[..now].any(frames => frames.any(frame => {
+    frame.body[0] == 0xf2
+      and tick < frame.takes_effect < now
+      and frame.body[2..].chunks(3).any(setting => setting[0] == address)
+  }))
+}
+
+// Stages as many of the joints as it can, a tick at a time, and writes the rest.
+fn Run.could_send(self, joints: [Int], now: Int, arrival: Int) -> Bool {
+  budget = @show.figure.bytes_per_tick
+  var left = copy joints
+  for tick in max(arrival - 255, 0)..arrival {
+    var size = 4
+    while size + 3 <= @unused(tick, now) {
+      at = left.find_where(joint => not @is_taken(joint, tick, now)) else break
+      _ = left.remove(at)
+      size += 3
+    }
+  }
+
+  plain_write_size(joints.size) <= budget or 4 + plain_write_size(left.size) <= budget
+}
+
+fn Run.could_arrive(self, unit: [Int], now: Int) -> Bool {
+  for arrival in now..@show.targets.size {
+    joints = @to_send(unit, now, arrival)
+    if joints.is_empty() { return false }
+    if @could_send(joints, now, arrival) { return true }
+  }
+
+  false
+}
+
+// Whether a move was left out of a tick that surely had room for it. A tick that writes may have
+// been filled with room left for a trigger.
+fn Run.keeps_waiting(self, unit: [Int], tick: Int) -> Bool {
+  own = @frames[tick].filter(frame => frame.takes_effect == tick)
+  trigger = if own.is_empty() or own[0].body[0] == 0xf3 { 0 } else { 6 }
+  needed = own.sum(frame => frame.size) + trigger + @most_bytes(@to_send(unit, tick, tick), tick)
+  @is_left_late(unit, tick) and needed <= @show.figure.bytes_per_tick
+}
+
+test "a joint is kept waiting only for a large group that could still arrive" (
+  seed: u64,
+  extra: Budget,
+) {
+  run = Run(gesturing_show(seed, 7 + extra))
+  units = run.units()
+  for tick in 0..run.frames.size {
+    if not units.any(unit => run.keeps_waiting(unit, tick)) { continue }
+    expect units.any(unit => {
+      run.is_left_late(unit, tick)
+        and run.most_bytes(run.to_send(unit, tick, tick), tick) > 7 + extra
+        and run.could_arrive(unit, tick)
+    })
+  }
+}
+
+// The first tick on which the unit was late, since it last moved.
+fn Run.first_late(self, unit: [Int], now: Int) -> Int {
+  var first = now
+  for tick in reverse 0..now {
+    if @moves(unit, tick) { break }
+    if @is_left_late(unit, tick) { first = tick }
+  }
+
+  first
+}
+
+// The first of the ticks in a row on which the unit has been late.
+fn Run.gesture_start(self, unit: [Int], now: Int) -> Int {
+  var start = now
+  while start > 0 and @is_left_late(unit, start - 1) { start -= 1 }
+  start
+}
+
+test "a large group that could still arrive isn't overtaken" (seed: u64, extra: Budget) {
+  run = Run(gesturing_show(seed, 12 + extra))
+  units = run.units()
+  for tick in 0..run.frames.size {
+    for group in units {
+      is_large = plain_write_size(run.to_send(group, tick, tick).size) > 12 + extra
+      if is_large and not run.moves(group, tick) and run.could_arrive(group, tick) {
+        start = run.gesture_start(group, tick)
+        expect units.all(unit => not run.moves(unit, tick) or run.first_late(unit, tick) <= start)
+      }
+    }
+  }
+}
