@@ -10,10 +10,6 @@
   limit, and the error is still measured from the target that the workshop wrote.
 - **Can anything be sent before the show?** No. The figure is at its home positions before tick 0,
   so a show that opens with a large move needs a few still ticks first.
-- **Should the bus wait for a large group whose gesture is too short to stage?** Here it does, since
-  the planner doesn't look ahead. If five fingers twitch for one tick on a busy bus of 12 bytes,
-  that tick can go out empty, and the other joints miss too. Such a gesture can be dropped every
-  time. The alternatives are to skip it at once, or to make others late beforehand to stage it.
 - **Should a budget under 12 bytes be refused?** Here it isn't. But on 7 or 8 bytes, a very large
   group may fit with only some cues. It then holds up the others on those ticks, and may never move.
 - **Should a group of one joint be refused?** Here it isn't, so if one eyelid's group is misspelled,
@@ -31,6 +27,9 @@
 7. A busy bus makes a joint late, but never leaves it behind for good. This takes 12 bytes a tick or
    more, which is the size of a staging frame for one joint with everything escaped. A group that's
    too large for one tick also needs a gesture that lasts until it has had its turn and been staged.
+   It then arrives whole, however busy the bus is.
+8. No joint is kept waiting for a group that couldn't arrive before its gesture ends, even with no
+   byte escaped. README.md says how that's reckoned.
 
 ## Other rules
 - A smaller budget is accepted, even 0. A move that could never fit is passed over and reported.
@@ -38,8 +37,8 @@
   move that it missed was too large for one tick.
 - Among moves that have waited equally long, the one furthest beyond its tolerance goes first.
 - A late move goes to the targets of the tick on which it arrives. The ones in between are dropped.
-- A group that's too large for one tick and couldn't be staged in time holds up the moves behind it,
-  until enough bytes have been saved to stage it.
+- Nobody is made late before a gesture begins in order to stage it. So on a busy bus, a large
+  group's short gesture can be dropped every time.
 - A group may be split between a trigger and a write, but only within one tick.
 - A target is a whole number that fits in 32 bits, with a sign.
 - `decode` refuses frames that are damaged, over the budget, beyond a joint's limits or for an

@@ -66,6 +66,12 @@ A joint is sent when it would otherwise be out of tolerance. If a tick's moves d
 staged in bytes that the 255 ticks before it left unused. What still doesn't fit waits, and the
 longest wait goes first. This is a greedy plan, so a miss doesn't show that no plan could avoid it.
 
+A group that's too large for one tick holds up the moves behind it until it can be staged, but only
+while it could still arrive before its gesture ends. A gesture ends when the group no longer needs
+to move, or when the show ends. The reckoning is made on each tick, and gives the group the bytes
+left unused so far and the whole bus from that tick on. It leaves out escapes. So a wait can still
+be in vain, if escapes or moves that are ahead in the queue take bytes that the group needed.
+
 ## What's proved, checked and tested
 **Proved of every show that `pack` accepts:**
 - Planning ends, and gives frames for every tick.
@@ -95,6 +101,9 @@ enough one can use up the memory.
 - That no joint is left behind. On 12 bytes a tick or more, no joint in a drawn figure of up to 240
   is late for more ticks than the figure has joints and groups before it moves, however short its
   gestures are. For a group that may be too large for one tick, only ticks in a row are counted.
+- That the bus waits for a large group only while it could still arrive, and that on 12 bytes or
+  more it isn't overtaken while it could. [waits.tests](src/waits.tests) works that out from the
+  frames of drawn shows.
 - That no frame sends a joint somewhere else in the middle of a tick.
 - That the frames' bytes and checksums are the ones described above, and that damaged frames are
   refused. The proofs only show that this program's encoder and decoder agree.

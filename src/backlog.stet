@@ -69,6 +69,8 @@ pub spec fn Backlog.suits(self, figure: Figure) -> Bool {
   @pose.size == figure.joints.size and every unit in @units { unit.is_whole(figure) }
 }
 
+pub spec fn Backlog.has_unit(self, unit: Size) -> Bool { unit < @units.size }
+
 pub fn Backlog.new(figure: Figure) -> Backlog {
   claim result.suits(figure) and result.pose == figure.homes()
 
@@ -101,7 +103,13 @@ pub fn Backlog.new(figure: Figure) -> Backlog {
   Backlog { units, pose: figure.homes() }
 }
 
-fn Backlog.needed_move(self, figure: Figure, unit: Size, tick: Size, targets: [Target]) -> Move? {
+pub fn Backlog.needed_move(
+  self,
+  figure: Figure,
+  unit: Size,
+  tick: Size,
+  targets: [Target],
+) -> Move? {
   proved require @suits(figure) and targets.size == figure.joints.size
   claim if result is some(move) {
     move.unit == unit
@@ -155,6 +163,13 @@ pub fn Backlog.moves(edit self, figure: Figure, tick: Size, targets: [Target]) -
 
   moves.sort_by(move => (move.due, -move.excess))
   moves
+}
+
+// Whether the unit's latest move is too large for one tick.
+pub fn Backlog.is_too_large(self, unit: Size) -> Bool {
+  proved require @has_unit(unit)
+
+  @units[unit].is_too_large
 }
 
 pub fn Backlog.mark_sent(edit self, move: Move) {

@@ -4,6 +4,10 @@ import ./wire { Command, Cue, Meter, Setting }
 
 part proofs/draft
 
+// A tick's cue is its number modulo 256. A value that was staged 256 ticks ahead or more could be
+// released by an earlier trigger with the same cue.
+pub const max_lead = 255
+
 // An earlier tick with bytes to spare.
 pub data Opening { tick: Size, spare: Size }
 

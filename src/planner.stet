@@ -6,17 +6,14 @@
 import ./audit { Performance }
 import ./backlog { Backlog, Change, Move }
 import ./controller { Controller, Staged, after_ticks, pose_after, position_for }
-import ./draft { Choice, Opening, Room, Stage }
+import ./draft { Choice, Opening, Room, Stage, max_lead }
 import ./figure { Figure, Joint, has_few_joints }
+import ./outlook { Outlook }
 import ./playback
 import ./show { Show, Target }
 import ./wire { Address, Command, Cue, Settings }
 
 part proofs/planner, proofs/staging
-
-// A tick's cue is its number modulo 256. A value that was staged 256 ticks ahead or more could be
-// released by an earlier trigger with the same cue.
-const max_lead = 255
 
 data Tick { commands: List<Command> = [], spare: Size }
 
@@ -153,13 +150,41 @@ fn Schedule.add_tick(
   choice.sent
 }
 
-fn Schedule.plan_tick(edit self, edit backlog: Backlog, figure: Figure, targets: List<Target>) {
-  proved require @tracks(figure, backlog) and targets.size == figure.joints.size
-  claim @tracks(figure, backlog) and @ticks.size == old @ticks.size + 1
-  claim keeps_the_past(figure, (old self).commands(), @commands())
-  claim audit.moves_in_step(figure, old backlog.pose, backlog.pose, targets)
+// Leaves out each large group that couldn't arrive before its gesture ends, so that nobody waits
+// for it.
+fn Schedule.drop_hopeless(
+  self,
+  edit moves: List<Move>,
+  edit outlook: Outlook,
+  backlog: Backlog,
+  show: Show,
+) {
+  proved require @tracks(show.figure, backlog)
+    and every move in moves { backlog.has_unit(move.unit) }
+  claim every move in moves { (old moves).has(move) }
 
-  moves = backlog.moves(figure, @ticks.size, targets)
+  if not moves.any(move => backlog.is_too_large(move.unit)) { return }
+  room = @room()
+  moves.retain(move => {
+    not backlog.is_too_large(move.unit) or outlook.could_arrive(show, backlog, room, move.unit)
+  })
+}
+
+fn Schedule.plan_tick(edit self, edit backlog: Backlog, edit outlook: Outlook, show: Show) {
+  proved require @tracks(show.figure, backlog) and @ticks.size < show.targets.size
+  claim @tracks(show.figure, backlog) and @ticks.size == old @ticks.size + 1
+  claim keeps_the_past(show.figure, (old self).commands(), @commands())
+  claim audit.moves_in_step(
+    show.figure,
+    old backlog.pose,
+    backlog.pose,
+    show.targets[old @ticks.size],
+  )
+
+  figure = show.figure
+  targets = show.targets[@ticks.size]
+  var moves = backlog.moves(figure, @ticks.size, targets)
+  @drop_hopeless(edit moves, edit outlook, backlog, show)
   sent = @add_tick(moves, proof_only(figure), proof_only(targets))
   for done, index in sent {
     invariant every at, joint in figure.joints {
@@ -179,18 +204,18 @@ fn plan(show: Show) -> List<List<Command>> {
     commands.sum(command => command.size()) <= show.figure.bytes_per_tick
   }
 
-  var backlog = Backlog(show.figure)
+  var backlog = Backlog(show.figure), outlook = Outlook()
   var schedule = Schedule {
     budget: show.figure.bytes_per_tick,
     free_from: List.filled(show.figure.joints.size, 0),
   }
 
-  for tick, targets in show.targets {
+  for tick in 0..show.targets.size {
     invariant schedule.tracks(show.figure, backlog) and schedule.ticks.size == tick
     invariant audit.stays_in_step(show, schedule.commands())
 
     spec before = schedule.commands()
-    schedule.plan_tick(edit backlog, show.figure, targets)
+    schedule.plan_tick(edit backlog, edit outlook, show)
     prove every count in 0..=tick {
       pose_after(show.figure, schedule.commands(), count) == pose_after(show.figure, before, count)
     }

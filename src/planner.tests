@@ -168,6 +168,28 @@ test "a large group whose gestures are too short to stage doesn't take over the 
   expect pack(Show { figure, targets }).poses.map(pose => pose[20]) == [900, 0, 900, 0, 900, 0]
 }
 
+test "nobody waits for a twitch that one escape makes too large" {
+  var figure = hand(3, 12)
+  figure.joints.push(joint("jaw", 10))
+  expect missed(Show { figure, targets: [[126, 900, 900, 50]] }) == [(0, 0), (0, 1), (0, 2)]
+}
+
+test "bytes that are too old to stage in are no reason to wait" {
+  // Only tick 0 is quiet, and the hand needs it as well as the show's last two ticks.
+  var figure = hand(5, 12)
+  figure.joints.extend([joint("jaw", 10), joint("neck", 11)])
+  last = each(255, 256)
+  targets = List.filled_by(last + 1, tick => {
+    chatter = if tick == 0 { i32(0) } else if tick % 2 == 0 { 100 } else { 200 }
+    List.filled(5, if tick < last - 1 { i32(0) } else { 900 }) + [chatter, chatter]
+  })
+
+  show = Show { figure, targets }
+  is_in_time = last == 255
+  expect pack(show).poses[last][0] == if is_in_time { 900 } else { 0 }
+  expect missed(show).any(((_, index)) => index >= 5) == is_in_time
+}
+
 test "a joint that has waited isn't passed over again for a larger batch" {
   // The arm can't be staged and needs the whole tick, which could trigger the larger hand instead.
   var figure = hand(6, 15)

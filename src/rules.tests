@@ -110,7 +110,9 @@ fn Model.obey(edit self, joints: [Joint], body: [Int]) {
   }
 }
 
-pub fn reachable(joint: Joint, target: Target) -> Int { min(max(Int(target), joint.min), joint.max) }
+pub fn reachable(joint: Joint, target: Target) -> Int {
+  min(max(Int(target), joint.min), joint.max)
+}
 
 // Returns the indexes of a joint and of the others in its group.
 pub fn group_of(joints: [Joint], index: Int) -> List<Int> {

@@ -31,6 +31,7 @@ const escape_mask: u8 = 0x20
 // These sizes are without any escapes.
 pub const setting_size = 3
 pub const smallest_stage_size = 7
+pub const trigger_size = 4
 
 const write_group_code: u8 = 0xf1
 const stage_code: u8 = 0xf2
@@ -243,6 +244,26 @@ pub spec fn size_for(cue: Cue?, settings: [Setting]) -> Int {
   if settings.size == 0 { return 0 }
   if cue is none and settings.size == 1 { return framed_size(spelled(settings)) }
   framed_size(header(cue) + spelled(settings))
+}
+
+// The most settings that this many bytes could write, if none is escaped.
+pub fn most_written(bytes: Int) -> Size {
+  claim every settings: List<Setting> {
+    if size_for(none, settings) <= bytes { settings.size <= result }
+  }
+
+  if bytes < 5 { 0 } else { max((bytes - 3) / setting_size, 1) }
+}
+
+// The most settings that this many bytes could stage, if none is escaped.
+pub fn most_staged(bytes: Size) -> Size {
+  claim every cue: Cue {
+    every settings: List<Setting> {
+      if size_for(cue, settings) <= bytes { settings.size <= result }
+    }
+  }
+
+  if bytes < smallest_stage_size { 0 } else { (bytes - 4) / setting_size }
 }
 
 // The exact size of a frame that's being filled a setting at a time.
