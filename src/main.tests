@@ -3,6 +3,7 @@ import json
 import server/scenarios {
   CommandResult, check_all_or_nothing, check_concurrent, read_file, run_command, write_file,
 }
+import ./figure { Name }
 import ./samples
 
 const nod = "tick,jaw,left,right\n0,500,,\n1,,,\n2,,10,40\n"
@@ -231,5 +232,33 @@ test "a twitch is made if the ticks before it were quiet" with scenarios {
         + "Frames: 0 individual, 0 grouped, 3 staging, 1 trigger\n\n"
         + "The bus kept up.\n\nMissed tolerances: 0\n",
     }
+  })
+}
+
+// Each joint is a name and its group.
+fn write_figure(budget: Size, grouped: [(Name, Name)]) {
+  joints = List.filled_by(
+    grouped.size,
+    at => samples.joint(grouped[at].0, u8(at + 1), group: grouped[at].1),
+  )
+  write_file("figure.json", json.encode(Figure { bytes_per_tick: budget, joints }))
+}
+
+test "pack refuses a misspelled group, and saves nothing" with scenarios {
+  with_face(() => {
+    write_figure(5, [("left_lid", "lids"), ("right_lid", "lid")])
+    write_file("show.csv", "tick,left_lid,right_lid\n0,800,800\n1,800,800\n")
+    expect run_command("pack figure.json show.csv --out frames")
+      == refused("figure.json: left_lid is the only joint in the group lids")
+    expect read_file("frames") is none
+  })
+}
+
+test "decode refuses a misspelled group" with scenarios {
+  with_face(() => {
+    write_figure(12, [("shoulder", "arm"), ("elbow", "arm"), ("wrist", "amr")])
+    write_file("frames", "0: 010384ea7e\n")
+    expect run_command("decode figure.json frames")
+      == refused("figure.json: wrist is the only joint in the group amr")
   })
 }
