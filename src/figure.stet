@@ -54,8 +54,16 @@ pub spec fn Figure.links(self, one: Int, other: Int) -> Bool {
   one == other or (@joints[one].group is not none and @joints[other].group == @joints[one].group)
 }
 
+// Every group has at least two joints.
+spec fn Figure.has_no_group_of_one(self) -> Bool {
+  every index, joint in @joints {
+    joint.group is none or any other in 0..@joints.size { other != index and @links(index, other) }
+  }
+}
+
 pub fn parse(text: Str) -> Figure {
   claim if succeeds { result.has_distinct_addresses() }
+  claim if succeeds { result.has_no_group_of_one() }
 
   // A misspelled "group" must not quietly leave a joint out of its group.
   figure = json.decode_strict<Figure>(text.trim_prefix("\u{feff}"))

@@ -2,10 +2,12 @@ import ./samples
 
 fn with_joints(joints: Str) -> Text { `{"bytes_per_tick": 12, "joints": [` + joints + "]}" }
 
-fn refusal(joints: Str) -> Text {
-  _ = parse(with_joints(joints)) catch e { return "{e}" }
+fn verdict(text: Str) -> Text {
+  _ = parse(text) catch e { return "{e}" }
   "accepted"
 }
+
+fn refusal(joints: Str) -> Text { verdict(with_joints(joints)) }
 
 test "a figure is read, and a tolerance and a group are optional" {
   range = `"min": 0, "max": 1000, "home": 0`
@@ -43,4 +45,22 @@ test "joints can't share a name or an address" {
   expect refusal("{first},{first.replace("1", "2")}") == "two joints are named a"
   expect refusal("{first},{first.replace(`"a"`, `"b"`)}") == "two joints have the address 1"
   expect parse(with_joints(first.replace(`"a"`, `"tick"`))) fails Clash.reserved_name
+}
+
+type Team = lids | lid | arm
+type Teams = List<Team?> where 1 <= it.size <= 8
+
+test "a figure is refused just when a group has one joint, and the first is named" (teams: Teams) {
+  joints = List.filled_by(teams.size, index => {
+    samples.joint("j{index}", u8(index), group: teams[index].map(team => team.name))
+  })
+
+  var expected = "accepted"
+  for index, team in reverse teams {
+    if team is some(group) and not teams[..index].has(team) and not teams[index + 1..].has(team) {
+      expected = "j{index} is the only joint in the group {group.name}"
+    }
+  }
+
+  expect verdict(json.encode(Figure { bytes_per_tick: 12, joints })) == expected
 }
