@@ -12,8 +12,6 @@
   so a show that opens with a large move needs a few still ticks first.
 - **Should a budget under 12 bytes be refused?** Here it isn't. But on 7 or 8 bytes, a very large
   group may fit with only some cues. It then holds up the others on those ticks, and may never move.
-- **Should a group of one joint be refused?** Here it isn't, so if one eyelid's group is misspelled,
-  the two can move apart without a warning.
 - **Should the part of an error that's beyond a limit count in the queue?** Here it does, so a joint
   that's one step from its limit can go before one that the bus could have put on its target.
 
@@ -30,6 +28,7 @@
    It then arrives whole, however busy the bus is.
 8. No joint is kept waiting for a group that couldn't arrive before its gesture ends, even with no
    byte escaped. README.md says how that's reckoned.
+9. Every group in an accepted figure has at least two joints.
 
 ## Other rules
 - A smaller budget is accepted, even 0. A move that could never fit is passed over and reported.

@@ -43,6 +43,9 @@ of `joints`, each with:
 | `tolerance` | The largest error that isn't a miss. It's 0 if it's left out |
 | `group` | Optional. Joints with the same group move on the same tick |
 
+Both commands refuse a figure in which a group has only one joint, since its name is probably
+misspelled. The message names the first such joint in the file, and its group.
+
 **The targets** are CSV, as in [wake.csv](example/wake.csv). The first column is `tick`, which counts
 0, 1, 2 and so on, and the others are named for joints. An empty cell keeps the joint's last target,
 and a joint with no column stays at home.
@@ -91,8 +94,9 @@ be in vain, if escapes or moves that are ahead in the queue take bytes that the 
 
 **Also proved:** the positions that the report judges, and those that `decode` prints, are where
 writes, stages and triggers put the joints by the table above, which
-[controller.stet](src/controller.stet) restates. No input makes either command panic, though a large
-enough one can use up the memory.
+[controller.stet](src/controller.stet) restates. Every group in a figure that either command
+accepts has at least two joints. No input makes either command panic, though a large enough one can
+use up the memory.
 
 **Only tested:**
 - That the planner uses the bus well. One that sent nothing, and reported every miss, would keep all

@@ -24,7 +24,11 @@ pub data Figure { bytes_per_tick: Size, joints: Joints }
 
 pub Figure is Json
 
-pub type Clash = same_name(Text) | same_address(Address) | reserved_name
+pub type Clash =
+  | same_name(Text)
+  | same_address(Address)
+  | reserved_name
+  | group_of_one(joint: Text, group: Text)
 
 Clash is Shown {
   fn text(self) -> LogLine {
@@ -32,6 +36,7 @@ Clash is Shown {
       :same_name(name) => "two joints are named {name}"
       :same_address(address) => "two joints have the address {address}"
       :reserved_name => "a joint can't be named tick, which is the name of the first column"
+      :group_of_one(joint, group) => "the joint {joint} is alone in the group {group}"
     }
   }
 }
@@ -65,7 +70,7 @@ pub fn parse(text: Str) -> Figure {
   claim if succeeds { result.has_distinct_addresses() }
   claim if succeeds { result.has_no_group_of_one() }
 
-  // A misspelled "group" must not quietly leave a joint out of its group.
+  // A misspelled "group" or group name must not quietly leave a joint out of its group.
   figure = json.decode_strict<Figure>(text.trim_prefix("\u{feff}"))
   for index, joint in figure.joints {
     earlier = figure.joints[..index]
@@ -73,6 +78,13 @@ pub fn parse(text: Str) -> Figure {
     if earlier.any(other => other.name == joint.name) { fail Clash.same_name(joint.name) }
     if earlier.any(other => other.address == joint.address) {
       fail Clash.same_address(joint.address)
+    }
+  }
+
+  for joint in figure.joints {
+    group = joint.group else continue
+    if not figure.joints.any(other => other.group == group and other.address != joint.address) {
+      fail Clash.group_of_one(joint.name, group)
     }
   }
 

@@ -58,7 +58,7 @@ test "a figure is refused just when a group has one joint, and the first is name
   var expected = "accepted"
   for index, team in reverse teams {
     if team is some(group) and not teams[..index].has(team) and not teams[index + 1..].has(team) {
-      expected = "j{index} is the only joint in the group {group.name}"
+      expected = "the joint j{index} is alone in the group {group.name}"
     }
   }
 

@@ -81,10 +81,21 @@ fn as_csv(wanted: show.Show) -> Text {
   text
 }
 
+// The command refuses a group of one, so its joint is put in no group.
+fn without_groups_of_one(take drawn: show.Show) -> show.Show {
+  groups = drawn.figure.joints.map(joint => joint.group)
+  var figure = drawn.figure
+  for edit joint in figure.joints {
+    if groups.count(group => group == joint.group) == 1 { joint.group = none }
+  }
+
+  show.Show { figure, targets: drawn.targets }
+}
+
 // This covers what lies on either side of the proofs: reading the inputs, and saving the file.
 test "the file and the report are those of the show in the inputs" (seed: u64, budget: u8)
     with scenarios {
-  wanted = samples.drawn_show(seed, 20, budget, 30)
+  wanted = without_groups_of_one(samples.drawn_show(seed, 20, budget, 30))
   performance = planner.pack(wanted)
   var frames = "", printed = report.summary(wanted.figure, performance)
   frames_file.write(wanted.figure, performance, line => frames.add(line))
@@ -249,7 +260,7 @@ test "pack refuses a misspelled group, and saves nothing" with scenarios {
     write_figure(5, [("left_lid", "lids"), ("right_lid", "lid")])
     write_file("show.csv", "tick,left_lid,right_lid\n0,800,800\n1,800,800\n")
     expect run_command("pack figure.json show.csv --out frames")
-      == refused("figure.json: left_lid is the only joint in the group lids")
+      == refused("figure.json: the joint left_lid is alone in the group lids")
     expect read_file("frames") is none
   })
 }
@@ -259,6 +270,6 @@ test "decode refuses a misspelled group" with scenarios {
     write_figure(12, [("shoulder", "arm"), ("elbow", "arm"), ("wrist", "amr")])
     write_file("frames", "0: 010384ea7e\n")
     expect run_command("decode figure.json frames")
-      == refused("figure.json: wrist is the only joint in the group amr")
+      == refused("figure.json: the joint wrist is alone in the group amr")
   })
 }
