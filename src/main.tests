@@ -3,7 +3,7 @@ import json
 import server/scenarios {
   CommandResult, check_all_or_nothing, check_concurrent, read_file, run_command, write_file,
 }
-import ./figure { Name }
+import ./figure { Joint, Name }
 import ./samples
 
 const nod = "tick,jaw,left,right\n0,500,,\n1,,,\n2,,10,40\n"
@@ -271,5 +271,22 @@ test "decode refuses a misspelled group" with scenarios {
     write_file("frames", "0: 010384ea7e\n")
     expect run_command("decode figure.json frames")
       == refused("figure.json: the joint wrist is alone in the group amr")
+  })
+}
+
+test "a target beyond a limit doesn't jump the queue" with scenarios {
+  with_face(() => {
+    joints = [samples.joint("jaw", 1), Joint { ..samples.joint("neck", 2), home: 999 }]
+    write_file("figure.json", json.encode(Figure { bytes_per_tick: 5, joints }))
+    write_file("show.csv", "tick,jaw,neck\n0,900,5000\n1,900,5000\n")
+    expect run_command("pack figure.json show.csv --out frames") == CommandResult {
+      exit_code: 1,
+      stdout: "Ticks:  2\nBytes:  10, with 0 for escapes. The busiest tick has 5 of 5.\n"
+        + "Frames: 2 individual, 0 grouped, 0 staging, 0 trigger\n\n"
+        + "The bus fell behind:\n  tick 0: neck\n\n"
+        + "Missed tolerances: 2\n{miss_header}"
+        + "     0  neck        5000        999      -4001          0  bus\n"
+        + "     1  neck        5000       1000      -4000          0  limit\n",
+    }
   })
 }
