@@ -210,3 +210,18 @@ test "a joint that has waited isn't passed over again for a larger batch" {
   moves = backlog.moves(figure, 9, [5, 5, 5, 5, 5, 5, 900, 900, 900, 900])
   expect draft.fit(room, moves).sent == if due == 8 { [0] } else { [1] }
 }
+
+test "pushing a target further out of reach changes no frame" (seed: u64, budget: u8) {
+  show = samples.drawn_show(seed, 20, budget / 4, 30)
+  joints = show.figure.joints
+  targets = show.targets.map(row => List.filled_by(row.size, index => {
+    beyond = Int(row[index]) - joints[index].nearest(row[index])
+    if joints[index].tolerates(beyond) {
+      row[index]
+    } else {
+      Target(row[index] + 5000 * beyond.sign())
+    }
+  }))
+
+  expect plan(Show { figure: show.figure, targets }) == plan(show)
+}
