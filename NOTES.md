@@ -12,8 +12,6 @@
   so a show that opens with a large move needs a few still ticks first.
 - **Should a budget under 12 bytes be refused?** Here it isn't. But on 7 or 8 bytes, a very large
   group may fit with only some cues. It then holds up the others on those ticks, and may never move.
-- **Should the part of an error that's beyond a limit count in the queue?** Here it does, so a joint
-  that's one step from its limit can go before one that the bus could have put on its target.
 
 ## Rules that must always hold
 1. No tick sends more bytes than its budget, counting every escape, checksum and end byte.
@@ -34,7 +32,9 @@
 - A smaller budget is accepted, even 0. A move that could never fit is passed over and reported.
 - A joint or group that misses a gesture keeps its place in the queue for its next one, unless the
   move that it missed was too large for one tick.
-- Among moves that have waited equally long, the one furthest beyond its tolerance goes first.
+- Among moves that have waited equally long, the one that would remove the most error goes first.
+  That's how far a joint is beyond its tolerance now, less how far it would still be at its limit.
+  A group counts its worst joint by that measure, and a tie goes by the figure's order.
 - A late move goes to the targets of the tick on which it arrives. The ones in between are dropped.
 - Nobody is made late before a gesture begins in order to stage it. So on a busy bus, a large
   group's short gesture can be dropped every time.

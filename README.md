@@ -108,6 +108,7 @@ use up the memory.
 - That the bus waits for a large group only while it could still arrive, and that on 12 bytes or
   more it isn't overtaken while it could. [waits.tests](src/waits.tests) works that out from the
   frames of drawn shows.
+- The order of the queue, in which error that a limit would leave anyway doesn't count.
 - That no frame sends a joint somewhere else in the middle of a tick.
 - That the frames' bytes and checksums are the ones described above, and that damaged frames are
   refused. The proofs only show that this program's encoder and decoder agree.

@@ -21,7 +21,7 @@ pub data Move {
   changes: List<Change>,
   due: Size,
   late_joints: Int,  // how many joints are out of tolerance until it's made
-  excess: Int,       // how far the worst of those is beyond its tolerance
+  gain: Int,         // the most error beyond its tolerance that it takes from any of those
 }
 
 pub fn Move.fits_one_tick(self, budget: Size) -> Bool {
@@ -117,7 +117,7 @@ pub fn Backlog.needed_move(
       and move.is_whole(figure, @pose, targets)
   }
 
-  var changes = List<Change>(), late_joints = 0, excess = 0
+  var changes = List<Change>(), late_joints = 0, gain = 0
   for done, index in @units[unit].joints {
     invariant every change in changes {
       change.is_aimed(figure, targets) and @units[unit].joints.has(change.joint)
@@ -136,16 +136,16 @@ pub fn Backlog.needed_move(
     error = Int(@pose[index]) - targets[index]
     if not joint.tolerates(error) {
       late_joints += 1
-      excess = max(excess, error.abs() - joint.tolerance)
+      gain = max(gain, joint.excess(error) - joint.excess(Int(position) - targets[index]))
     }
   }
 
   if late_joints == 0 { return none }
-  Move { unit, changes, due: @units[unit].due else tick, late_joints, excess }
+  Move { unit, changes, due: @units[unit].due else tick, late_joints, gain }
 }
 
-// Returns the moves that this tick needs, with the longest wait first and then the worst error.
-// Ordering by error alone would let a restless joint shut a quiet one out for good.
+// Returns the moves that this tick needs, with the longest wait first and then the largest gain.
+// Ordering by gain alone would let a restless joint shut a quiet one out for good.
 pub fn Backlog.moves(edit self, figure: Figure, tick: Size, targets: [Target]) -> List<Move> {
   proved require @suits(figure) and targets.size == figure.joints.size
   claim @suits(figure) and @pose == old @pose
@@ -161,7 +161,7 @@ pub fn Backlog.moves(edit self, figure: Figure, tick: Size, targets: [Target]) -
     if move is some(needed) { moves.push(needed) }
   }
 
-  moves.sort_by(move => (move.due, -move.excess))
+  moves.sort_by(move => (move.due, -move.gain))
   moves
 }
 

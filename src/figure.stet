@@ -99,3 +99,6 @@ pub fn Figure.homes(self) -> List<Position> { @joints.map(joint => joint.home) }
 pub fn Joint.nearest(self, target: Int) -> Position { Position(target.clamp(@min, @max)) }
 
 pub fn Joint.tolerates(self, error: Int) -> Bool { error.abs() <= @tolerance }
+
+// How far an error is beyond the tolerance.
+pub fn Joint.excess(self, error: Int) -> Int { max(error.abs() - @tolerance, 0) }
