@@ -1,17 +1,7 @@
 # Notes
 
 ## Open questions about the spec
-- **Which bus?** The spec names no protocol, so the program has a small one of its own, which
-  README.md describes. Real controllers would have to speak it.
-- **What does a group do when only one of its joints is out of tolerance?** Here the whole group
-  goes to that tick's targets, even the joints that were close enough. If the bus can't carry all
-  of them, none of them moves.
-- **What about a target beyond a joint's limits?** The show isn't refused. The joint is sent to the
-  limit, and the error is still measured from the target that the workshop wrote.
-- **Can anything be sent before the show?** No. The figure is at its home positions before tick 0,
-  so a show that opens with a large move needs a few still ticks first.
-- **Should a budget under 12 bytes be refused?** Here it isn't. But on 7 or 8 bytes, a very large
-  group may fit with only some cues. It then holds up the others on those ticks, and may never move.
+None.
 
 ## Rules that must always hold
 1. No tick sends more bytes than its budget, counting every escape, checksum and end byte.
@@ -29,7 +19,15 @@
 9. Every group in an accepted figure has at least two joints.
 
 ## Other rules
-- A smaller budget is accepted, even 0. A move that could never fit is passed over and reported.
+- The protocol is the program's own, and README.md describes it. Real controllers have to speak it.
+- A group moves whole, or not at all. If one of its joints is out of tolerance, all of them go to
+  that tick's targets, even those that were close enough.
+- A target beyond a limit is sent as the limit. The error is still measured from the target that the
+  workshop wrote.
+- Nothing is sent before tick 0, when the figure is at its home positions. So a show that opens with
+  a large move needs a few still ticks first.
+- A budget under 12 bytes is accepted, even 0. A move that could never fit is passed over and
+  reported.
 - A joint or group that misses a gesture keeps its place in the queue for its next one, unless the
   move that it missed was too large for one tick.
 - Among moves that have waited equally long, the one that would remove the most error goes first.

@@ -51,7 +51,8 @@ misspelled. The message names the first such joint in the file, and its group.
 and a joint with no column stays at home.
 
 **The frames** have a line for each tick, with each frame in hex. `#` starts a comment. Here and in
-the targets, lines end in LF or CRLF.
+the targets, lines end in LF or CRLF. A frames file has no end mark, so one that's cut at the end of
+a line decodes as a shorter show.
 
 ## The bus
 A frame is a body, a CRC-8 of the body (polynomial `07`, starting from `ff`), and the end byte `7e`.
@@ -74,6 +75,9 @@ while it could still arrive before its gesture ends. A gesture ends when the gro
 to move, or when the show ends. The reckoning is made on each tick, and gives the group the bytes
 left unused so far and the whole bus from that tick on. It leaves out escapes. So a wait can still
 be in vain, if escapes or moves that are ahead in the queue take bytes that the group needed.
+
+A budget under 12 bytes is accepted, but a very large group may then hold up the others and never
+move.
 
 ## What's proved, checked and tested
 **Proved of every show that `pack` accepts:**

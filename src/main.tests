@@ -44,6 +44,14 @@ test "decode says where its input is wrong, and prints no positions" with scenar
   })
 }
 
+test "frames that are cut at the end of a line decode as a shorter show" with scenarios {
+  with_face(() => {
+    write_file("frames", "0: f2090101f4ee7e\n1:\n")
+    expect run_command("decode face.json frames")
+      == CommandResult { stdout: "tick,jaw,left,right\n0,0,0,0\n1,0,0,0\n" }
+  })
+}
+
 test "decode refuses lines that end in a lone CR" with scenarios {
   with_face(() => {
     write_file("frames", "0: f2090101f4ee7e  # stage\r1:\r2: f309c37e  # trigger\r")
