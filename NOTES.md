@@ -4,10 +4,13 @@
 None.
 
 ## Rules that must always hold
+A joint's *aim* on a tick is its target, or the nearest limit. With `--aim-ahead`, it's chosen to
+serve the coming targets too. Either way, it depends only on the figure and the targets.
+
 1. No tick sends more bytes than its budget, counting every escape, checksum and end byte.
 2. No command, even a staged one, asks a joint to go beyond its limits.
-3. When one joint of a group moves, every joint of that group is on its target on that same tick.
-4. A joint never moves early, or to a stale value: it only ever moves to that tick's target.
+3. When one joint of a group moves, every joint of that group is on its aim on that same tick.
+4. A joint never moves early, or to a stale value: it only ever moves to that tick's aim.
 5. Every missed tolerance is listed once, with its joint, tick and exact error, and nothing else is.
 6. The frames decode to the commands that were packed.
 7. A busy bus makes a joint late, but never leaves it behind for good. This takes 12 bytes a tick or
@@ -17,13 +20,17 @@ None.
 8. No joint is kept waiting for a group that couldn't arrive before its gesture ends, even with no
    byte escaped. README.md says how that's reckoned.
 9. Every group in an accepted figure has at least two joints.
+10. An aim is within its joint's limits, and within tolerance of that tick's target whenever the
+    limits allow it.
+11. Without `--aim-ahead`, the frames and the report are byte for byte what they were before there
+    was such an option.
 
 ## Other rules
 - The protocol is the program's own, and README.md describes it. Real controllers have to speak it.
 - A group moves whole, or not at all. If one of its joints is out of tolerance, all of them go to
-  that tick's targets, even those that were close enough.
-- A target beyond a limit is sent as the limit. The error is still measured from the target that the
-  workshop wrote.
+  that tick's aims, even those that were close enough.
+- A target beyond a limit is sent as the limit, unless aiming ahead picks another position that's
+  within tolerance. The error is always measured from the target that the workshop wrote.
 - Nothing is sent before tick 0, when the figure is at its home positions. So a show that opens with
   a large move needs a few still ticks first.
 - A budget under 12 bytes is accepted, even 0. A move that could never fit is passed over and
@@ -33,7 +40,12 @@ None.
 - Among moves that have waited equally long, the one that would remove the most error goes first.
   That's how far a joint is beyond its tolerance now, less how far it would still be at its limit.
   A group counts its worst joint by that measure, and a tie goes by the figure's order.
-- A late move goes to the targets of the tick on which it arrives. The ones in between are dropped.
+- A staged or late move goes to the aims of the tick on which it arrives. The ones in between are
+  dropped. A move's size counts the joints that are off their aims, and the escapes in those aims.
+- Rest is judged by the targets as they were written, so a target that keeps changing beyond a limit
+  isn't at rest.
+- Only `--aim-ahead` settles resting joints, and never on a tick with a `bus` miss, even the miss of
+  a group that nobody waits for.
 - Nobody is made late before a gesture begins in order to stage it. So on a busy bus, a large
   group's short gesture can be dropped every time.
 - A group may be split between a trigger and a write, but only within one tick.
