@@ -76,3 +76,39 @@ pub fn drawn_show(seed: u64, count: JointCount, budget: Size, ticks: Size) -> Sh
 
   Show { figure: Figure { bytes_per_tick: budget, joints }, targets }
 }
+
+// Each group or lone joint takes turns to rest, jitter, glide and leap. The steps are about as
+// large as the tolerances, and the limits are narrow, and near the positions that need escapes.
+pub fn drifting_show(seed: u64, count: JointCount, budget: Size, ticks: Size) -> Show {
+  var rng = random.new(seed)
+  groups = [0, 1, 2, count / 2][rng.below(4)]
+  joints = List.filled_by(count, index => Joint {
+    name: "j{index}",
+    address: Address((120 + index) % 240),
+    min: Position(90 + rng.below(31)),
+    max: Position(120 + rng.below(41)),
+    home: 120,
+    tolerance: [u16(0), 1, 4, 4, 10, 10, 200][rng.below(7)],
+    group: if groups == 0 or rng.below(3) == 0 { none } else { "g{rng.below(groups)}" },
+  })
+
+  units = joints.map(joint => joint.group else joint.name)
+  var row = List.filled(count, Target(120)), targets = List<List<Target>>()
+  var strides = Map.of(units, unit => (unit, (0, 0)))
+  for _ in 0..ticks {
+    for unit in strides.keys() {
+      if rng.below(5) > 0 { continue }
+      moving = [(-1, 1), (-4, 4), (0, 5), (-5, 0), (-30, 30)][rng.below(5)]
+      strides[unit] = if rng.below(2) == 0 { (0, 0) } else { moving }
+    }
+
+    for index, unit in units {
+      (least, most) = strides.get(unit) else panic("every unit has a stride")
+      row[index] = Target((Int(row[index]) + least + rng.below(most - least + 1)).clamp(80, 170))
+    }
+
+    targets.push(row)
+  }
+
+  Show { figure: Figure { bytes_per_tick: budget, joints }, targets }
+}

@@ -1,0 +1,91 @@
+// Works out each joint's aim on each tick, which is where it goes if it's sent then.
+import ./figure { Joint }
+import ./playback { Pose }
+import ./show { Show, Target }
+import ./wire { Position }
+
+// Whether an aim is for the present target alone, or for the coming ones too.
+pub type Aiming = present | ahead
+
+const rest_ticks = 3
+
+// Whether a joint's target stays the same for the next three ticks, or as many as there are.
+pub fn rests(show: Show, index: Size, tick: Size) -> Bool {
+  proved require index < show.figure.joints.size and tick < show.targets.size
+
+  target = show.targets[tick][index]
+  show.targets[tick + 1..].first_items(rest_ticks).all(row => row[index] == target)
+}
+
+// The positions from `low` to `high`, including both.
+data Span { low: Int, high: Int }
+
+fn Span.within_limits(joint: Joint) -> Span { Span { low: joint.min, high: joint.max } }
+
+fn Span.within_tolerance(joint: Joint, target: Target) -> Span {
+  Span { low: Int(target) - joint.tolerance, high: Int(target) + joint.tolerance }
+}
+
+fn Span.overlap(self, other: Span) -> Span {
+  Span { low: max(@low, other.low), high: min(@high, other.high) }
+}
+
+fn Span.is_empty(self) -> Bool { @low > @high }
+
+// One joint's run of ticks, which slides along the show. A target that jitters can make a run as
+// long as the show, so it can't be walked again for each tick. It's kept in two parts instead:
+// ticks leave from the older one and join the newer, and so each is looked at only a few times.
+data Run {
+  end: Size = 0,           // the tick after its last
+  older: List<Span> = [],  // what serves the older part's last tick, its last two, and so on
+  newer: Span,             // what serves all of the newer part
+}
+
+// Makes the whole run the older part, starting at `tick`.
+fn Run.turn_over(edit self, show: Show, index: Size, tick: Size) {
+  joint = show.figure.joints[index]
+  @end = max(@end, tick + 1)
+  @newer = Span.within_limits(joint)
+  var span = @newer
+  for first in reverse tick..@end {
+    span = span.overlap(Span.within_tolerance(joint, show.targets[first][index]))
+    @older.push(span)
+  }
+}
+
+// This has to be called for each tick in turn.
+fn Run.next_aim(edit self, show: Show, index: Size, tick: Size) -> Position {
+  joint = show.figure.joints[index]
+  if @older.is_empty() { @turn_over(show, index, tick) }
+  older = @older.remove(@older.size - 1)
+  if older.is_empty() { return joint.nearest(show.targets[tick][index]) }
+
+  while not rests(show, index, @end - 1) {
+    newer = @newer.overlap(Span.within_tolerance(joint, show.targets[@end][index]))
+    if older.overlap(newer).is_empty() { break }
+    @newer = newer
+    @end += 1
+  }
+
+  whole = older.overlap(@newer)
+  Position(Int(show.targets[@end - 1][index]).clamp(whole.low, whole.high))
+}
+
+// Returns the aims of each tick.
+pub fn choose(show: Show, aiming: Aiming) -> List<Pose> {
+  joints = show.figure.joints
+  var runs = joints.map(joint => Run { newer: Span.within_limits(joint) }), aims = List<Pose>()
+  for tick, targets in show.targets {
+    var pose = show.figure.homes()
+    for index, joint in joints {
+      pose[index] = match aiming {
+        :present => joint.nearest(targets[index])
+        :ahead => runs[index].next_aim(show, index, tick)
+      }
+    }
+
+    aims.push(pose)
+  }
+
+  aims
+}
