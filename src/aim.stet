@@ -71,8 +71,16 @@ fn Run.next_aim(edit self, show: Show, index: Size, tick: Size) -> Position {
   Position(Int(show.targets[@end - 1][index]).clamp(whole.low, whole.high))
 }
 
+// There's an aim for each joint on each tick, and it's within that joint's limits.
+pub spec fn are_possible(show: Show, aims: [Pose]) -> Bool {
+  aims.size == show.targets.size
+    and every pose in aims { playback.is_within_limits(show.figure, pose) }
+}
+
 // Returns the aims of each tick.
 pub fn choose(show: Show, aiming: Aiming) -> List<Pose> {
+  claim are_possible(show, result)
+
   joints = show.figure.joints
   var runs = joints.map(joint => Run { newer: Span.within_limits(joint) }), aims = List<Pose>()
   for tick, targets in show.targets {

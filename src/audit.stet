@@ -1,6 +1,7 @@
 // Judges a show's bytes by playing them back. Nothing here takes the planner's word for anything.
+import ./aim
 import ./controller { pose_after }
-import ./figure { Figure, Joint }
+import ./figure { Figure }
 import ./playback { Pose }
 import ./show { Show, Target }
 import ./wire { Command, Position }
@@ -20,7 +21,7 @@ pub Breach is Shown {
   fn text(self) -> LogLine {
     match self {
       :wrong_length => "the frames and the targets have different numbers of ticks"
-      :out_of_step(tick) => "tick {tick}: a joint moves off its target, or without its group"
+      :out_of_step(tick) => "tick {tick}: a joint moves off its aim, or without its group"
     }
   }
 }
@@ -37,42 +38,34 @@ pub fn commands_of(bytes: [u8]) -> List<Command> {
   wire.decode(bytes) catch _ { panic("audited bytes decode") }
 }
 
-spec fn is_on_target(joint: Joint, position: Int, target: Int) -> Bool {
-  position
-    == if target < joint.min { joint.min } else if target > joint.max { joint.max } else { target }
-}
-
-// If a joint moves, it lands on its target or the nearest limit, and so does all of its group.
+// If a joint moves, it lands on its aim, and so does all of its group.
 pub spec fn moves_in_step(
   figure: Figure,
   before: [Position],
   after: [Position],
-  targets: [Target],
+  aims: [Position],
 ) -> Bool {
   every moved, mover in figure.joints {
     every index, joint in figure.joints {
       is_linked = index == moved or (mover.group is not none and joint.group == mover.group)
-      if after[moved] != before[moved] and is_linked {
-        is_on_target(joint, after[index], targets[index])
-      }
+      if after[moved] != before[moved] and is_linked { after[index] == aims[index] }
     }
   }
 }
 
 // Obeying these commands, the figure moves in step on every tick.
-pub spec fn stays_in_step(show: Show, ticks: [List<Command>]) -> Bool {
-  figure = show.figure
-  ticks.size <= show.targets.size and every tick in 0..ticks.size {
+pub spec fn stays_in_step(figure: Figure, aims: [Pose], ticks: [List<Command>]) -> Bool {
+  ticks.size <= aims.size and every tick in 0..ticks.size {
     before = pose_after(figure, ticks, tick)
-    moves_in_step(figure, before, pose_after(figure, ticks, tick + 1), show.targets[tick])
+    moves_in_step(figure, before, pose_after(figure, ticks, tick + 1), aims[tick])
   }
 }
 
 // Rules 1 to 4 of NOTES.md.
-pub spec fn is_sound(show: Show, traffic: [List<u8>]) -> Bool {
-  traffic.size == show.targets.size
-    and (every bytes in traffic { playback.is_safe_tick(show.figure, bytes) })
-    and stays_in_step(show, traffic.map(bytes => playback.commands_in(bytes)))
+pub spec fn is_sound(figure: Figure, aims: [Pose], traffic: [List<u8>]) -> Bool {
+  traffic.size == aims.size
+    and (every bytes in traffic { playback.is_safe_tick(figure, bytes) })
+    and stays_in_step(figure, aims, traffic.map(bytes => playback.commands_in(bytes)))
 }
 
 spec fn is_missed(show: Show, poses: [Pose], tick: Int, index: Int) -> Bool {
@@ -109,20 +102,20 @@ spec fn lists_the_misses(show: Show, poses: [Pose], misses: [Miss]) -> Bool {
 }
 
 // Rules 1 to 5 of NOTES.md.
-pub spec fn keeps_the_rules(show: Show, performance: Performance) -> Bool {
+pub spec fn keeps_the_rules(show: Show, aims: [Pose], performance: Performance) -> Bool {
   poses = performance.poses
   ticks = performance.traffic.map(bytes => playback.commands_in(bytes))
-  is_sound(show, performance.traffic)
+  is_sound(show.figure, aims, performance.traffic)
     and poses.size == show.targets.size
     and playback.follows(show.figure, poses, ticks)
     and (every pose in poses { playback.is_within_limits(show.figure, pose) })
     and lists_the_misses(show, poses, performance.misses)
 }
 
-// Checks that each joint that moved is on its target, along with the rest of its group.
-fn is_in_step(figure: Figure, before: Pose, after: Pose, targets: [Target]) -> Bool {
-  require before.size == figure.joints.size, after.size == before.size, targets.size == before.size
-  claim result == moves_in_step(figure, before, after, targets)
+// Checks that each joint that moved is on its aim, along with the rest of its group.
+fn is_in_step(figure: Figure, before: Pose, after: Pose, aims: Pose) -> Bool {
+  require before.size == figure.joints.size, after.size == before.size, aims.size == before.size
+  claim result == moves_in_step(figure, before, after, aims)
 
   var moved_groups = Set<Text>()
   for index, joint in figure.joints {
@@ -143,12 +136,12 @@ fn is_in_step(figure: Figure, before: Pose, after: Pose, targets: [Target]) -> B
 
   for index, joint in figure.joints {
     invariant every done in 0..index {
-      is_on_target(figure.joints[done], after[done], targets[done])
+      after[done] == aims[done]
         or (after[done] == before[done]
           and not (figure.joints[done].group is some(group) and moved_groups.has(group)))
     }
 
-    if after[index] == joint.nearest(targets[index]) { continue }
+    if after[index] == aims[index] { continue }
     if after[index] != before[index] { return false }
     if joint.group is some(group) and moved_groups.has(group) { return false }
   }
@@ -172,11 +165,11 @@ fn find_misses(show: Show, poses: [Pose]) -> List<Miss> {
   misses
 }
 
-pub fn review(show: Show, take traffic: List<List<u8>>) -> Performance {
-  proved require show.figure.has_distinct_addresses()
-  claim succeeds == is_sound(show, old traffic)
+pub fn review(show: Show, aims: [Pose], take traffic: List<List<u8>>) -> Performance {
+  proved require show.figure.has_distinct_addresses() and aim.are_possible(show, aims)
+  claim succeeds == is_sound(show.figure, aims, old traffic)
   claim if succeeds {
-    result.traffic == old traffic and keeps_the_rules(show, result)
+    result.traffic == old traffic and keeps_the_rules(show, aims, result)
   }
 
   if traffic.size != show.targets.size { fail Breach.wrong_length }
@@ -186,9 +179,7 @@ pub fn review(show: Show, take traffic: List<List<u8>>) -> Performance {
   homes = show.figure.homes()
   for tick, pose in poses {
     before = if tick == 0 { homes } else { poses[tick - 1] }
-    if not is_in_step(show.figure, before, pose, show.targets[tick]) {
-      fail Breach.out_of_step(tick)
-    }
+    if not is_in_step(show.figure, before, pose, aims[tick]) { fail Breach.out_of_step(tick) }
   }
 
   misses = find_misses(show, poses)

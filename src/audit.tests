@@ -4,8 +4,13 @@ import ./wire { Address, Command, Setting }
 fn write(address: Address, position: Position) -> Command { :write(Setting { address, position }) }
 
 // The targets are for the jaw, the left lid and the right lid, with tolerances of 5, 0 and 20.
-fn review_face(targets: List<List<Target>>, ticks: [List<Command>]) -> Performance {
-  review(Show { figure: samples.face(20), targets }, ticks.map(commands => wire.encode(commands)))
+fn review_face(
+  targets: List<List<Target>>,
+  ticks: [List<Command>],
+  aiming: aim.Aiming = :present,
+) -> Performance {
+  show = Show { figure: samples.face(20), targets }
+  review(show, aim.choose(show, aiming), ticks.map(commands => wire.encode(commands)))
 }
 
 test "an error of exactly the tolerance isn't a miss, and one more is" {
@@ -35,6 +40,13 @@ test "a joint whose target hasn't changed needn't move with its group" {
 test "a joint may not move early, or to a stale target" {
   expect review_face([[0, 0, 0], [50, 0, 0]], [[write(1, 50)], []]) fails Breach.out_of_step(0)
   expect review_face([[50, 0, 0], [51, 0, 0]], [[], [write(1, 50)]]) fails Breach.out_of_step(1)
+}
+
+test "when aiming ahead, a move has to go to the aim, but a miss is measured from the target" {
+  targets: List<List<Target>> = [[50, 0, 0], [54, 0, 0]]
+  expect review_face(targets, [[write(1, 50)], []], :ahead) fails Breach.out_of_step(0)
+  expect review_face(targets, [[write(1, 54)], []], :ahead).misses.is_empty()
+  expect review_face(targets, [[], []], :ahead).misses.map(miss => miss.error()) == [-50, -54]
 }
 
 test "there has to be traffic for each tick" {

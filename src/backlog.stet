@@ -7,15 +7,16 @@ import ./wire { Meter, Position, Setting }
 // `joint` is an index into the figure's joints.
 pub data Change { joint: Size, setting: Setting }
 
-// The change takes its joint to its target, or to the nearest limit.
-pub spec fn Change.is_aimed(self, figure: Figure, targets: [Target]) -> Bool {
+// The change takes its joint to its aim, which is within its limits.
+pub spec fn Change.is_aimed(self, figure: Figure, aims: [Position]) -> Bool {
   @joint < figure.joints.size
-    and @joint < targets.size
+    and @joint < aims.size
     and @setting.address == figure.joints[@joint].address
-    and @setting.position == figure.joints[@joint].nearest(targets[@joint])
+    and @setting.position == aims[@joint]
+    and figure.joints[@joint].allows(@setting.position)
 }
 
-// The changes that take one unit to its targets. They're sent on the same tick or not at all.
+// The changes that take one unit to its aims. They're sent on the same tick or not at all.
 pub data Move {
   unit: Size,
   changes: List<Change>,
@@ -31,10 +32,10 @@ pub fn Move.fits_one_tick(self, budget: Size) -> Bool {
 }
 
 // The move leaves out no joint of its group, except those that are already in place.
-pub spec fn Move.is_whole(self, figure: Figure, pose: [Position], targets: [Target]) -> Bool {
+pub spec fn Move.is_whole(self, figure: Figure, pose: [Position], aims: [Position]) -> Bool {
   every change in @changes {
-    change.is_aimed(figure, targets) and every index, joint in figure.joints {
-      if figure.links(change.joint, index) and pose[index] != joint.nearest(targets[index]) {
+    change.is_aimed(figure, aims) and every index in 0..figure.joints.size {
+      if figure.links(change.joint, index) and pose[index] != aims[index] {
         any other in @changes { other.joint == index }
       }
     }
@@ -109,27 +110,28 @@ pub fn Backlog.needed_move(
   unit: Size,
   tick: Size,
   targets: [Target],
+  aims: [Position],
 ) -> Move? {
   proved require @suits(figure) and targets.size == figure.joints.size
+  proved require playback.is_within_limits(figure, aims)
   claim if result is some(move) {
     move.unit == unit
       and 0 < move.late_joints <= figure.joints.size
-      and move.is_whole(figure, @pose, targets)
+      and move.is_whole(figure, @pose, aims)
   }
 
   var changes = List<Change>(), late_joints = 0, gain = 0
   for done, index in @units[unit].joints {
     invariant every change in changes {
-      change.is_aimed(figure, targets) and @units[unit].joints.has(change.joint)
+      change.is_aimed(figure, aims) and @units[unit].joints.has(change.joint)
     }
 
     invariant every member in @units[unit].joints[..done] {
-      @pose[member] == figure.joints[member].nearest(targets[member])
-        or any change in changes { change.joint == member }
+      @pose[member] == aims[member] or any change in changes { change.joint == member }
     }
 
     joint = figure.joints[index]
-    position = joint.nearest(targets[index])
+    position = aims[index]
     if position == @pose[index] { continue }
     changes.push(Change { joint: index, setting: Setting { address: joint.address, position } })
 
@@ -146,17 +148,24 @@ pub fn Backlog.needed_move(
 
 // Returns the moves that this tick needs, with the longest wait first and then the largest gain.
 // Ordering by gain alone would let a restless joint shut a quiet one out for good.
-pub fn Backlog.moves(edit self, figure: Figure, tick: Size, targets: [Target]) -> List<Move> {
+pub fn Backlog.moves(
+  edit self,
+  figure: Figure,
+  tick: Size,
+  targets: [Target],
+  aims: [Position],
+) -> List<Move> {
   proved require @suits(figure) and targets.size == figure.joints.size
+  proved require playback.is_within_limits(figure, aims)
   claim @suits(figure) and @pose == old @pose
-  claim every move in result { move.is_whole(figure, @pose, targets) }
+  claim every move in result { move.is_whole(figure, @pose, aims) }
   claim every move in result {
     move.unit < @units.size and 0 < move.late_joints <= figure.joints.size
   }
 
   var moves = List<Move>()
   for unit in 0..@units.size {
-    move = @needed_move(figure, unit, tick, targets)
+    move = @needed_move(figure, unit, tick, targets, aims)
     @units[unit].update_place(move, figure.bytes_per_tick)
     if move is some(needed) { moves.push(needed) }
   }

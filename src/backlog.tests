@@ -32,6 +32,7 @@ test "of moves that have waited equally long, the one that gains most goes first
   expected = gains.entry_list().filter(unit => unit.value > 0).sorted_by(unit => -unit.value)
   figure = Figure { bytes_per_tick: 12, joints }
   var backlog = Backlog(figure)
-  expect backlog.moves(figure, 0, targets).map(move => units[move.changes[0].joint])
+  aims = List.filled_by(joints.size, index => joints[index].nearest(targets[index]))
+  expect backlog.moves(figure, 0, targets, aims).map(move => units[move.changes[0].joint])
     == expected.map(unit => unit.key)
 }

@@ -2,6 +2,7 @@
 import cli
 import io
 import system
+import ./aim { Aiming }
 import ./audit { Miss, Performance }
 import ./figure { Figure }
 import ./frames_file
@@ -16,7 +17,8 @@ type Command =
   | decode(figure: cli.File, frames: cli.File)              // print the commanded positions as CSV
 
 data PackOptions {
-  out: cli.File,  // where to save the frames
+  out: cli.File,    // where to save the frames
+  aim_ahead: Bool,  // aim ahead within tolerance, and settle at rest
 }
 
 Command is cli.Cli
@@ -68,22 +70,23 @@ fn print_report(figure: Figure, summary: Str, misses: [Miss]) {
   }
 }
 
-fn pack(figure_file: cli.File, targets: cli.File, out: cli.File) -> u8 {
+fn pack(figure_file: cli.File, targets: cli.File, out: cli.File, aiming: Aiming) -> u8 {
   claim never panics
 
   // The frames, the report and the exit code all come from one packing of the show that was read.
-  claim before planner.pack(packed) { last show.parse returned parsed and parsed == packed }
-  claim before planner.pack(packed) { last figure.parse returned read and read == packed.figure }
+  claim before planner.pack(packed, _) { last show.parse returned parsed and parsed == packed }
+  claim before planner.pack(packed, _) { last figure.parse returned read and read == packed.figure }
+  claim before planner.pack(_, asked) { asked == aiming }
   claim planner.pack.calls.size <= 1 and print_report.calls.size <= 1
   claim before save_frames(saved_for, saved, _) {
-    last planner.pack(packed) returned performance
+    last planner.pack(packed, _) returned performance
       and saved_for == packed.figure
       and saved == performance
   }
 
   claim before print_report(printed_for, summary, misses) {
     save_frames returned _
-      and last planner.pack(packed) returned performance
+      and last planner.pack(packed, _) returned performance
       and printed_for == packed.figure
       and report.is_summary(summary, packed.figure, performance)
       and misses == performance.misses
@@ -109,7 +112,7 @@ fn pack(figure_file: cli.File, targets: cli.File, out: cli.File) -> u8 {
   refuse_to_overwrite(figure_file, out)
   refuse_to_overwrite(targets, out)
 
-  performance = planner.pack(wanted)
+  performance = planner.pack(wanted, aiming)
   save_frames(described, performance, out)
   print_report(described, report.summary(described, performance), performance.misses)
   if performance.misses.is_empty() { 0 } else { 1 }
@@ -173,7 +176,8 @@ fn decode(figure_file: cli.File, frames: cli.File) -> u8 {
 
 fn run(command: Command) -> u8 {
   match command {
-    :pack(figure_file, targets, options) => pack(figure_file, targets, options.out)
+    :pack(figure_file, targets, options) =>
+      pack(figure_file, targets, options.out, if options.aim_ahead { :ahead } else { :present })
     :decode(figure_file, frames) => decode(figure_file, frames)
   }
 }

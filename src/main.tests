@@ -104,7 +104,8 @@ fn without_groups_of_one(take drawn: show.Show) -> show.Show {
 test "the file and the report are those of the show in the inputs" (seed: u64, budget: u8)
     with scenarios {
   wanted = without_groups_of_one(samples.drawn_show(seed, 20, budget, 30))
-  performance = planner.pack(wanted)
+  (aiming, option) = each((Aiming.present, ""), (Aiming.ahead, " --aim-ahead"))
+  performance = planner.pack(wanted, aiming)
   var frames = "", printed = report.summary(wanted.figure, performance)
   frames_file.write(wanted.figure, performance, line => frames.add(line))
   report.write_rows(wanted.figure, performance.misses, row => printed.add(row))
@@ -112,7 +113,7 @@ test "the file and the report are those of the show in the inputs" (seed: u64, b
   with_face(() => {
     write_file("figure.json", json.encode(wanted.figure))
     write_file("show.csv", as_csv(wanted))
-    expect run_command("pack figure.json show.csv -o frames") == CommandResult {
+    expect run_command("pack figure.json show.csv -o frames{option}") == CommandResult {
       exit_code: if performance.misses.is_empty() { 0 } else { 1 },
       stdout: printed,
     }
@@ -295,6 +296,64 @@ test "a target beyond a limit doesn't jump the queue" with scenarios {
         + "Missed tolerances: 2\n{miss_header}"
         + "     0  neck        5000        999      -4001          0  bus\n"
         + "     1  neck        5000       1000      -4000          0  limit\n",
+    }
+  })
+}
+
+// A joint that starts at 500, with a tolerance of 10.
+fn centered(name: Name, address: u8, group: Name? = none) -> Joint {
+  Joint { ..samples.joint(name, address, 10, group), home: 500 }
+}
+
+// Returns CSV with these rows, numbered from tick 0. Targets and positions both take this form.
+fn table_of(joints: [Joint], rows: [Str]) -> Text {
+  var text = "tick,{joints.map(joint => joint.name).join(",")}\n"
+  for tick, row in rows { text.add("{tick},{row}\n") }
+  text
+}
+
+fn write_show(budget: Size, joints: List<Joint>, rows: [Str]) {
+  write_file("figure.json", json.encode(Figure { bytes_per_tick: budget, joints }))
+  write_file("show.csv", table_of(joints, rows))
+}
+
+fn pack_ahead() -> CommandResult {
+  run_command("pack figure.json show.csv --out frames --aim-ahead")
+}
+
+fn check_positions(joints: [Joint], rows: [Str]) {
+  expect run_command("decode figure.json frames")
+    == CommandResult { stdout: table_of(joints, rows) }
+}
+
+test "three gliding joints keep up on one write a tick, but only by aiming ahead" with scenarios {
+  with_face(() => {
+    joints: List<Joint> = [centered("jaw", 1), centered("neck", 2), centered("wrist", 3)]
+    write_show(5, joints, [
+      "520,510,500", "530,520,510", "540,530,520", "550,540,530", "560,550,540", "570,560,550",
+      "580,570,560", "590,580,570", "600,590,580",
+    ])
+
+    usage = "Ticks:  9\nBytes:  45, with 0 for escapes. The busiest tick has 5 of 5.\n"
+      + "Frames: 9 individual, 0 grouped, 0 staging, 0 trigger\n\n"
+    expect pack_ahead()
+      == CommandResult { stdout: "{usage}The bus kept up.\n\nMissed tolerances: 0\n" }
+    check_positions(joints, [
+      "530,500,500", "530,530,500", "530,530,530", "560,530,530", "560,560,530", "560,560,560",
+      "590,560,560", "590,590,560", "590,590,580",
+    ])
+
+    expect run_command("pack figure.json show.csv --out frames") == CommandResult {
+      exit_code: 1,
+      stdout: "{usage}The bus fell behind:\n  ticks 2-8: jaw, neck, wrist\n\n"
+        + "Missed tolerances: 7\n{miss_header}"
+        + "     2  wrist        520        500        -20         10  bus\n"
+        + "     3  neck         540        520        -20         10  bus\n"
+        + "     4  jaw          560        540        -20         10  bus\n"
+        + "     5  wrist        550        530        -20         10  bus\n"
+        + "     6  neck         570        550        -20         10  bus\n"
+        + "     7  jaw          590        570        -20         10  bus\n"
+        + "     8  wrist        580        560        -20         10  bus\n",
     }
   })
 }

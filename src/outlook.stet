@@ -2,8 +2,10 @@
 //
 // It supposes that the group has the whole bus from now on, and that no byte is escaped. So it may
 // be too hopeful, but it never gives up on a group that waiting could have brought in time.
+import ./aim
 import ./backlog { Backlog, Change }
 import ./draft { Room, max_lead }
+import ./playback { Pose }
 import ./show { Show }
 import ./wire
 
@@ -36,17 +38,19 @@ pub fn Outlook.new() -> Outlook { Outlook {} }
 pub fn Outlook.could_arrive(
   edit self,
   show: Show,
+  aims: [Pose],
   backlog: Backlog,
   room: Room,
   unit: Size,
 ) -> Bool {
   proved require backlog.suits(show.figure) and backlog.has_unit(unit)
-  proved require room.free_from.size == show.figure.joints.size
+  proved require room.free_from.size == show.figure.joints.size and aim.are_possible(show, aims)
 
   edit arrival = @not_before.get_or_insert(unit, 0)
   arrival = max(arrival, room.tick)
   while arrival < show.targets.size {
-    move = backlog.needed_move(show.figure, unit, arrival, show.targets[arrival]) else break
+    targets = show.targets[arrival]
+    move = backlog.needed_move(show.figure, unit, arrival, targets, aims[arrival]) else break
     if could_trigger(room, move.changes, arrival) { return true }
     arrival += 1
   }

@@ -3,15 +3,16 @@
 // Ticks are planned in order. When a tick's own bytes aren't enough, the planner goes back and
 // stages values in earlier ticks. Those have already had all that they need, so sending ahead never
 // takes a byte from a move that's due, and nothing is staged that won't be triggered.
+import ./aim { Aiming }
 import ./audit { Performance }
 import ./backlog { Backlog, Change, Move }
 import ./controller { Controller, Staged, after_ticks, pose_after, position_for }
 import ./draft { Choice, Opening, Room, Stage, max_lead }
 import ./figure { Figure, Joint, has_few_joints }
 import ./outlook { Outlook }
-import ./playback
-import ./show { Show, Target }
-import ./wire { Address, Command, Cue, Settings }
+import ./playback { Pose }
+import ./show { Show }
+import ./wire { Address, Command, Cue, Position, Settings }
 
 part proofs/planner, proofs/staging
 
@@ -64,31 +65,26 @@ fn Schedule.stage(
   earlier: Size,
   changes: [Change],
   figure: ProofOnly<Figure>,
-  targets: ProofOnly<List<Target>>,
+  aims: ProofOnly<Pose>,
 ) {
-  proved require @is_sound(figure) and @can_stage(figure, targets, earlier, changes)
-  claim @is_sound(figure) and @has_staged(old self, figure, targets, changes)
+  proved require @is_sound(figure) and @can_stage(figure, aims, earlier, changes)
+  claim @is_sound(figure) and @has_staged(old self, figure, aims, changes)
   claim every index, tick in @ticks { index == earlier or tick.spare == (old @ticks)[index].spare }
 
   @ticks[earlier].send(:stage(Cue.wrap(@ticks.size), changes.map(change => change.setting)))
-  proof staging_is_sound(old self, self, figure, targets, earlier, changes)
+  proof staging_is_sound(old self, self, figure, aims, earlier, changes)
 }
 
 // Adds the tick that triggers what the choice staged, and writes the rest.
-fn Schedule.release(
-  edit self,
-  choice: Choice,
-  figure: ProofOnly<Figure>,
-  targets: ProofOnly<List<Target>>,
-) {
-  proved require @is_sound(figure) and @holds(figure, targets, choice.stages)
+fn Schedule.release(edit self, choice: Choice, figure: ProofOnly<Figure>, aims: ProofOnly<Pose>) {
+  proved require @is_sound(figure) and @holds(figure, aims, choice.stages)
   proved require choice.own_size(Cue.wrap(@ticks.size)) <= @budget
-    and is_aimed(choice, figure, targets)
-  claim @is_settled(figure) and @has_released(old self, figure, targets, choice)
+    and is_aimed(choice, figure, aims)
+  claim @is_settled(figure) and @has_released(old self, figure, aims, choice)
 
   mark_triggered(edit @free_from, choice.stages, @ticks.size)
   @ticks.push(Tick(@budget, Cue.wrap(@ticks.size), choice))
-  proof releasing_settles(old self, self, figure, targets, choice)
+  proof releasing_settles(old self, self, figure, aims, choice)
 }
 
 fn mark_triggered(edit free_from: List<Size>, stages: [Stage], tick: Size) {
@@ -111,11 +107,11 @@ fn Schedule.add_tick(
   edit self,
   moves: [Move],
   figure: ProofOnly<Figure>,
-  targets: ProofOnly<List<Target>>,
+  aims: ProofOnly<Pose>,
 ) -> List<Size> {
-  proved require @is_settled(figure) and targets.size == figure.joints.size
+  proved require @is_settled(figure) and aims.size == figure.joints.size
   proved require every move in moves {
-    are_aimed(move.changes, figure, targets) and 0 < move.late_joints <= figure.joints.size
+    are_aimed(move.changes, figure, aims) and 0 < move.late_joints <= figure.joints.size
   }
 
   claim @is_settled(figure) and @ticks.size == old @ticks.size + 1
@@ -124,7 +120,7 @@ fn Schedule.add_tick(
   claim every index, joint in figure.joints {
     @position(joint)
       == if any sent in result { has_joint(moves[sent].changes, index) } {
-        joint.nearest(targets[index])
+        aims[index]
       } else {
         (old self).position(joint)
       }
@@ -134,19 +130,19 @@ fn Schedule.add_tick(
   room = @room()
   choice = draft.fit(room, moves)
   openings = room.openings
-  proof carried_moves(figure, targets, choice, moves)
+  proof carried_moves(figure, aims, choice, moves)
   for done, stage in choice.stages {
-    invariant @holds(figure, targets, choice.stages[..done])
+    invariant @holds(figure, aims, choice.stages[..done])
     invariant keeps_the_past(figure, (old self).commands(), @commands())
     invariant every left in done..choice.stages.size {
       opening = openings[choice.stages[left].opening]
       @ticks[opening.tick].spare == opening.spare
     }
 
-    @stage(openings[stage.opening].tick, stage.changes, figure, targets)
+    @stage(openings[stage.opening].tick, stage.changes, figure, aims)
   }
 
-  @release(choice, figure, targets)
+  @release(choice, figure, aims)
   choice.sent
 }
 
@@ -158,7 +154,9 @@ fn Schedule.drop_hopeless(
   edit outlook: Outlook,
   backlog: Backlog,
   show: Show,
+  aims: [Pose],
 ) {
+  proved require aim.are_possible(show, aims)
   proved require @tracks(show.figure, backlog)
     and every move in moves { backlog.has_unit(move.unit) }
   claim every move in moves { (old moves).has(move) }
@@ -166,40 +164,43 @@ fn Schedule.drop_hopeless(
   if not moves.any(move => backlog.is_too_large(move.unit)) { return }
   room = @room()
   moves.retain(move => {
-    not backlog.is_too_large(move.unit) or outlook.could_arrive(show, backlog, room, move.unit)
+    not backlog.is_too_large(move.unit)
+      or outlook.could_arrive(show, aims, backlog, room, move.unit)
   })
 }
 
-fn Schedule.plan_tick(edit self, edit backlog: Backlog, edit outlook: Outlook, show: Show) {
+fn Schedule.plan_tick(
+  edit self,
+  edit backlog: Backlog,
+  edit outlook: Outlook,
+  show: Show,
+  aims: [Pose],
+) {
+  proved require aim.are_possible(show, aims)
   proved require @tracks(show.figure, backlog) and @ticks.size < show.targets.size
   claim @tracks(show.figure, backlog) and @ticks.size == old @ticks.size + 1
   claim keeps_the_past(show.figure, (old self).commands(), @commands())
-  claim audit.moves_in_step(
-    show.figure,
-    old backlog.pose,
-    backlog.pose,
-    show.targets[old @ticks.size],
-  )
+  claim audit.moves_in_step(show.figure, old backlog.pose, backlog.pose, aims[old @ticks.size])
 
   figure = show.figure
-  targets = show.targets[@ticks.size]
-  var moves = backlog.moves(figure, @ticks.size, targets)
-  @drop_hopeless(edit moves, edit outlook, backlog, show)
-  sent = @add_tick(moves, proof_only(figure), proof_only(targets))
+  tick = @ticks.size
+  var moves = backlog.moves(figure, tick, show.targets[tick], aims[tick])
+  @drop_hopeless(edit moves, edit outlook, backlog, show, aims)
+  sent = @add_tick(moves, proof_only(figure), proof_only(aims[tick]))
   for done, index in sent {
-    invariant every at, joint in figure.joints {
+    invariant every at in 0..figure.joints.size {
       is_sent = any earlier in sent[..done] { has_joint(moves[earlier].changes, at) }
-      backlog.pose[at] == if is_sent { joint.nearest(targets[at]) } else { (old backlog.pose)[at] }
+      backlog.pose[at] == if is_sent { aims[tick][at] } else { (old backlog.pose)[at] }
     }
 
     backlog.mark_sent(moves[index])
   }
 }
 
-fn plan(show: Show) -> List<List<Command>> {
-  proved require show.figure.has_distinct_addresses()
+fn plan(show: Show, aims: [Pose]) -> List<List<Command>> {
+  proved require show.figure.has_distinct_addresses() and aim.are_possible(show, aims)
   claim result.size == show.targets.size
-  claim are_safe(show.figure, result) and audit.stays_in_step(show, result)
+  claim are_safe(show.figure, result) and audit.stays_in_step(show.figure, aims, result)
   claim every commands in result {
     commands.sum(command => command.size()) <= show.figure.bytes_per_tick
   }
@@ -212,10 +213,10 @@ fn plan(show: Show) -> List<List<Command>> {
 
   for tick in 0..show.targets.size {
     invariant schedule.tracks(show.figure, backlog) and schedule.ticks.size == tick
-    invariant audit.stays_in_step(show, schedule.commands())
+    invariant audit.stays_in_step(show.figure, aims, schedule.commands())
 
     spec before = schedule.commands()
-    schedule.plan_tick(edit backlog, edit outlook, show)
+    schedule.plan_tick(edit backlog, edit outlook, show, aims)
     prove every count in 0..=tick {
       pose_after(show.figure, schedule.commands(), count) == pose_after(show.figure, before, count)
     }
@@ -224,11 +225,11 @@ fn plan(show: Show) -> List<List<Command>> {
   schedule.ticks.map(tick => tick.commands)
 }
 
-fn planned_traffic(show: Show) -> List<List<u8>> {
-  proved require show.figure.has_distinct_addresses()
-  claim audit.is_sound(show, result)
+fn planned_traffic(show: Show, aims: [Pose]) -> List<List<u8>> {
+  proved require show.figure.has_distinct_addresses() and aim.are_possible(show, aims)
+  claim audit.is_sound(show.figure, aims, result)
 
-  ticks = plan(show)
+  ticks = plan(show, aims)
   traffic = ticks.map(commands => wire.encode(commands))
 
   // The bytes decode to the plan, so what holds of the plan holds of them.
@@ -237,11 +238,13 @@ fn planned_traffic(show: Show) -> List<List<u8>> {
 }
 
 // The audit is proved never to refuse a plan. It still runs, to find the poses and the misses.
-pub fn pack(show: Show) -> Performance {
+pub fn pack(show: Show, aiming: Aiming = :present) -> Performance {
   proved require show.figure.has_distinct_addresses()
-  claim audit.keeps_the_rules(show, result)
+  claim audit.keeps_the_rules(show, aim.choose(show, aiming), result)
   claim never panics
   claim terminates
 
-  audit.review(show, planned_traffic(show)) catch e { panic("the plan failed its audit: {e}") }
+  aims = aim.choose(show, aiming)
+  traffic = planned_traffic(show, aims)
+  audit.review(show, aims, traffic) catch e { panic("the plan failed its audit: {e}") }
 }

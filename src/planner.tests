@@ -9,11 +9,15 @@ fn face_show(budget: Size, targets: List<List<Target>>) -> Show {
   Show { figure: samples.face(budget), targets }
 }
 
+fn planned(show: Show, aiming: Aiming = :present) -> List<List<Command>> {
+  plan(show, aim.choose(show, aiming))
+}
+
 // Returns the tick and the joint of each miss.
 fn missed(show: Show) -> List<(Int, Int)> { pack(show).misses.map(miss => (miss.tick, miss.joint)) }
 
 test "one change is an individual write, and several are a grouped one" {
-  expect plan(face_show(12, [[100, 0, 0], [100, 0, 0], [200, 30, 30]])) == [
+  expect planned(face_show(12, [[100, 0, 0], [100, 0, 0], [200, 30, 30]])) == [
     [:write(setting(1, 100))],
     [],
     [:write_group([setting(1, 200), setting(2, 30), setting(3, 30)])],
@@ -26,7 +30,7 @@ test "a joint within its tolerance is left alone, unless its group moves" {
 }
 
 test "a target beyond the limits is sent as the limit, and only once" {
-  expect plan(face_show(12, [[5000, 0, 0], [6000, 0, 0], [-9, 0, 0]]))
+  expect planned(face_show(12, [[5000, 0, 0], [6000, 0, 0], [-9, 0, 0]]))
     == [[:write(setting(1, 1000))], [], [:write(setting(1, 0))]]
 }
 
@@ -83,7 +87,7 @@ fn in_unison(figure: Figure, positions: [Target]) -> Show {
 }
 
 test "a crowded tick is staged in the quiet ticks before it" {
-  expect plan(face_show(10, [[0, 0, 0], [0, 0, 0], [900, 50, 60]])) == [
+  expect planned(face_show(10, [[0, 0, 0], [0, 0, 0], [900, 50, 60]])) == [
     [:stage(2, [setting(1, 900), setting(2, 50)])],
     [:stage(2, [setting(3, 60)])],
     [:trigger(2)],
@@ -91,20 +95,20 @@ test "a crowded tick is staged in the quiet ticks before it" {
 }
 
 test "what can't be staged is written beside the trigger" {
-  expect plan(face_show(10, [[0, 0, 0], [900, 50, 60]]))
+  expect planned(face_show(10, [[0, 0, 0], [900, 50, 60]]))
     == [[:stage(1, [setting(1, 900), setting(2, 50)])], [:trigger(1), :write(setting(3, 60))]]
 }
 
 test "a joint can be written while it holds a staged value" {
   show = face_show(10, [[0, 0, 0], [300, 0, 0], [900, 50, 60]])
-  expect plan(show)[0] == [:stage(2, [setting(1, 900), setting(2, 50)])]
+  expect planned(show)[0] == [:stage(2, [setting(1, 900), setting(2, 50)])]
   expect pack(show).poses == [[0, 0, 0], [300, 0, 0], [900, 50, 60]]
 }
 
 test "a joint is staged again only once its trigger has gone" {
   show = in_unison(hand(6, 17), [0, 0, 0, 0, 10, 20])
   expect missed(show).is_empty()
-  expect plan(show)[4] is [:trigger(4), :stage(5, _)]
+  expect planned(show)[4] is [:trigger(4), :stage(5, _)]
 }
 
 test "a group with no time to be staged arrives late, and whole" {
@@ -206,8 +210,10 @@ test "a joint that has waited isn't passed over again for a larger batch" {
 
   var backlog = Backlog(figure)
   due = each(8, 9)
-  _ = backlog.moves(figure, due, [0, 0, 0, 0, 0, 0, 900, 900, 900, 900])
-  moves = backlog.moves(figure, 9, [5, 5, 5, 5, 5, 5, 900, 900, 900, 900])
+  arm: Pose = [0, 0, 0, 0, 0, 0, 900, 900, 900, 900]
+  both: Pose = [5, 5, 5, 5, 5, 5, 900, 900, 900, 900]
+  _ = backlog.moves(figure, due, arm.map(position => Target(position)), arm)
+  moves = backlog.moves(figure, 9, both.map(position => Target(position)), both)
   expect draft.fit(room, moves).sent == if due == 8 { [0] } else { [1] }
 }
 
@@ -223,5 +229,21 @@ test "pushing a target further out of reach changes no frame" (seed: u64, budget
     }
   }))
 
-  expect plan(Show { figure: show.figure, targets }) == plan(show)
+  for aiming in Aiming.all {
+    expect planned(Show { figure: show.figure, targets }, aiming) == planned(show, aiming)
+  }
+}
+
+test "aiming ahead, a joint still waits until it's out of tolerance" {
+  show = face_show(12, [[3, 0, 0], [6, 0, 0], [12, 0, 0], [18, 0, 0]])
+  expect planned(show, :ahead) == [[], [:write(setting(1, 11))], [], [:write(setting(1, 18))]]
+}
+
+test "a move's size is that of its aims" {
+  // The jaw's first aim is 125, which is escaped.
+  expect planned(face_show(5, [[120, 0, 0], [130, 0, 0]]), :ahead)[0].is_empty()
+
+  // The right lid is on its target but off its aim, so it has to go with the left.
+  expect planned(face_show(8, [[0, 50, 0], [0, 50, 9]]), :ahead)[0].is_empty()
+  expect pack(face_show(9, [[0, 50, 0], [0, 50, 9]]), :ahead).poses[0] == [0, 50, 9]
 }

@@ -1,6 +1,7 @@
 // Packs generated shows, and holds the bytes to the rules in NOTES.md. The model here is written
 // from README.md's description of the bus, and shares no code with the decoder or the audit.
 import random
+import ./aim { Aiming, slow_aims }
 import ./figure { Figure, Joint }
 import ./planner
 import ./samples { JointCount }
@@ -120,9 +121,10 @@ pub fn group_of(joints: [Joint], index: Int) -> List<Int> {
   List.filled_by(joints.size, other => other).filter(other => joints[other].group == group)
 }
 
-fn check_rules(show: Show) {
+fn check_packing(show: Show, aiming: Aiming) {
   joints = show.figure.joints
-  packed = planner.pack(show)
+  packed = planner.pack(show, aiming)
+  aims = slow_aims(show, aiming)
   var model = Model {
     positions: joints.map(joint => Int(joint.home)),
     staged: joints.map(_ => none),
@@ -137,7 +139,7 @@ fn check_rules(show: Show) {
       earlier = copy model.positions
       model.obey(joints, body)
       for index, position in model.positions {
-        expect position == earlier[index] or position == reachable(joints[index], targets[index])
+        expect position == earlier[index] or position == aims[tick][index]
       }
     }
 
@@ -147,14 +149,16 @@ fn check_rules(show: Show) {
       error = model.positions[index] - targets[index]
       if error.abs() > joint.tolerance { misses.push((tick, index, error)) }
       if model.positions[index] == before[index] { continue }
-      for other in group_of(joints, index) {
-        expect model.positions[other] == reachable(joints[other], targets[other])
-      }
+      for other in group_of(joints, index) { expect model.positions[other] == aims[tick][other] }
     }
   }
 
   expect model.staged.all(held => held is none)
   expect packed.misses.map(miss => (Int(miss.tick), Int(miss.joint), miss.error())) == misses
+}
+
+fn check_rules(show: Show) {
+  for aiming in Aiming.all { check_packing(show, aiming) }
 }
 
 test "every show keeps the rules" (parts: Parts, budget: Budget, steps: Steps) {
@@ -163,6 +167,10 @@ test "every show keeps the rules" (parts: Parts, budget: Budget, steps: Steps) {
 
 test "figures of every size and shape keep the rules" (seed: u64, count: JointCount, budget: u8) {
   check_rules(samples.drawn_show(seed, count, budget, 60))
+}
+
+test "shows that drift within tolerance keep the rules" (seed: u64, budget: Budget) {
+  check_rules(samples.drifting_show(seed, 12, budget, 60))
 }
 
 // Generated shows are short, and this one uses every cue several times.
@@ -183,16 +191,18 @@ fn largest_write(joints: Int) -> Int { 4 + 6 * joints }
 
 test "a bus with room for everything is never behind" (parts: Parts, steps: Steps) {
   show = make_show(parts, largest_write(parts.size), steps)
-  expect planner.pack(show).misses.all(miss => {
-    miss.commanded == reachable(show.figure.joints[miss.joint], miss.target)
-  })
+  for aiming in Aiming.all {
+    expect planner.pack(show, aiming).misses.all(miss => {
+      miss.commanded == reachable(show.figure.joints[miss.joint], miss.target)
+    })
+  }
 }
 
 // Returns the most ticks on which a joint was out of tolerance, and could have been closer, without
 // it or its group moving. For a group that may be too large for one tick, they have to be in a row.
-fn longest_wait(show: Show) -> Int {
+fn longest_wait_when(show: Show, aiming: Aiming) -> Int {
   joints = show.figure.joints
-  poses = planner.pack(show).poses
+  poses = planner.pack(show, aiming).poses
   var longest = 0
   for index, joint in joints {
     group = group_of(joints, index)
@@ -212,6 +222,10 @@ fn longest_wait(show: Show) -> Int {
   }
 
   longest
+}
+
+fn longest_wait(show: Show) -> Int {
+  max(longest_wait_when(show, :present), longest_wait_when(show, :ahead))
 }
 
 // At worst a tick carries one joint, and each group needs one more tick for its trigger.

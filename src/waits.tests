@@ -1,6 +1,7 @@
 // Holds the planner to when the bus may wait for a large group, and when it has to. The model is
 // written from README.md, and looks only at the targets and at the bytes that were sent.
 import random
+import ./aim { Aiming, slow_aims }
 import ./figure { Figure, Joint }
 import ./planner
 import ./playback { Pose }
@@ -51,12 +52,12 @@ fn frames_of(tick: Int, bytes: [u8]) -> List<Frame> {
 }
 
 // A packed show. `poses` has the pose before each tick, and last the one after the show.
-data Run { show: Show, frames: List<List<Frame>>, poses: List<Pose> }
+data Run { show: Show, aims: List<Pose>, frames: List<List<Frame>>, poses: List<Pose> }
 
-fn Run.new(show: Show) -> Run {
-  packed = planner.pack(show)
+fn Run.new(show: Show, aiming: Aiming) -> Run {
+  packed = planner.pack(show, aiming)
   frames = List.filled_by(show.targets.size, tick => frames_of(tick, packed.traffic[tick]))
-  Run { show, frames, poses: [show.figure.homes()] + packed.poses }
+  Run { show, aims: slow_aims(show, aiming), frames, poses: [show.figure.homes()] + packed.poses }
 }
 
 // Each group, and each joint that's in none.
@@ -65,19 +66,16 @@ fn Run.units(self) -> List<List<Int>> {
   Set.of(List.filled_by(joints.size, index => group_of(joints, index))).keys()
 }
 
-fn Run.goal(self, joint: Int, tick: Int) -> Int {
-  reachable(@show.figure.joints[joint], @show.targets[tick][joint])
-}
-
 // The joints that would have to be sent on `tick`, if the unit stayed where it was before `now`.
 fn Run.to_send(self, unit: [Int], now: Int, tick: Int) -> List<Int> {
   pose = @poses[now]
-  off = unit.filter(joint => pose[joint] != @goal(joint, tick))
-  is_late = off.any(joint => {
-    (Int(pose[joint]) - @show.targets[tick][joint]).abs() > @show.figure.joints[joint].tolerance
+  is_late = unit.any(index => {
+    joint = @show.figure.joints[index]
+    target = @show.targets[tick][index]
+    pose[index] != reachable(joint, target) and (Int(pose[index]) - target).abs() > joint.tolerance
   })
 
-  if is_late { off } else { [] }
+  if is_late { unit.filter(joint => pose[joint] != @aims[tick][joint]) } else { [] }
 }
 
 fn Run.moves(self, unit: [Int], tick: Int) -> Bool {
@@ -95,7 +93,7 @@ fn plain_write_size(joints: Int) -> Int {
 // The most that these joints could add to a tick's write, or need for a write of their own.
 fn Run.most_bytes(self, joints: [Int], tick: Int) -> Int {
   escapes = joints.sum(joint => {
-    goal = @goal(joint, tick)
+    goal = Int(@aims[tick][joint])
     [Int(@show.figure.joints[joint].address), goal / 256, goal % 256].count(b => b is 0x7d | 0x7e)
   })
 
@@ -157,7 +155,7 @@ test "a joint is kept waiting only for a large group that could still arrive" (
   seed: u64,
   extra: Budget,
 ) {
-  run = Run(gesturing_show(seed, 7 + extra))
+  run = Run(gesturing_show(seed, 7 + extra), each(Aiming.all))
   units = run.units()
   for tick in 0..run.frames.size {
     if not units.any(unit => run.keeps_waiting(unit, tick)) { continue }
@@ -188,7 +186,7 @@ fn Run.gesture_start(self, unit: [Int], now: Int) -> Int {
 }
 
 test "a large group that could still arrive isn't overtaken" (seed: u64, extra: Budget) {
-  run = Run(gesturing_show(seed, 12 + extra))
+  run = Run(gesturing_show(seed, 12 + extra), each(Aiming.all))
   units = run.units()
   for tick in 0..run.frames.size {
     for group in units {

@@ -55,52 +55,52 @@ spec fn Schedule.position(self, joint: Joint) -> Int {
   after_ticks(joint, @commands(), @ticks.size).position
 }
 
-// The next tick's trigger would take the joint to this target.
-spec fn Schedule.is_primed(self, joint: Joint, target: Target) -> Bool {
+// The next tick's trigger would take the joint to this position.
+spec fn Schedule.is_primed(self, joint: Joint, position: Position) -> Bool {
   held(joint, @commands()) is some(value)
     and value.cue == @ticks.size % 256
-    and value.position == joint.nearest(target)
+    and value.position == position
 }
 
-// The joints of these stages hold their targets, and the rest hold nothing.
-spec fn Schedule.holds(self, figure: Figure, targets: [Target], stages: [Stage]) -> Bool {
-  targets.size == figure.joints.size and every index, joint in figure.joints {
+// The joints of these stages hold their aims, and the rest hold nothing.
+spec fn Schedule.holds(self, figure: Figure, aims: [Position], stages: [Stage]) -> Bool {
+  aims.size == figure.joints.size and every index, joint in figure.joints {
     if is_staged(stages, index) {
-      @is_primed(joint, targets[index])
+      @is_primed(joint, aims[index])
     } else {
       held(joint, @commands()) is none
     }
   }
 }
 
-spec fn are_aimed(changes: [Change], figure: Figure, targets: [Target]) -> Bool {
-  every change in changes { change.is_aimed(figure, targets) }
+spec fn are_aimed(changes: [Change], figure: Figure, aims: [Position]) -> Bool {
+  every change in changes { change.is_aimed(figure, aims) }
 }
 
-spec fn is_aimed(choice: Choice, figure: Figure, targets: [Target]) -> Bool {
-  are_aimed(choice.writes, figure, targets)
-    and every stage in choice.stages { are_aimed(stage.changes, figure, targets) }
+spec fn is_aimed(choice: Choice, figure: Figure, aims: [Position]) -> Bool {
+  are_aimed(choice.writes, figure, aims)
+    and every stage in choice.stages { are_aimed(stage.changes, figure, aims) }
 }
 
 // As no two joints share an address, the settings reach just the joints that the changes are for.
-proof fn aimed_settings(figure: Figure, targets: [Target], changes: [Change]) {
-  require figure.has_distinct_addresses(), are_aimed(changes, figure, targets)
+proof fn aimed_settings(figure: Figure, aims: [Position], changes: [Change]) {
+  require figure.has_distinct_addresses(), are_aimed(changes, figure, aims)
 
   spec settings = changes.map(change => change.setting)
   claim every setting in settings { playback.is_safe(figure, setting) }
   claim every index, joint in figure.joints {
     if has_joint(changes, index) {
-      position_for(joint.address, settings) == joint.nearest(targets[index])
+      position_for(joint.address, settings) == aims[index]
     } else {
       position_for(joint.address, settings) is none
     }
   }
 }
 
-proof fn carried_moves(figure: Figure, targets: [Target], choice: Choice, moves: [Move]) {
+proof fn carried_moves(figure: Figure, aims: [Position], choice: Choice, moves: [Move]) {
   require choice.carries(moves)
-  require every move in moves { are_aimed(move.changes, figure, targets) }
-  claim is_aimed(choice, figure, targets)
+  require every move in moves { are_aimed(move.changes, figure, aims) }
+  claim is_aimed(choice, figure, aims)
   claim every index in 0..figure.joints.size {
     (is_staged(choice.stages, index) or has_joint(choice.writes, index))
       == any sent in choice.sent { has_joint(moves[sent].changes, index) }
@@ -114,7 +114,7 @@ proof fn carried_moves(figure: Figure, targets: [Target], choice: Choice, moves:
 spec fn Schedule.can_stage(
   self,
   figure: Figure,
-  targets: [Target],
+  aims: [Position],
   earlier: Size,
   changes: [Change],
 ) -> Bool {
@@ -123,11 +123,11 @@ spec fn Schedule.can_stage(
     and size <= @ticks[earlier].spare
     and changes.size > 0
     and @free_from.size == figure.joints.size
-    and are_aimed(changes, figure, targets)
+    and are_aimed(changes, figure, aims)
     and every change in changes {
       joint = figure.joints[change.joint]
       @free_from[change.joint] <= earlier
-        and (held(joint, @commands()) is none or @is_primed(joint, targets[change.joint]))
+        and (held(joint, @commands()) is none or @is_primed(joint, aims[change.joint]))
     }
 }
 
@@ -135,14 +135,14 @@ spec fn Schedule.has_staged(
   self,
   was: Schedule,
   figure: Figure,
-  targets: [Target],
+  aims: [Position],
   changes: [Change],
 ) -> Bool {
   @ticks.size == was.ticks.size
     and keeps_the_past(figure, was.commands(), @commands())
     and every index, joint in figure.joints {
       if has_joint(changes, index) {
-        @is_primed(joint, targets[index])
+        @is_primed(joint, aims[index])
       } else {
         held(joint, @commands()) == held(joint, was.commands())
       }
@@ -153,23 +153,23 @@ proof fn staging_is_sound(
   was: Schedule,
   now: Schedule,
   figure: Figure,
-  targets: [Target],
+  aims: [Position],
   earlier: Size,
   changes: [Change],
 ) {
   spec cue = Cue.wrap(was.ticks.size)
   spec settings = changes.map(change => change.setting)
 
-  require was.is_sound(figure), was.can_stage(figure, targets, earlier, changes)
+  require was.is_sound(figure), was.can_stage(figure, aims, earlier, changes)
   require settings.size <= 1 << 48,
     adds(was.commands(), now.commands(), earlier, :stage(cue, settings))
   require now.is_in_budget(), now.free_from == was.free_from
 
-  claim now.is_sound(figure) and now.has_staged(was, figure, targets, changes)
+  claim now.is_sound(figure) and now.has_staged(was, figure, aims, changes)
 
   before = was.commands()
   after = now.commands()
-  aimed_settings(figure, targets, changes)
+  aimed_settings(figure, aims, changes)
   prove every index, joint in figure.joints {
     is_free_from(joint, after, was.free_from[index])
       and moves_alike(joint, before, after)
@@ -217,14 +217,14 @@ spec fn Schedule.has_released(
   self,
   was: Schedule,
   figure: Figure,
-  targets: [Target],
+  aims: [Position],
   choice: Choice,
 ) -> Bool {
   @ticks.size == was.ticks.size + 1
     and keeps_the_past(figure, was.commands(), @commands())
     and every index, joint in figure.joints {
       is_sent = is_staged(choice.stages, index) or has_joint(choice.writes, index)
-      @position(joint) == if is_sent { joint.nearest(targets[index]) } else { was.position(joint) }
+      @position(joint) == if is_sent { aims[index] } else { was.position(joint) }
     }
 }
 
@@ -232,25 +232,25 @@ proof fn releasing_settles(
   was: Schedule,
   now: Schedule,
   figure: Figure,
-  targets: [Target],
+  aims: [Position],
   choice: Choice,
 ) {
   spec tick = was.ticks.size
 
   require was.is_sound(figure),
-    was.holds(figure, targets, choice.stages),
-    is_aimed(choice, figure, targets)
+    was.holds(figure, aims, choice.stages),
+    is_aimed(choice, figure, aims)
   require now.ticks.size == tick + 1, now.ticks[..tick] == was.ticks, now.is_in_budget()
   require releases(now.ticks[tick].commands, Cue.wrap(tick), choice)
   require are_marked(was.free_from, now.free_from, choice.stages, tick)
 
-  claim now.is_settled(figure) and now.has_released(was, figure, targets, choice)
+  claim now.is_settled(figure) and now.has_released(was, figure, aims, choice)
 
   before = was.commands()
   after = now.commands()
   commands = now.ticks[tick].commands
   prove after == before + [commands]
-  aimed_settings(figure, targets, choice.writes)
+  aimed_settings(figure, aims, choice.writes)
   prove every joint in figure.joints {
     every count in 0..=tick {
       after_ticks(joint, after, count) == after_ticks(joint, before, count)
