@@ -1,7 +1,8 @@
-// Decides which joints need to move on a tick, and who goes first.
+// Decides which joints need to move on a tick, who goes first, and which could settle.
+import ./aim
 import ./figure { Figure }
 import ./playback { Pose }
-import ./show { Target }
+import ./show { Show, Target }
 import ./wire { Meter, Position, Setting }
 
 // `joint` is an index into the figure's joints.
@@ -25,10 +26,17 @@ pub data Move {
   gain: Int,         // the most error beyond its tolerance that it takes from any of those
 }
 
+pub fn Move.is_needed(self) -> Bool { @late_joints > 0 }
+
+// Measures a frame with these changes added to it.
+pub fn measure(start: Meter, changes: [Change]) -> Meter {
+  var meter = start
+  for change in changes { meter = meter.plus(change.setting) }
+  meter
+}
+
 pub fn Move.fits_one_tick(self, budget: Size) -> Bool {
-  var meter = Meter.for_write()
-  for change in @changes { meter = meter.plus(change.setting) }
-  meter.size <= budget
+  measure(Meter.for_write(), @changes).size <= budget
 }
 
 // The move leaves out no joint of its group, except those that are already in place.
@@ -47,8 +55,8 @@ data Unit { joints: List<Size>, due: Size? = none, is_too_large: Bool = false }
 
 // A unit keeps its place when its target comes back, or a short gesture would never get a turn. But
 // a move that's too large for one tick gives it up, or it would hold up the bus for every gesture.
-fn Unit.update_place(edit self, needed: Move?, budget: Size) {
-  if needed is some(move) {
+fn Unit.update_place(edit self, move: Move, budget: Size) {
+  if move.is_needed() {
     @due = move.due
     @is_too_large = not move.fits_one_tick(budget)
   } else if @is_too_large {
@@ -104,21 +112,19 @@ pub fn Backlog.new(figure: Figure) -> Backlog {
   Backlog { units, pose: figure.homes() }
 }
 
-pub fn Backlog.needed_move(
+// The move that would put a unit on its aims, whether it needs one or not.
+pub fn Backlog.move_to_aims(
   self,
   figure: Figure,
   unit: Size,
   tick: Size,
   targets: [Target],
   aims: [Position],
-) -> Move? {
+) -> Move {
   proved require @suits(figure) and targets.size == figure.joints.size
   proved require playback.is_within_limits(figure, aims)
-  claim if result is some(move) {
-    move.unit == unit
-      and 0 < move.late_joints <= figure.joints.size
-      and move.is_whole(figure, @pose, aims)
-  }
+  claim result.unit == unit and 0 <= result.late_joints <= figure.joints.size
+  claim result.is_whole(figure, @pose, aims)
 
   var changes = List<Change>(), late_joints = 0, gain = 0
   for done, index in @units[unit].joints {
@@ -142,7 +148,6 @@ pub fn Backlog.needed_move(
     }
   }
 
-  if late_joints == 0 { return none }
   Move { unit, changes, due: @units[unit].due else tick, late_joints, gain }
 }
 
@@ -165,12 +170,31 @@ pub fn Backlog.moves(
 
   var moves = List<Move>()
   for unit in 0..@units.size {
-    move = @needed_move(figure, unit, tick, targets, aims)
+    move = @move_to_aims(figure, unit, tick, targets, aims)
     @units[unit].update_place(move, figure.bytes_per_tick)
-    if move is some(needed) { moves.push(needed) }
+    if move.is_needed() { moves.push(move) }
   }
 
   moves.sort_by(move => (move.due, -move.gain))
+  moves
+}
+
+// Returns a move for each resting unit that needs none but is off its aims, in the figure's order.
+pub fn Backlog.settling_moves(self, show: Show, tick: Size, aims: [Position]) -> List<Move> {
+  proved require @suits(show.figure) and tick < show.targets.size
+  proved require playback.is_within_limits(show.figure, aims)
+  claim every move in result {
+    move.unit < @units.size and move.is_whole(show.figure, @pose, aims)
+  }
+
+  var moves = List<Move>()
+  for number, unit in @units {
+    if unit.joints.all(index => @pose[index] == aims[index]) { continue }
+    if not unit.joints.all(index => aim.rests(show, index, tick)) { continue }
+    move = @move_to_aims(show.figure, number, tick, show.targets[tick], aims)
+    if not move.is_needed() { moves.push(move) }
+  }
+
   moves
 }
 

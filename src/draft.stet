@@ -242,3 +242,25 @@ pub fn fit(room: Room, moves: [Move]) -> Choice {
 
   best_draft(room, moves).finish()
 }
+
+// Adds the moves from `first` on to the tick's write, in order, and passes over any that doesn't
+// fit.
+pub fn Choice.top_up(edit self, room: Room, moves: [Move], first: Size) {
+  proved require first <= moves.size and @carries(moves[..first])
+  proved require @fits(room)
+  claim @fits(room) and @carries(moves)
+
+  // It takes nothing from the moves that were already chosen, and stages nothing.
+  claim (old @writes).is_prefix_of(@writes) and @stages == old @stages
+
+  if first == moves.size { return }
+  trigger_size = if @stages.is_empty() { 0 } else { Command.trigger(room.cue()).frame().size }
+  var meter = backlog.measure(Meter.for_write(), @writes)
+  for index in first..moves.size {
+    fuller = backlog.measure(meter, moves[index].changes)
+    if fuller.size > room.budget - trigger_size { continue }
+    meter = fuller
+    @writes.extend(moves[index].changes)
+    @sent.push(index)
+  }
+}

@@ -357,3 +357,74 @@ test "three gliding joints keep up on one write a tick, but only by aiming ahead
     }
   })
 }
+
+test "a group goes to its aims, and settles despite a limit miss" with scenarios {
+  with_face(() => {
+    neck = Joint { ..centered("neck", 3), max: 900, tolerance: 20 }
+    joints: List<Joint> = [centered("left_lid", 1, "lids"), centered("right_lid", 2, "lids"), neck]
+    write_show(20, joints, [
+      "520,505,885", "530,510,900", "540,512,915", "540,514,950", "540,514,950", "540,514,950",
+    ])
+
+    expect pack_ahead() == CommandResult {
+      exit_code: 1,
+      stdout: "Ticks:  6\nBytes:  17, with 0 for escapes. The busiest tick has 12 of 20.\n"
+        + "Frames: 1 individual, 1 grouped, 0 staging, 0 trigger\n\n"
+        + "The bus kept up.\n\nMissed tolerances: 3\n"
+        + "  tick  joint         target  commanded      error  tolerance  cause\n"
+        + "     3  neck             950        900        -50         20  limit\n"
+        + "     4  neck             950        900        -50         20  limit\n"
+        + "     5  neck             950        900        -50         20  limit\n",
+    }
+
+    check_positions(joints, [
+      "530,514,900", "530,514,900", "530,514,900", "540,514,900", "540,514,900", "540,514,900",
+    ])
+  })
+}
+
+test "resting joints settle in order, in the bytes that needed moves leave" with scenarios {
+  with_face(() => {
+    jaw = Joint { ..centered("jaw", 4), tolerance: 0 }
+    joints: List<Joint> = [centered("tail", 1), centered("brow", 2), centered("ear", 3), jaw]
+    write_show(9, joints, ["505,503,508,700", ",,,", ",,,", "500,,,", ",,,"])
+    expect pack_ahead() == CommandResult {
+      stdout: "Ticks:  5\nBytes:  14, with 0 for escapes. The busiest tick has 9 of 9.\n"
+        + "Frames: 1 individual, 1 grouped, 0 staging, 0 trigger\n\n"
+        + "The bus kept up.\n\nMissed tolerances: 0\n",
+    }
+
+    check_positions(joints, [
+      "500,503,500,700", "500,503,508,700", "500,503,508,700", "500,503,508,700", "500,503,508,700",
+    ])
+  })
+}
+
+test "nothing settles beside a hopeless group, and a staged move uses its own tick's aims"
+    with scenarios {
+  with_face(() => {
+    fingers = List.filled_by(4, index => centered("f{index}", u8(2 + index), "hand"))
+    joints = [centered("brow", 1)] + fingers
+    write_show(12, joints, [
+      "505,900,900,900,900", "505,500,500,500,500", "505,500,500,500,500", "505,600,600,600,600",
+      "500,610,610,610,610", "500,620,620,620,620",
+    ])
+
+    expect pack_ahead() == CommandResult {
+      exit_code: 1,
+      stdout: "Ticks:  6\nBytes:  24, with 0 for escapes. The busiest tick has 10 of 12.\n"
+        + "Frames: 0 individual, 0 grouped, 2 staging, 1 trigger\n\n"
+        + "The bus fell behind:\n  tick 0: f0, f1, f2, f3\n\n"
+        + "Missed tolerances: 4\n{miss_header}"
+        + "     0  f0           900        500       -400         10  bus\n"
+        + "     0  f1           900        500       -400         10  bus\n"
+        + "     0  f2           900        500       -400         10  bus\n"
+        + "     0  f3           900        500       -400         10  bus\n",
+    }
+
+    check_positions(joints, [
+      "500,500,500,500,500", "500,500,500,500,500", "500,500,500,500,500", "500,610,610,610,610",
+      "500,610,610,610,610", "500,610,610,610,610",
+    ])
+  })
+}

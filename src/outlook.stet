@@ -50,7 +50,8 @@ pub fn Outlook.could_arrive(
   arrival = max(arrival, room.tick)
   while arrival < show.targets.size {
     targets = show.targets[arrival]
-    move = backlog.needed_move(show.figure, unit, arrival, targets, aims[arrival]) else break
+    move = backlog.move_to_aims(show.figure, unit, arrival, targets, aims[arrival])
+    if not move.is_needed() { break }
     if could_trigger(room, move.changes, arrival) { return true }
     arrival += 1
   }

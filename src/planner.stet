@@ -45,9 +45,7 @@ type Schedule { budget: Size, ticks: List<Tick> = [], free_from: List<Size> }
 fn Schedule.room(self) -> Room {
   claim result.tick == @ticks.size and result.budget == @budget and result.free_from == @free_from
   claim result.is_in_order()
-  claim every opening in result.openings {
-    opening.tick < @ticks.size <= opening.tick + 255 and opening.spare == @ticks[opening.tick].spare
-  }
+  claim @has_openings(result.openings)
 
   now = @ticks.size
   var openings = List<Opening>()
@@ -102,34 +100,29 @@ fn mark_triggered(edit free_from: List<Size>, stages: [Stage], tick: Size) {
   }
 }
 
-// Returns the indexes of the moves that were sent.
 fn Schedule.add_tick(
   edit self,
-  moves: [Move],
+  choice: Choice,
+  openings: List<Opening>,
+  moves: ProofOnly<List<Move>>,
   figure: ProofOnly<Figure>,
   aims: ProofOnly<Pose>,
-) -> List<Size> {
+) {
   proved require @is_settled(figure) and aims.size == figure.joints.size
-  proved require every move in moves {
-    are_aimed(move.changes, figure, aims) and 0 < move.late_joints <= figure.joints.size
-  }
+  proved require every move in moves { are_aimed(move.changes, figure, aims) }
+  proved require choice.carries(moves) and @has_room_for(choice, openings)
 
   claim @is_settled(figure) and @ticks.size == old @ticks.size + 1
   claim keeps_the_past(figure, (old self).commands(), @commands())
-  claim every sent in result { sent < moves.size }
   claim every index, joint in figure.joints {
     @position(joint)
-      == if any sent in result { has_joint(moves[sent].changes, index) } {
+      == if any sent in choice.sent { has_joint(moves[sent].changes, index) } {
         aims[index]
       } else {
         (old self).position(joint)
       }
   }
 
-  proof has_few_joints(figure)
-  room = @room()
-  choice = draft.fit(room, moves)
-  openings = room.openings
   proof carried_moves(figure, aims, choice, moves)
   for done, stage in choice.stages {
     invariant @holds(figure, aims, choice.stages[..done])
@@ -143,7 +136,6 @@ fn Schedule.add_tick(
   }
 
   @release(choice, figure, aims)
-  choice.sent
 }
 
 // Leaves out each large group that couldn't arrive before its gesture ends, so that nobody waits
@@ -174,6 +166,7 @@ fn Schedule.plan_tick(
   edit backlog: Backlog,
   edit outlook: Outlook,
   show: Show,
+  aiming: Aiming,
   aims: [Pose],
 ) {
   proved require aim.are_possible(show, aims)
@@ -185,11 +178,25 @@ fn Schedule.plan_tick(
   figure = show.figure
   tick = @ticks.size
   var moves = backlog.moves(figure, tick, show.targets[tick], aims[tick])
+  needed = moves.size
   @drop_hopeless(edit moves, edit outlook, backlog, show, aims)
-  sent = @add_tick(moves, proof_only(figure), proof_only(aims[tick]))
-  for done, index in sent {
+
+  proof has_few_joints(figure)
+  room = @room()
+  var choice = draft.fit(room, moves)
+
+  // A needed move that isn't sent is a `bus` miss, even a hopeless one, and then nothing settles.
+  if aiming is :ahead and choice.sent.size == needed {
+    first_settling = moves.size
+    moves.append(backlog.settling_moves(show, tick, aims[tick]))
+    choice.top_up(room, moves, first_settling)
+  }
+
+  openings = room.openings
+  @add_tick(choice, openings, proof_only(moves), proof_only(figure), proof_only(aims[tick]))
+  for done, index in choice.sent {
     invariant every at in 0..figure.joints.size {
-      is_sent = any earlier in sent[..done] { has_joint(moves[earlier].changes, at) }
+      is_sent = any earlier in choice.sent[..done] { has_joint(moves[earlier].changes, at) }
       backlog.pose[at] == if is_sent { aims[tick][at] } else { (old backlog.pose)[at] }
     }
 
@@ -197,7 +204,7 @@ fn Schedule.plan_tick(
   }
 }
 
-fn plan(show: Show, aims: [Pose]) -> List<List<Command>> {
+fn plan(show: Show, aiming: Aiming, aims: [Pose]) -> List<List<Command>> {
   proved require show.figure.has_distinct_addresses() and aim.are_possible(show, aims)
   claim result.size == show.targets.size
   claim are_safe(show.figure, result) and audit.stays_in_step(show.figure, aims, result)
@@ -216,7 +223,7 @@ fn plan(show: Show, aims: [Pose]) -> List<List<Command>> {
     invariant audit.stays_in_step(show.figure, aims, schedule.commands())
 
     spec before = schedule.commands()
-    schedule.plan_tick(edit backlog, edit outlook, show, aims)
+    schedule.plan_tick(edit backlog, edit outlook, show, aiming, aims)
     prove every count in 0..=tick {
       pose_after(show.figure, schedule.commands(), count) == pose_after(show.figure, before, count)
     }
@@ -225,11 +232,11 @@ fn plan(show: Show, aims: [Pose]) -> List<List<Command>> {
   schedule.ticks.map(tick => tick.commands)
 }
 
-fn planned_traffic(show: Show, aims: [Pose]) -> List<List<u8>> {
+fn planned_traffic(show: Show, aiming: Aiming, aims: [Pose]) -> List<List<u8>> {
   proved require show.figure.has_distinct_addresses() and aim.are_possible(show, aims)
   claim audit.is_sound(show.figure, aims, result)
 
-  ticks = plan(show, aims)
+  ticks = plan(show, aiming, aims)
   traffic = ticks.map(commands => wire.encode(commands))
 
   // The bytes decode to the plan, so what holds of the plan holds of them.
@@ -245,6 +252,6 @@ pub fn pack(show: Show, aiming: Aiming = :present) -> Performance {
   claim terminates
 
   aims = aim.choose(show, aiming)
-  traffic = planned_traffic(show, aims)
+  traffic = planned_traffic(show, aiming, aims)
   audit.review(show, aims, traffic) catch e { panic("the plan failed its audit: {e}") }
 }

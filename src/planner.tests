@@ -10,7 +10,7 @@ fn face_show(budget: Size, targets: List<List<Target>>) -> Show {
 }
 
 fn planned(show: Show, aiming: Aiming = :present) -> List<List<Command>> {
-  plan(show, aim.choose(show, aiming))
+  plan(show, aiming, aim.choose(show, aiming))
 }
 
 // Returns the tick and the joint of each miss.
@@ -246,4 +246,52 @@ test "a move's size is that of its aims" {
   // The right lid is on its target but off its aim, so it has to go with the left.
   expect planned(face_show(8, [[0, 50, 0], [0, 50, 9]]), :ahead)[0].is_empty()
   expect pack(face_show(9, [[0, 50, 0], [0, 50, 9]]), :ahead).poses[0] == [0, 50, 9]
+}
+
+test "a resting joint settles, but only when aiming ahead" {
+  expect planned(face_show(12, [[3, 0, 0]]), :ahead) == [[:write(setting(1, 3))]]
+  expect planned(face_show(12, [[3, 0, 0]]))[0].is_empty()
+}
+
+test "a joint that an escape keeps from settling is passed over" {
+  joints = List.filled_by(2, index => joint("j{index}", Address(index), tolerance: 200))
+  show = Show { figure: Figure { bytes_per_tick: 5, joints }, targets: [[126, 50], [126, 50]] }
+  expect planned(show, :ahead) == [[:write(setting(1, 50))], []]
+}
+
+test "settling is written beside a trigger, and is never staged" {
+  budget = each(8, 9)
+  ticks = planned(face_show(budget, [[0, 0, 0], [0, 0, 0], [3, 126, 60]]), :ahead)
+  expect ticks[..2] == [[:stage(2, [setting(2, 126)])], [:stage(2, [setting(3, 60)])]]
+  expect ticks[2][0] == :trigger(2)
+  expect ticks[2][1..] == List.filled(budget - 8, Command.write(setting(1, 3)))
+}
+
+fn loose_hand(fingers: Int, budget: Size) -> Figure {
+  var figure = hand(fingers, budget)
+  for edit finger in figure.joints { finger.tolerance = 10 }
+  figure
+}
+
+test "a group settles only once all of its joints rest" {
+  show = Show { figure: loose_hand(2, 12), targets: [[5, 1], [5, 2], [5, 3], [5, 3]] }
+  expect pack(show, :ahead).poses == [[0, 0], [0, 0], [5, 3], [5, 3]]
+}
+
+test "a group that's too large for one write never settles" {
+  show = in_unison(loose_hand(4, 12), List.filled(20, 5))
+  expect planned(show, :ahead).all(commands => commands.is_empty())
+}
+
+test "settling gives up a kept place in the queue" {
+  figure = Figure { bytes_per_tick: 6, joints: [joint("jaw", 1, tolerance: 5), joint("neck", 2)] }
+  rest = each(i32(0), 3)
+  targets = List.filled_by(6, tick => List.filled_by(2, index => match tick {
+    0 => [i32(50), 900][index]
+    5 => [i32(50), 0][index]
+    else => [rest, 900][index]
+  }))
+
+  expect pack(Show { figure, targets }, :ahead).poses[5]
+    == if rest == 0 { [50, 900] } else { [3, 0] }
 }

@@ -1,13 +1,15 @@
-// Holds the planner to when the bus may wait for a large group, and when it has to. The model is
-// written from README.md, and looks only at the targets and at the bytes that were sent.
+// Holds the planner to when the bus may wait for a large group, when it has to, and when a joint
+// settles. The model is written from README.md, and looks only at the targets and at the bytes that
+// were sent.
 import random
-import ./aim { Aiming, slow_aims }
+import ./aim { Aiming, slow_aims, slow_rests }
 import ./figure { Figure, Joint }
 import ./planner
 import ./playback { Pose }
 import ./rules { Budget, bodies, group_of, reachable }
 import ./samples
 import ./show { Show, Target }
+import ./wire { Setting }
 
 // A few lone joints and a few groups. Each leaves its home at a pace of its own, and soon returns.
 fn gesturing_show(seed: u64, budget: Size) -> Show {
@@ -196,5 +198,50 @@ test "a large group that could still arrive isn't overtaken" (seed: u64, extra: 
         expect units.all(unit => not run.moves(unit, tick) or run.first_late(unit, tick) <= start)
       }
     }
+  }
+}
+
+// Takes the needed moves in a tick's write as given, and works out what else it should have.
+fn Run.check_settling(self, tick: Int) {
+  joints = @show.figure.joints
+  units = @units()
+  idle = units.filter(unit => @to_send(unit, tick, tick).is_empty())
+  idle_addresses = idle.flat_map(unit => unit.map(index => Int(joints[index].address)))
+
+  var written = List<Setting>(), room = Int(@show.figure.bytes_per_tick)
+  for frame in @frames[..tick + 1].flat_map(frames => frames.filter(f => f.takes_effect == tick)) {
+    match frame.body[0] {
+      0xf2 => expect not frame.body[2..].chunks(3).any(bytes => idle_addresses.has(bytes[0]))
+      0xf3 => room -= frame.size
+      else => {
+        expect written.is_empty()
+        written = frame.body[frame.body.size % 3..].chunks(3).map(bytes => {
+          Setting { address: u8(bytes[0]), position: u16(256 * bytes[1] + bytes[2]) }
+        })
+      }
+    }
+  }
+
+  var expected = written.filter(setting => not idle_addresses.has(setting.address))
+  has_bus_miss = units.any(unit => @is_left_late(unit, tick))
+  for unit in idle {
+    if has_bus_miss or not unit.all(index => slow_rests(@show, index, tick)) { continue }
+    var fuller = copy expected
+    for index in unit {
+      position = u16(reachable(joints[index], @show.targets[tick][index]))
+      if position == @poses[tick][index] { continue }
+      fuller.push(Setting { address: joints[index].address, position })
+    }
+
+    if fuller.size > 0 and wire.cheapest_write(fuller).frame().size <= room { expected = fuller }
+  }
+
+  expect written == expected
+}
+
+test "just the joints that should settle do, and in order" (seed: u64, budget: Budget) {
+  for show in [samples.drifting_show(seed, 10, budget, 140), gesturing_show(seed, 12 + budget)] {
+    run = Run(show, :ahead)
+    for tick in 0..run.frames.size { run.check_settling(tick) }
   }
 }

@@ -38,6 +38,20 @@ spec fn Schedule.tracks(self, figure: Figure, backlog: Backlog) -> Bool {
     and backlog.pose == pose_after(figure, @commands(), @ticks.size)
 }
 
+spec fn Schedule.has_openings(self, openings: [Opening]) -> Bool {
+  every opening in openings {
+    opening.tick < @ticks.size <= opening.tick + 255 and opening.spare == @ticks[opening.tick].spare
+  }
+}
+
+spec fn Schedule.has_room_for(self, choice: Choice, openings: List<Opening>) -> Bool {
+  room = Room { tick: @ticks.size, budget: @budget, openings, free_from: @free_from }
+  @has_openings(openings)
+    and room.is_in_order()
+    and choice.fits(room)
+    and choice.waits_for_triggers(room)
+}
+
 spec fn keeps_the_past(figure: Figure, before: [List<Command>], after: [List<Command>]) -> Bool {
   every joint in figure.joints { moves_alike(joint, before, after) }
 }
