@@ -18,12 +18,16 @@ pub fn rests(show: Show, index: Size, tick: Size) -> Bool {
 }
 
 // The positions from `low` to `high`, including both.
-data Span { low: Int, high: Int }
+data Span { low: i32, high: i32 }
 
 fn Span.within_limits(joint: Joint) -> Span { Span { low: joint.min, high: joint.max } }
 
-fn Span.within_tolerance(joint: Joint, target: Target) -> Span {
-  Span { low: Int(target) - joint.tolerance, high: Int(target) + joint.tolerance }
+// The positions within the joint's limits that are within tolerance of the target.
+fn Span.serving(joint: Joint, target: Target) -> Span {
+  Span {
+    low: i32(max(Int(target) - joint.tolerance, joint.min)),
+    high: i32(min(Int(target) + joint.tolerance, joint.max)),
+  }
 }
 
 fn Span.overlap(self, other: Span) -> Span {
@@ -48,7 +52,7 @@ fn Run.turn_over(edit self, show: Show, index: Size, tick: Size) {
   @newer = Span.within_limits(joint)
   var span = @newer
   for first in reverse tick..@end {
-    span = span.overlap(Span.within_tolerance(joint, show.targets[first][index]))
+    span = span.overlap(Span.serving(joint, show.targets[first][index]))
     @older.push(span)
   }
 }
@@ -61,7 +65,7 @@ fn Run.next_aim(edit self, show: Show, index: Size, tick: Size) -> Position {
   if older.is_empty() { return joint.nearest(show.targets[tick][index]) }
 
   while not rests(show, index, @end - 1) {
-    newer = @newer.overlap(Span.within_tolerance(joint, show.targets[@end][index]))
+    newer = @newer.overlap(Span.serving(joint, show.targets[@end][index]))
     if older.overlap(newer).is_empty() { break }
     @newer = newer
     @end += 1
