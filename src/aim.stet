@@ -4,6 +4,8 @@ import ./playback { Pose }
 import ./show { Show, Target }
 import ./wire { Position }
 
+part proofs/aim
+
 // Whether an aim is for the present target alone, or for the coming ones too.
 pub type Aiming = present | ahead
 
@@ -12,6 +14,7 @@ const rest_ticks = 3
 // Whether a joint's target stays the same for the next three ticks, or as many as there are.
 pub fn rests(show: Show, index: Size, tick: Size) -> Bool {
   proved require index < show.figure.joints.size and tick < show.targets.size
+  claim result == is_resting(show, index, tick)
 
   target = show.targets[tick][index]
   show.targets[tick + 1..].first_items(rest_ticks).all(row => row[index] == target)
@@ -47,6 +50,9 @@ data Run {
 
 // Makes the whole run the older part, starting at `tick`.
 fn Run.turn_over(edit self, show: Show, index: Size, tick: Size) {
+  proved require @starts_at(show, index, tick) and tick < show.targets.size and @older.size == 0
+  claim @starts_at(show, index, tick) and @older.size > 0
+
   joint = show.figure.joints[index]
   @end = max(@end, tick + 1)
   @newer = Span.within_limits(joint)
@@ -57,22 +63,41 @@ fn Run.turn_over(edit self, show: Show, index: Size, tick: Size) {
   }
 }
 
-// This has to be called for each tick in turn.
+// Returns the joint's aim on this tick, and moves on to the next.
 fn Run.next_aim(edit self, show: Show, index: Size, tick: Size) -> Position {
+  proved require @starts_at(show, index, tick) and tick < show.targets.size
+  claim @starts_at(show, index, tick + 1)
+  claim is_aim(show, :ahead, index, tick, result)
+  claim is_harmless(show.figure.joints[index], result, show.targets[tick][index])
+
   joint = show.figure.joints[index]
   if @older.is_empty() { @turn_over(show, index, tick) }
   older = @older.remove(@older.size - 1)
+  spec middle = tick + 1 + @older.size
+  prove older.is_for(show, index, tick, middle)
+  proof spans_join(show, index, older, @newer, tick, middle, @end)
   if older.is_empty() { return joint.nearest(show.targets[tick][index]) }
 
+  prove serves(show, index, older.low, tick, middle)
   while not rests(show, index, @end - 1) {
+    invariant middle <= @end <= show.targets.size and @newer.is_for(show, index, middle, @end)
+    invariant not older.overlap(@newer).is_empty()
+    invariant every earlier in tick..@end - 1 { not is_resting(show, index, earlier) }
+
     newer = @newer.overlap(Span.serving(joint, show.targets[@end][index]))
+    proof spans_join(show, index, older, newer, tick, middle, @end + 1)
     if older.overlap(newer).is_empty() { break }
     @newer = newer
     @end += 1
   }
 
   whole = older.overlap(@newer)
-  Position(Int(show.targets[@end - 1][index]).clamp(whole.low, whole.high))
+  proof spans_join(show, index, older, @newer, tick, middle, @end)
+  aim = Int(show.targets[@end - 1][index]).clamp(whole.low, whole.high)
+  prove serves(show, index, aim, tick, @end)
+  prove serves(show, index, aim, tick, tick + 1) and serves(show, index, aim, tick + 1, @end)
+  prove is_best_for_run(show, index, aim, tick, @end)
+  Position(aim)
 }
 
 // There's an aim for each joint on each tick, and it's within that joint's limits.
@@ -84,6 +109,16 @@ pub spec fn are_possible(show: Show, aims: [Pose]) -> Bool {
 // Returns the aims of each tick.
 pub fn choose(show: Show, aiming: Aiming) -> List<Pose> {
   claim are_possible(show, result)
+  claim every tick, pose in result {
+    every index, aim in pose { is_aim(show, aiming, index, tick, aim) }
+  }
+
+  // Rule 10 of NOTES.md.
+  claim every tick, pose in result {
+    every index, aim in pose {
+      is_harmless(show.figure.joints[index], aim, show.targets[tick][index])
+    }
+  }
 
   joints = show.figure.joints
   var runs = joints.map(joint => Run { newer: Span.within_limits(joint) }), aims = List<Pose>()

@@ -30,6 +30,10 @@ pub fn Move.is_needed(self) -> Bool { @late_joints > 0 }
 
 // Measures a frame with these changes added to it.
 pub fn measure(start: Meter, changes: [Change]) -> Meter {
+  proved require start.settings.size <= 1 << 50
+  claim result.cue == start.cue
+  claim result.settings == start.settings + changes.map(change => change.setting)
+
   var meter = start
   for change in changes { meter = meter.plus(change.setting) }
   meter
