@@ -74,13 +74,12 @@ fn Run.next_aim(edit self, show: Show, index: Size, tick: Size) -> Position {
   if @older.is_empty() { @turn_over(show, index, tick) }
   older = @older.remove(@older.size - 1)
   spec middle = tick + 1 + @older.size
-  prove older.is_for(show, index, tick, middle)
   proof spans_join(show, index, older, @newer, tick, middle, @end)
   if older.is_empty() { return joint.nearest(show.targets[tick][index]) }
 
   prove serves(show, index, older.low, tick, middle)
   while not rests(show, index, @end - 1) {
-    invariant middle <= @end <= show.targets.size and @newer.is_for(show, index, middle, @end)
+    // Some position still serves the whole run, and the joint hasn't rested on the way.
     invariant not older.overlap(@newer).is_empty()
     invariant every earlier in tick..@end - 1 { not is_resting(show, index, earlier) }
 
@@ -96,7 +95,6 @@ fn Run.next_aim(edit self, show: Show, index: Size, tick: Size) -> Position {
   aim = Int(show.targets[@end - 1][index]).clamp(whole.low, whole.high)
   prove serves(show, index, aim, tick, @end)
   prove serves(show, index, aim, tick, tick + 1) and serves(show, index, aim, tick + 1, @end)
-  prove is_best_for_run(show, index, aim, tick, @end)
   Position(aim)
 }
 

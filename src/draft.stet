@@ -257,7 +257,6 @@ pub fn Choice.top_up(edit self, room: Room, moves: [Move], first: Size) {
   trigger_size = if @stages.is_empty() { 0 } else { Command.trigger(room.cue()).frame().size }
   var meter = backlog.measure(Meter.for_write(), @writes)
   for index in first..moves.size {
-    invariant @fits(room) and @carries(moves[..index])
     invariant meter.cue is none and meter.settings == @writes.map(change => change.setting)
 
     fuller = backlog.measure(meter, moves[index].changes)

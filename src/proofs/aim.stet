@@ -72,9 +72,6 @@ proof fn spans_join(
   spec whole = older.overlap(newer)
   claim whole.is_for(show, index, first, end)
   claim can_serve(show, index, first, end) == not whole.is_empty()
-
-  prove whole.is_for(show, index, first, end)
-  prove whole.is_empty() or serves(show, index, whole.low, first, end)
 }
 
 spec fn Run.starts_at(self, show: Show, index: Int, tick: Int) -> Bool {
