@@ -1,6 +1,7 @@
 // Holds the planner to how well it does on a lifelike show. A planner that missed far more could
 // still keep every rule, as long as it reported its misses.
 import random { Rng }
+import ./aim { Aiming }
 import ./figure { Figure, Joint }
 import ./planner
 import ./show { Show, Target }
@@ -69,11 +70,11 @@ fn lifelike_show(seed: u64, budget: Size) -> Show {
 }
 
 // Returns the number of misses in three shows, and how far beyond their tolerances they are in all.
-fn score(budget: Size) -> (Int, Int) {
+fn score(budget: Size, aiming: Aiming) -> (Int, Int) {
   var misses = 0, excess = 0
   for seed in 0..3 {
     show = lifelike_show(u64(seed), budget)
-    for miss in planner.pack(show).misses {
+    for miss in planner.pack(show, aiming).misses {
       misses += 1
       excess += miss.error().abs() - show.figure.joints[miss.joint].tolerance
     }
@@ -92,7 +93,16 @@ test "smooth moves on a tight budget miss no more than they did" {
     (64, 0, 0),
   )
 
-  (misses, excess) = score(budget)
+  (misses, excess) = score(budget, :present)
+  expect misses <= most_misses
+  expect excess <= most_excess
+}
+
+test "aiming ahead, they miss far less" {
+  (budget, most_misses, most_excess) =
+    each((12, 40_800, 3_160_000), (20, 5240, 187_000), (28, 340, 9400), (40, 0, 0), (64, 0, 0))
+
+  (misses, excess) = score(budget, :ahead)
   expect misses <= most_misses
   expect excess <= most_excess
 }
