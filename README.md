@@ -79,13 +79,50 @@ be in vain, if escapes or moves that are ahead in the queue take bytes that the 
 A budget under 12 bytes is accepted, but a very large group may then hold up the others and never
 move.
 
+## Aiming ahead
+A joint that's sent goes to its *aim* for that tick, and the rest of its group go to theirs. Normally
+that's its target, or the nearest limit. `pack --aim-ahead` picks a position that also serves the
+coming targets, so the joint is sent less often, and it settles resting joints on their targets.
+
+    tmp/main pack example/pirate.json example/turn.csv --out tmp/frames.txt --aim-ahead
+
+The neck has a tolerance of 20. With the option it takes [three writes](example/turn.frames.txt) and
+not four, and the last one settles it:
+
+| Tick | 0 | 1 | 2 | 3 | 4 | 5 | 6 |
+|-|-|-|-|-|-|-|-|
+| Target | 530 | 555 | 570 | 595 | 620 | 630 | 630 |
+| Sent without the option | 530 | 555 | | 595 | 620 | | |
+| Sent with it | 550 | | | 615 | | 630 | |
+
+A joint *rests* on a tick if its target stays the same for the next three ticks, or for as many as
+the show has left. With the option, its aim is found like this:
+1. Take the longest run of ticks, starting with this one, for which one position within the joint's
+   limits is within tolerance of every target. The run ends, at the latest, with the first tick on
+   which the joint rests.
+2. Of the positions that serve that whole run, the aim is the one nearest to the run's last target.
+3. If no position serves even this tick, the aim is the nearest limit.
+
+A joint still needs to move only when it would be out of tolerance, and the report still measures
+every error from the target.
+
+A resting joint that needn't move, but is off its aim, *settles*: it's added to the tick's write,
+after all of the needed moves, if there's room. Joints settle in the figure's order, and one that
+doesn't fit is passed over until a later tick. A group settles whole, at its first joint's place, and
+only when all of its joints rest. Nothing settles on a tick that has a `bus` miss. Settling is never
+staged, and nobody waits for it. It has two limits:
+- It may use bytes that a later move could have been staged in, and so make that move late.
+- A group that's too large for one write may never settle.
+
 ## What's proved, checked and tested
-**Proved of every show that `pack` accepts:**
+**Proved of every show that `pack` accepts, with or without `--aim-ahead`:**
 - Planning ends, and gives frames for every tick.
 - No tick is over its budget, counting every escape, checksum and end byte.
 - No command, even a staged one, is beyond its joint's limits.
-- A joint ends each tick where it was, or at that tick's target or the limit nearest to it. If it
-  has moved, every joint of its group is at its target or nearest limit too.
+- A joint ends each tick where it was, or at that tick's aim. If it has moved, every joint of its
+  group is at its aim too.
+- Each aim is the one that's described above. It's within its joint's limits, and within tolerance of
+  that tick's target whenever the limits allow it.
 - The commands decode to themselves, and the frames' text reads back as the same bytes on the same
   ticks.
 - The printed report has a row for every joint and tick that's out of tolerance, once each, with its
@@ -105,7 +142,11 @@ use up the memory.
 **Only tested:**
 - That the planner uses the bus well. One that sent nothing, and reported every miss, would keep all
   the rules above. So [lifelike.tests](src/lifelike.tests) packs smooth moves for 37 joints on five
-  budgets, and fails if the misses grow by more than about 5%, in number or in size.
+  budgets, with and without `--aim-ahead`, and fails if the misses grow by more than about 5%, in
+  number or in size.
+- Which joints settle, when, and in what order. Settling is proved only to keep the rules above.
+- That `--aim-ahead` turns the option on, and that without it the frames and the report are byte for
+  byte what they were before it existed.
 - That no joint is left behind. On 12 bytes a tick or more, no joint in a drawn figure of up to 240
   is late for more ticks than the figure has joints and groups before it moves, however short its
   gestures are. For a group that may be too large for one tick, only ticks in a row are counted.
@@ -128,3 +169,5 @@ budget, the limits and the groups again. That check is proved never to fail.
 
 An hour's show at 50 ticks a second, for 240 joints, packs in about 3 seconds and 430 MB. With a
 budget so small that nearly everything is missed, it takes about 18 seconds and 1.3 GB.
+`--aim-ahead` adds about a second. If every target jitters within tolerance for the whole hour, it
+takes about 4 seconds and 600 MB.

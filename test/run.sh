@@ -1,5 +1,5 @@
 #!/bin/sh
-# Runs README.md's example through the built program, $PROGRAM. It starts in an empty folder.
+# Runs README.md's examples through the built program, $PROGRAM. It starts in an empty folder.
 set -eu
 
 example=$(dirname "$0")/../example
@@ -12,5 +12,8 @@ diff "$example/wake.frames.txt" frames.txt
 
 "$PROGRAM" decode "$example/pirate.json" frames.txt > positions
 diff "$example/wake.positions.csv" positions
+
+"$PROGRAM" pack "$example/pirate.json" "$example/turn.csv" --out frames.txt --aim-ahead > report
+diff "$example/turn.frames.txt" frames.txt
 
 "$PROGRAM" --help | grep -q usage
