@@ -1,11 +1,14 @@
 # Notes
 
 ## Open questions about the spec
-None.
+- What should `--park` do when the bus can't bring a joint home? Under 12 bytes a tick, the escapes
+  in a home position can make its frame too large. The ticket says that saved frames end at home, and
+  rules 1 and 3 still hold. So for now `pack` names the joint, saves nothing and exits with 2.
 
 ## Rules that must always hold
 A joint's *aim* on a tick is its target, or the nearest limit. With `--aim-ahead`, it's chosen to
-serve the coming targets too. Either way, it depends only on the figure and the targets.
+serve the coming targets too. Either way, it depends only on the figure and the targets. On the
+ticks that `--park` adds, it's the joint's home.
 
 1. No tick sends more bytes than its budget, counting every escape, checksum and end byte.
 2. No command, even a staged one, asks a joint to go beyond its limits.
@@ -22,8 +25,10 @@ serve the coming targets too. Either way, it depends only on the figure and the 
 9. Every group in an accepted figure has at least two joints.
 10. An aim is within its joint's limits, and within tolerance of that tick's target whenever the
     limits allow it.
-11. Without `--aim-ahead`, the frames and the report are byte for byte what they were before there
-    was such an option.
+11. Without `--aim-ahead` and `--park`, the frames and the report are byte for byte what they were
+    before there were such options. With `--aim-ahead` alone, they're what they were before `--park`.
+12. Frames that are saved with `--park` end with every joint exactly at home.
+13. The show's own ticks have the same frames with `--park` as without it, byte for byte.
 
 ## Other rules
 - The protocol is the program's own, and README.md describes it. Real controllers have to speak it.
@@ -34,7 +39,7 @@ serve the coming targets too. Either way, it depends only on the figure and the 
 - Nothing is sent before tick 0, when the figure is at its home positions. So a show that opens with
   a large move needs a few still ticks first.
 - A budget under 12 bytes is accepted, even 0. A move that could never fit is passed over and
-  reported.
+  reported, unless it's a move that parks the figure.
 - A joint or group that misses a gesture keeps its place in the queue for its next one, unless the
   move that it missed was too large for one tick.
 - Among moves that have waited equally long, the one that would remove the most error goes first.
@@ -48,6 +53,11 @@ serve the coming targets too. Either way, it depends only on the figure and the 
   a group that nobody waits for.
 - Nobody is made late before a gesture begins in order to stage it. So on a busy bus, a large
   group's short gesture can be dropped every time.
+- Parking takes joints in the figure's order, with a group at its first joint's place, whoever was
+  waiting when the show ended. One that doesn't fit is passed over until a later tick, but a group
+  that has to be staged holds up those behind it.
+- A parking tick can be empty. A trigger's cue is its tick's number modulo 256, and the cue decides
+  which bytes need escapes, so a staged group may have to wait for a cue that fits.
 - A group may be split between a trigger and a write, but only within one tick.
 - A target is a whole number that fits in 32 bits, with a sign.
 - `decode` refuses frames that are damaged, over the budget, beyond a joint's limits or for an
