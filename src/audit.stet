@@ -1,9 +1,9 @@
 // Judges a show's bytes by playing them back. Nothing here takes the planner's word for anything.
 import ./aim
-import ./controller { pose_after }
+import ./controller { after_ticks, pose_after }
 import ./figure { Figure }
 import ./playback { Pose }
-import ./show { Show, Target }
+import ./show { Ending, Show, Target }
 import ./wire { Command, Position }
 
 // `joint` is an index into the figure's joints.
@@ -15,13 +15,14 @@ pub fn Miss.error(self) -> Int {
   Int(@commanded) - @target
 }
 
-pub type Breach = wrong_length | out_of_step(tick: Size)
+pub type Breach = wrong_length | out_of_step(tick: Size) | badly_parked
 
 pub Breach is Shown {
   fn text(self) -> LogLine {
     match self {
       :wrong_length => "the frames and the targets have different numbers of ticks"
       :out_of_step(tick) => "tick {tick}: a joint moves off its aim, or without its group"
+      :badly_parked => "the frames don't end just when the figure is home"
     }
   }
 }
@@ -53,19 +54,40 @@ pub spec fn moves_in_step(
   }
 }
 
+// After the show's last tick, each joint's aim is its home.
+pub spec fn aims_on(figure: Figure, aims: [Pose], tick: Int) -> [Position] {
+  if 0 <= tick < aims.size { aims[tick] } else { figure.homes() }
+}
+
 // Obeying these commands, the figure moves in step on every tick.
 pub spec fn stays_in_step(figure: Figure, aims: [Pose], ticks: [List<Command>]) -> Bool {
-  ticks.size <= aims.size and every tick in 0..ticks.size {
+  every tick in 0..ticks.size {
     before = pose_after(figure, ticks, tick)
-    moves_in_step(figure, before, pose_after(figure, ticks, tick + 1), aims[tick])
+    moves_in_step(figure, before, pose_after(figure, ticks, tick + 1), aims_on(figure, aims, tick))
   }
 }
 
-// Rules 1 to 4 of NOTES.md.
-pub spec fn is_sound(figure: Figure, aims: [Pose], traffic: [List<u8>]) -> Bool {
-  traffic.size == aims.size
+// Every joint is exactly at home after the first `count` ticks.
+pub spec fn is_home_after(figure: Figure, ticks: [List<Command>], count: Int) -> Bool {
+  every joint in figure.joints { after_ticks(joint, ticks, count).position == joint.home }
+}
+
+// The ticks end with the show's, or if the figure is parked, as soon after those as it's home.
+pub spec fn ends_well(figure: Figure, length: Int, ending: Ending, ticks: [List<Command>]) -> Bool {
+  match ending {
+    :in_place => ticks.size == length
+    :parked => ticks.size >= length
+      and is_home_after(figure, ticks, ticks.size)
+      and every count in length..ticks.size { not is_home_after(figure, ticks, count) }
+  }
+}
+
+// Rules 1 to 4 and 12 of NOTES.md.
+pub spec fn is_sound(figure: Figure, aims: [Pose], ending: Ending, traffic: [List<u8>]) -> Bool {
+  ticks = traffic.map(bytes => playback.commands_in(bytes))
+  ends_well(figure, aims.size, ending, ticks)
     and (every bytes in traffic { playback.is_safe_tick(figure, bytes) })
-    and stays_in_step(figure, aims, traffic.map(bytes => playback.commands_in(bytes)))
+    and stays_in_step(figure, aims, ticks)
 }
 
 spec fn is_missed(show: Show, poses: [Pose], tick: Int, index: Int) -> Bool {
@@ -101,12 +123,17 @@ spec fn lists_the_misses(show: Show, poses: [Pose], misses: [Miss]) -> Bool {
     }
 }
 
-// Rules 1 to 5 of NOTES.md.
-pub spec fn keeps_the_rules(show: Show, aims: [Pose], performance: Performance) -> Bool {
+// Rules 1 to 5 and 12 of NOTES.md.
+pub spec fn keeps_the_rules(
+  show: Show,
+  aims: [Pose],
+  ending: Ending,
+  performance: Performance,
+) -> Bool {
   poses = performance.poses
   ticks = performance.traffic.map(bytes => playback.commands_in(bytes))
-  is_sound(show.figure, aims, performance.traffic)
-    and poses.size == show.targets.size
+  is_sound(show.figure, aims, ending, performance.traffic)
+    and poses.size == performance.traffic.size
     and playback.follows(show.figure, poses, ticks)
     and (every pose in poses { playback.is_within_limits(show.figure, pose) })
     and lists_the_misses(show, poses, performance.misses)
@@ -150,7 +177,7 @@ fn is_in_step(figure: Figure, before: Pose, after: Pose, aims: Pose) -> Bool {
 }
 
 fn find_misses(show: Show, poses: [Pose]) -> List<Miss> {
-  proved require poses.size == show.targets.size
+  proved require poses.size >= show.targets.size
   proved require every pose in poses { pose.size == show.figure.joints.size }
   claim lists_the_misses(show, poses, result)
 
@@ -165,23 +192,35 @@ fn find_misses(show: Show, poses: [Pose]) -> List<Miss> {
   misses
 }
 
-pub fn review(show: Show, aims: [Pose], take traffic: List<List<u8>>) -> Performance {
+pub fn review(
+  show: Show,
+  aims: [Pose],
+  ending: Ending,
+  take traffic: List<List<u8>>,
+) -> Performance {
   proved require show.figure.has_distinct_addresses() and aim.are_possible(show, aims)
-  claim succeeds == is_sound(show.figure, aims, old traffic)
+  claim succeeds == is_sound(show.figure, aims, ending, old traffic)
   claim if succeeds {
-    result.traffic == old traffic and keeps_the_rules(show, aims, result)
+    result.traffic == old traffic and keeps_the_rules(show, aims, ending, result)
   }
 
-  if traffic.size != show.targets.size { fail Breach.wrong_length }
+  if traffic.size < aims.size or (traffic.size > aims.size and ending is :in_place) {
+    fail Breach.wrong_length
+  }
+
   poses = playback.play(show.figure, traffic)
   spec ticks = traffic.map(bytes => playback.commands_in(bytes))
   prove every tick, pose in poses { pose == pose_after(show.figure, ticks, tick + 1) }
   homes = show.figure.homes()
   for tick, pose in poses {
     before = if tick == 0 { homes } else { poses[tick - 1] }
-    if not is_in_step(show.figure, before, pose, aims[tick]) { fail Breach.out_of_step(tick) }
+    is_parking = tick >= aims.size
+    if is_parking and before == homes { fail Breach.badly_parked }
+    aimed = if is_parking { homes } else { aims[tick] }
+    if not is_in_step(show.figure, before, pose, aimed) { fail Breach.out_of_step(tick) }
   }
 
+  if ending is :parked and poses.last() is some(last) and last != homes { fail Breach.badly_parked }
   misses = find_misses(show, poses)
   Performance { traffic, poses, misses }
 }

@@ -8,9 +8,10 @@ fn review_face(
   targets: List<List<Target>>,
   ticks: [List<Command>],
   aiming: aim.Aiming = :present,
+  ending: Ending = :in_place,
 ) -> Performance {
   show = Show { figure: samples.face(20), targets }
-  review(show, aim.choose(show, aiming), ticks.map(commands => wire.encode(commands)))
+  review(show, aim.choose(show, aiming), ending, ticks.map(commands => wire.encode(commands)))
 }
 
 test "an error of exactly the tolerance isn't a miss, and one more is" {
@@ -50,5 +51,32 @@ test "when aiming ahead, a move has to go to the aim, but a miss is measured fro
 }
 
 test "there has to be traffic for each tick" {
-  expect review_face([[0, 0, 0]], []) fails Breach.wrong_length
+  expect review_face([[0, 0, 0]], [], ending: each(Ending.all)) fails Breach.wrong_length
+}
+
+test "only parking may add ticks, and they have no misses" {
+  ticks: List<List<Command>> = [[write(1, 50)], [], [write(1, 0)]]
+  expect review_face([[50, 0, 0]], ticks) fails Breach.wrong_length
+  expect review_face([[50, 0, 0]], ticks, ending: :parked).misses.is_empty()
+}
+
+// The show's one tick moves each joint to 3.
+fn review_parking(take parking: List<List<Command>>) -> Performance {
+  parking.insert(0, [write(1, 3), write(2, 3), write(3, 3)])
+  review_face([[3, 3, 3]], parking, ending: :parked)
+}
+
+test "parking has to end exactly at home, and at once" {
+  expect review_parking([[write(1, 0), write(2, 0), write(3, 0)]]).poses[1] == [0, 0, 0]
+  expect review_parking([]) fails Breach.badly_parked
+  expect review_parking([[write(2, 0), write(3, 0)]]) fails Breach.badly_parked
+  expect review_parking([[write(1, 0), write(2, 0), write(3, 0)], []]) fails Breach.badly_parked
+}
+
+test "parking may not split a group, or send a joint anywhere but home" {
+  expect review_parking([[write(1, 0), write(2, 0)], [write(3, 0)]]) fails Breach.out_of_step(1)
+  expect review_parking([
+    [write(1, 1)],
+    [write(1, 0), write(2, 0), write(3, 0)],
+  ]) fails Breach.out_of_step(1)
 }

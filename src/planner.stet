@@ -234,7 +234,7 @@ fn plan(show: Show, aiming: Aiming, aims: [Pose]) -> List<List<Command>> {
 
 fn planned_traffic(show: Show, aiming: Aiming, aims: [Pose]) -> List<List<u8>> {
   proved require show.figure.has_distinct_addresses() and aim.are_possible(show, aims)
-  claim audit.is_sound(show.figure, aims, result)
+  claim audit.is_sound(show.figure, aims, :in_place, result)
 
   ticks = plan(show, aiming, aims)
   traffic = ticks.map(commands => wire.encode(commands))
@@ -247,11 +247,11 @@ fn planned_traffic(show: Show, aiming: Aiming, aims: [Pose]) -> List<List<u8>> {
 // The audit is proved never to refuse a plan. It still runs, to find the poses and the misses.
 pub fn pack(show: Show, aiming: Aiming = :present) -> Performance {
   proved require show.figure.has_distinct_addresses()
-  claim audit.keeps_the_rules(show, aim.choose(show, aiming), result)
+  claim audit.keeps_the_rules(show, aim.choose(show, aiming), :in_place, result)
   claim never panics
   claim terminates
 
   aims = aim.choose(show, aiming)
   traffic = planned_traffic(show, aiming, aims)
-  audit.review(show, aims, traffic) catch e { panic("the plan failed its audit: {e}") }
+  audit.review(show, aims, :in_place, traffic) catch e { panic("the plan failed its audit: {e}") }
 }

@@ -8,6 +8,9 @@ pub type Target = i32
 pub data Show { figure: Figure, targets: List<List<Target>> }
   where every row in targets { row.size == figure.joints.size }
 
+// Whether the frames leave the figure where the show did, or go on until it's home.
+pub type Ending = in_place | parked
+
 pub type Mistake =
   | no_tick_column
   | unknown_joint(Text)
