@@ -1,4 +1,4 @@
-// Decides which joints need to move on a tick, who goes first, and which could settle.
+// Decides which joints need to move on a tick, who goes first, and which could settle or park.
 import ./aim
 import ./figure { Figure }
 import ./playback { Pose }
@@ -197,6 +197,23 @@ pub fn Backlog.settling_moves(self, show: Show, tick: Size, aims: [Position]) ->
     if not unit.joints.all(index => aim.rests(show, index, tick)) { continue }
     move = @move_to_aims(show.figure, number, tick, show.targets[tick], aims)
     if not move.is_needed() { moves.push(move) }
+  }
+
+  moves
+}
+
+// Returns a move for each unit that isn't exactly at home, in the figure's order. Parking has no
+// tolerance, so every joint that's away counts as late.
+pub fn Backlog.parking_moves(self, figure: Figure, tick: Size) -> List<Move> {
+  proved require @suits(figure)
+
+  homes = figure.homes()
+  targets = homes.map(home => Target(home))
+  var moves = List<Move>()
+  for unit in 0..@units.size {
+    changes = @move_to_aims(figure, unit, tick, targets, homes).changes
+    if changes.is_empty() { continue }
+    moves.push(Move { unit, changes, due: tick, late_joints: changes.size, gain: 0 })
   }
 
   moves

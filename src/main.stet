@@ -74,19 +74,22 @@ fn pack(figure_file: cli.File, targets: cli.File, out: cli.File, aiming: Aiming)
   claim never panics
 
   // The frames, the report and the exit code all come from one packing of the show that was read.
-  claim before planner.pack(packed, _) { last show.parse returned parsed and parsed == packed }
-  claim before planner.pack(packed, _) { last figure.parse returned read and read == packed.figure }
-  claim before planner.pack(_, asked) { asked == aiming }
+  claim before planner.pack(packed, _, _) { last show.parse returned parsed and parsed == packed }
+  claim before planner.pack(packed, _, _) {
+    last figure.parse returned read and read == packed.figure
+  }
+
+  claim before planner.pack(_, asked, _) { asked == aiming }
   claim planner.pack.calls.size <= 1 and print_report.calls.size <= 1
   claim before save_frames(saved_for, saved, _) {
-    last planner.pack(packed, _) returned performance
+    last planner.pack(packed, _, _) returned performance
       and saved_for == packed.figure
       and saved == performance
   }
 
   claim before print_report(printed_for, summary, misses) {
     save_frames returned _
-      and last planner.pack(packed, _) returned performance
+      and last planner.pack(packed, _, _) returned performance
       and printed_for == packed.figure
       and report.is_summary(summary, packed.figure, performance)
       and misses == performance.misses
@@ -112,7 +115,10 @@ fn pack(figure_file: cli.File, targets: cli.File, out: cli.File, aiming: Aiming)
   refuse_to_overwrite(figure_file, out)
   refuse_to_overwrite(targets, out)
 
-  performance = planner.pack(wanted, aiming)
+  performance = planner.pack(wanted, aiming) catch e {
+    fail Failure.bad_input("{figure_file.text()}: {e}")
+  }
+
   save_frames(described, performance, out)
   print_report(described, report.summary(described, performance), performance.misses)
   if performance.misses.is_empty() { 0 } else { 1 }

@@ -11,7 +11,7 @@ import ./draft { Choice, Opening, Room, Stage, max_lead }
 import ./figure { Figure, Joint, has_few_joints }
 import ./outlook { Outlook }
 import ./playback { Pose }
-import ./show { Show }
+import ./show { Ending, Show }
 import ./wire { Address, Command, Cue, Position, Settings }
 
 part proofs/planner, proofs/staging
@@ -42,14 +42,15 @@ fn Tick.new(budget: Size, cue: Cue, choice: Choice) -> Tick {
 // The ticks that have been planned so far.
 type Schedule { budget: Size, ticks: List<Tick> = [], free_from: List<Size> }
 
-fn Schedule.room(self) -> Room {
+// The room has no opening before the tick `since`.
+fn Schedule.room(self, since: Size = 0) -> Room {
   claim result.tick == @ticks.size and result.budget == @budget and result.free_from == @free_from
   claim result.is_in_order()
   claim @has_openings(result.openings)
 
   now = @ticks.size
   var openings = List<Opening>()
-  for tick in max(now - max_lead, 0)..now {
+  for tick in max(now - max_lead, since)..now {
     spare = @ticks[tick].spare
     if spare >= wire.smallest_stage_size { openings.push(Opening { tick, spare }) }
   }
@@ -138,6 +139,27 @@ fn Schedule.add_tick(
   @release(choice, figure, aims)
 }
 
+// Adds the choice's tick, and tells the backlog which moves it made.
+fn Schedule.carry_out(
+  edit self,
+  edit backlog: Backlog,
+  choice: Choice,
+  openings: List<Opening>,
+  moves: List<Move>,
+  figure: ProofOnly<Figure>,
+  aims: ProofOnly<Pose>,
+) {
+  @add_tick(choice, openings, proof_only(moves), figure, aims)
+  for done, index in choice.sent {
+    invariant every at in 0..figure.joints.size {
+      is_sent = any earlier in choice.sent[..done] { has_joint(moves[earlier].changes, at) }
+      backlog.pose[at] == if is_sent { aims[at] } else { (old backlog.pose)[at] }
+    }
+
+    backlog.mark_sent(moves[index])
+  }
+}
+
 // Leaves out each large group that couldn't arrive before its gesture ends, so that nobody waits
 // for it.
 fn Schedule.drop_hopeless(
@@ -193,23 +215,61 @@ fn Schedule.plan_tick(
   }
 
   openings = room.openings
-  @add_tick(choice, openings, proof_only(moves), proof_only(figure), proof_only(aims[tick]))
-  for done, index in choice.sent {
-    invariant every at in 0..figure.joints.size {
-      is_sent = any earlier in choice.sent[..done] { has_joint(moves[earlier].changes, at) }
-      backlog.pose[at] == if is_sent { aims[tick][at] } else { (old backlog.pose)[at] }
-    }
+  @carry_out(edit backlog, choice, openings, moves, proof_only(figure), proof_only(aims[tick]))
+}
 
-    backlog.mark_sent(moves[index])
+// The bus is too narrow to bring this joint home, along with the rest of its group.
+pub data Stranded { joint: Joint, budget: Size }
+
+pub Stranded is Shown {
+  fn text(self) -> LogLine {
+    match @joint.group {
+      some(group) => "the group {group} can't be parked on {@budget} bytes a tick"
+      none => "the joint {@joint.name} can't be parked on {@budget} bytes a tick"
+    }
   }
 }
 
-fn plan(show: Show, aiming: Aiming, aims: [Pose]) -> List<List<Command>> {
+// After this many ticks with no move, each cue has been tried with every opening empty.
+const longest_parking_wait = max_lead + 256
+
+// Adds ticks until the figure is home. It stages nothing in the show's own ticks.
+fn Schedule.park(edit self, edit backlog: Backlog, figure: Figure) {
+  proved require @tracks(figure, backlog)
+
+  homes = figure.homes()
+  first_tick = @ticks.size
+  var waited = 0
+  loop {
+    moves = backlog.parking_moves(figure, @ticks.size)
+    if moves.is_empty() { return }
+    if waited == longest_parking_wait {
+      fail Stranded { joint: figure.joints[moves[0].changes[0].joint], budget: @budget }
+    }
+
+    room = @room(since: first_tick)
+    choice = draft.fit(room, moves)
+    openings = room.openings
+    @carry_out(edit backlog, choice, openings, moves, proof_only(figure), proof_only(homes))
+    waited = if choice.sent.is_empty() { waited + 1 } else { 0 }
+  }
+}
+
+fn plan(show: Show, aiming: Aiming, aims: [Pose], ending: Ending) -> List<List<Command>> {
   proved require show.figure.has_distinct_addresses() and aim.are_possible(show, aims)
-  claim result.size == show.targets.size
-  claim are_safe(show.figure, result) and audit.stays_in_step(show.figure, aims, result)
-  claim every commands in result {
-    commands.sum(command => command.size()) <= show.figure.bytes_per_tick
+  claim if ending is :in_place { succeeds }
+  claim if succeeds {
+    audit.ends_well(show.figure, show.targets.size, ending, result)
+  }
+
+  claim if succeeds {
+    are_safe(show.figure, result) and audit.stays_in_step(show.figure, aims, result)
+  }
+
+  claim if succeeds {
+    every commands in result {
+      commands.sum(command => command.size()) <= show.figure.bytes_per_tick
+    }
   }
 
   var backlog = Backlog(show.figure), outlook = Outlook()
@@ -229,14 +289,16 @@ fn plan(show: Show, aiming: Aiming, aims: [Pose]) -> List<List<Command>> {
     }
   }
 
+  if ending is :parked { schedule.park(edit backlog, show.figure) }
   schedule.ticks.map(tick => tick.commands)
 }
 
-fn planned_traffic(show: Show, aiming: Aiming, aims: [Pose]) -> List<List<u8>> {
+fn planned_traffic(show: Show, aiming: Aiming, aims: [Pose], ending: Ending) -> List<List<u8>> {
   proved require show.figure.has_distinct_addresses() and aim.are_possible(show, aims)
-  claim audit.is_sound(show.figure, aims, :in_place, result)
+  claim if ending is :in_place { succeeds }
+  claim if succeeds { audit.is_sound(show.figure, aims, ending, result) }
 
-  ticks = plan(show, aiming, aims)
+  ticks = plan(show, aiming, aims, ending)
   traffic = ticks.map(commands => wire.encode(commands))
 
   // The bytes decode to the plan, so what holds of the plan holds of them.
@@ -245,13 +307,17 @@ fn planned_traffic(show: Show, aiming: Aiming, aims: [Pose]) -> List<List<u8>> {
 }
 
 // The audit is proved never to refuse a plan. It still runs, to find the poses and the misses.
-pub fn pack(show: Show, aiming: Aiming = :present) -> Performance {
+pub fn pack(show: Show, aiming: Aiming = :present, ending: Ending = :in_place) -> Performance {
   proved require show.figure.has_distinct_addresses()
-  claim audit.keeps_the_rules(show, aim.choose(show, aiming), :in_place, result)
+  claim if ending is :in_place { succeeds }
+  claim if succeeds {
+    audit.keeps_the_rules(show, aim.choose(show, aiming), ending, result)
+  }
+
   claim never panics
   claim terminates
 
   aims = aim.choose(show, aiming)
-  traffic = planned_traffic(show, aiming, aims)
-  audit.review(show, aims, :in_place, traffic) catch e { panic("the plan failed its audit: {e}") }
+  traffic = planned_traffic(show, aiming, aims, ending)
+  audit.review(show, aims, ending, traffic) catch e { panic("the plan failed its audit: {e}") }
 }

@@ -10,7 +10,7 @@ fn face_show(budget: Size, targets: List<List<Target>>) -> Show {
 }
 
 fn planned(show: Show, aiming: Aiming = :present) -> List<List<Command>> {
-  plan(show, aiming, aim.choose(show, aiming))
+  plan(show, aiming, aim.choose(show, aiming), :in_place)
 }
 
 // Returns the tick and the joint of each miss.

@@ -77,9 +77,13 @@ pub fn bodies(bytes: [u8]) -> List<List<Int>> {
   found
 }
 
-data Model { positions: List<Int>, staged: List<(Int, Int)?> }
+pub data Model { positions: List<Int>, staged: List<(Int, Int)?> }
 
-fn Model.obey(edit self, joints: [Joint], body: [Int]) {
+pub fn Model.new(joints: [Joint]) -> Model {
+  Model { positions: joints.map(joint => Int(joint.home)), staged: joints.map(_ => none) }
+}
+
+pub fn Model.obey(edit self, joints: [Joint], body: [Int]) {
   if body[0] == 0xf3 {
     expect @staged.any(held => held is some((cue, _)) and cue == body[1])
     for index in 0..@staged.size {
@@ -125,12 +129,7 @@ fn check_packing(show: Show, aiming: Aiming) {
   joints = show.figure.joints
   packed = planner.pack(show, aiming)
   aims = slow_aims(show, aiming)
-  var model = Model {
-    positions: joints.map(joint => Int(joint.home)),
-    staged: joints.map(_ => none),
-  }
-
-  var misses = List<(Int, Int, Int)>()
+  var model = Model(joints), misses = List<(Int, Int, Int)>()
   for tick, targets in show.targets {
     expect packed.traffic[tick].size <= show.figure.bytes_per_tick
     before = copy model.positions

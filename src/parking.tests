@@ -1,0 +1,144 @@
+// Parks figures on buses of every width, and plays the frames through the model in rules.tests.
+import ./aim { Aiming }
+import ./figure { Figure, Joint }
+import ./planner { Stranded }
+import ./rules { Budget, Model, bodies, group_of }
+import ./samples { JointCount }
+import ./show { Show, Target }
+import ./wire { Command, Setting }
+
+fn setting_for_home(joint: Joint) -> Setting {
+  Setting { address: joint.address, position: joint.home }
+}
+
+fn fits_one_write(budget: Size, away: [Joint]) -> Bool {
+  away.is_empty() or wire.cheapest_write(away.map(setting_for_home)).frame().size <= budget
+}
+
+// Whether an idle bus could bring these joints home on one tick, by a write or by a trigger.
+fn could_arrive_together(budget: Size, away: [Joint]) -> Bool {
+  fits_one_write(budget, away) or List.filled_by(256, cue => u8(cue)).any(cue => {
+    away.all(joint => Command.stage(cue, [setting_for_home(joint)]).frame().size <= budget)
+  })
+}
+
+fn check_parking(show: Show, aiming: Aiming) {
+  (joints, budget) = (show.figure.joints, show.figure.bytes_per_tick)
+  homes = joints.map(joint => Int(joint.home))
+  plain = planner.pack(show, aiming)
+  var model = Model(joints), away = List<Joint>()
+  for body in plain.traffic.flat_map(bytes => bodies(bytes)) { model.obey(joints, body) }
+  for index, joint in joints {
+    if model.positions[index] != joint.home { away.push(joint) }
+  }
+
+  units = away.group_by(joint => joint.group else joint.name).values()
+  stranded = units.filter(unit => not could_arrive_together(budget, unit))
+  parked = planner.pack(show, aiming, :parked) catch refusal {
+    expect budget < 12 and stranded.any(unit => unit.has(refusal.joint))
+    return
+  }
+
+  expect parked.traffic[..show.targets.size] == plain.traffic
+  expect parked.misses == plain.misses
+
+  parking = parked.traffic[show.targets.size..]
+  expect parking.size
+    <= if fits_one_write(budget, away) {
+      1
+    } else if budget >= 12 {
+      away.size + units.size
+    } else {
+      away.size + 256 * units.size
+    }
+
+  for bytes in parking {
+    before = copy model.positions
+    expect before != homes and bytes.size <= budget
+    for body in bodies(bytes) { model.obey(joints, body) }
+    for index, position in model.positions {
+      if position == before[index] { continue }
+      for other in group_of(joints, index) { expect model.positions[other] == homes[other] }
+    }
+  }
+
+  expect model.positions == homes and model.staged.all(held => held is none)
+
+  // Each joint that's away is sent home once, and nothing else is sent.
+  sent = parking.flat_map(bytes => wire.decode(bytes)).flat_map(command => command.settings())
+  expect sent.sorted_by(setting => setting.address)
+    == away.sorted_by(joint => joint.address).map(setting_for_home)
+}
+
+test "figures of every size and shape are parked" (
+  seed: u64,
+  count: JointCount,
+  budget: u8,
+  aiming: Aiming,
+) {
+  check_parking(samples.drawn_show(seed, count, budget, 40), aiming)
+}
+
+test "so are those that end near home" (seed: u64, budget: Budget, ticks: Budget, aiming: Aiming) {
+  check_parking(samples.drifting_show(seed, 12, budget, ticks), aiming)
+}
+
+test "a narrow bus is refused only if a joint or group can't be brought home" {
+  budget = each(4..=12)
+  for seed in 0..60 {
+    check_parking(samples.drawn_show(u64(seed), 1 + seed % 12, budget, 60), :present)
+  }
+}
+
+// Takes one joint to 900 on each tick, so that even a narrow bus can move a large group.
+fn one_by_one(budget: Size, take joints: List<Joint>) -> Show {
+  var row = joints.map(joint => Target(joint.home)), targets = List<List<Target>>()
+  for index in 0..joints.size {
+    row[index] = 900
+    targets.push(row)
+  }
+
+  Show { figure: Figure { bytes_per_tick: budget, joints }, targets }
+}
+
+fn hand(fingers: JointCount) -> List<Joint> {
+  List.filled_by(fingers, index => samples.joint("f{index}", u8(index), group: "hand"))
+}
+
+test "a large group is staged after the show, even if the show's last ticks were idle" {
+  var show = one_by_one(12, hand(5))
+  show.targets.grow_by(10, List.filled(5, Target(900)))
+  check_parking(show, :present)
+  expect planner.pack(show, ending: :parked).poses[15..]
+    == [[900, 900, 900, 900, 900], [900, 900, 900, 900, 900], [0, 0, 0, 0, 0]]
+}
+
+test "a group of 240 is parked on 12 bytes, though all its homes need escapes" {
+  joints = hand(240).map(joint => Joint { ..joint, max: 0x7e7d, home: 0x7e7d })
+  var show = one_by_one(12, joints)
+  show.targets.grow_by(each(0, 157), List.filled(240, Target(900)))
+  check_parking(show, :present)
+}
+
+test "on 7 bytes, a group waits for a cue with which no checksum needs an escape" {
+  show = one_by_one(7, hand(100))
+  check_parking(show, :present)
+  expect planner.pack(show, ending: :parked).traffic[100..].any(bytes => bytes.is_empty())
+}
+
+test "a joint whose home needs an escape is stranded on 5 bytes, and parked on 6" {
+  jaw = Joint { ..samples.joint("jaw", 1), home: 0x7d }
+  joints: List<Joint> = [samples.joint("neck", 2), jaw]
+  expect planner.pack(one_by_one(5, joints), ending: :parked) fails Stranded {
+    joint: Joint { name: "jaw", .. },
+    budget: 5,
+  }
+
+  expect planner.pack(one_by_one(6, joints), ending: :parked).poses[2..] == [[0, 900], [0, 0x7d]]
+}
+
+test "a group that left home a joint at a time isn't split to bring it back" {
+  expect planner.pack(one_by_one(6, hand(2)), ending: :parked) fails Stranded { .. }
+  expect planner.pack(one_by_one(7, hand(2)), ending: :parked).poses[2..]
+    == [[900, 900], [900, 900], [0, 0]]
+}
