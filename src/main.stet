@@ -9,7 +9,7 @@ import ./frames_file
 import ./planner
 import ./playback { Pose }
 import ./report
-import ./show
+import ./show { Ending }
 
 // Fits an animatronic figure's joint movements into a limited serial bus.
 type Command =
@@ -19,6 +19,7 @@ type Command =
 data PackOptions {
   out: cli.File,    // where to save the frames
   aim_ahead: Bool,  // aim ahead within tolerance, and settle at rest
+  park: Bool,       // send the figure home when the show ends
 }
 
 Command is cli.Cli
@@ -70,7 +71,13 @@ fn print_report(figure: Figure, summary: Str, misses: [Miss]) {
   }
 }
 
-fn pack(figure_file: cli.File, targets: cli.File, out: cli.File, aiming: Aiming) -> u8 {
+fn pack(
+  figure_file: cli.File,
+  targets: cli.File,
+  out: cli.File,
+  aiming: Aiming,
+  ending: Ending,
+) -> u8 {
   claim never panics
 
   // The frames, the report and the exit code all come from one packing of the show that was read.
@@ -79,7 +86,7 @@ fn pack(figure_file: cli.File, targets: cli.File, out: cli.File, aiming: Aiming)
     last figure.parse returned read and read == packed.figure
   }
 
-  claim before planner.pack(_, asked, _) { asked == aiming }
+  claim before planner.pack(_, aimed, ended) { aimed == aiming and ended == ending }
   claim planner.pack.calls.size <= 1 and print_report.calls.size <= 1
   claim before save_frames(saved_for, saved, _) {
     last planner.pack(packed, _, _) returned performance
@@ -115,7 +122,7 @@ fn pack(figure_file: cli.File, targets: cli.File, out: cli.File, aiming: Aiming)
   refuse_to_overwrite(figure_file, out)
   refuse_to_overwrite(targets, out)
 
-  performance = planner.pack(wanted, aiming) catch e {
+  performance = planner.pack(wanted, aiming, ending) catch e {
     fail Failure.bad_input("{figure_file.text()}: {e}")
   }
 
@@ -182,8 +189,11 @@ fn decode(figure_file: cli.File, frames: cli.File) -> u8 {
 
 fn run(command: Command) -> u8 {
   match command {
-    :pack(figure_file, targets, options) =>
-      pack(figure_file, targets, options.out, if options.aim_ahead { :ahead } else { :present })
+    :pack(figure_file, targets, options) => {
+      aiming: Aiming = if options.aim_ahead { :ahead } else { :present }
+      ending: Ending = if options.park { :parked } else { :in_place }
+      pack(figure_file, targets, options.out, aiming, ending)
+    }
     :decode(figure_file, frames) => decode(figure_file, frames)
   }
 }
