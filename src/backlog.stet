@@ -79,7 +79,11 @@ spec fn Unit.is_whole(self, figure: Figure) -> Bool {
 }
 
 pub spec fn Backlog.suits(self, figure: Figure) -> Bool {
-  @pose.size == figure.joints.size and every unit in @units { unit.is_whole(figure) }
+  @pose.size == figure.joints.size
+    and (every unit in @units { unit.is_whole(figure) })
+    and every index in 0..figure.joints.size {
+      any unit in @units { unit.joints.has(index) }
+    }
 }
 
 pub spec fn Backlog.has_unit(self, unit: Size) -> Bool { unit < @units.size }
@@ -90,6 +94,10 @@ pub fn Backlog.new(figure: Figure) -> Backlog {
   var units = List<Unit>(), unit_of_group = Map<Text, Size>()
   for index, joint in figure.joints {
     invariant every other in units { other.joints.size <= index }
+    invariant every done in 0..index {
+      any other in units { other.joints.has(done) }
+    }
+
     invariant every _, number in unit_of_group { number < units.size }
     invariant every done in 0..index {
       if figure.joints[done].group is some(group) {
@@ -129,6 +137,13 @@ pub fn Backlog.move_to_aims(
   proved require playback.is_within_limits(figure, aims)
   claim result.unit == unit and 0 <= result.late_joints <= figure.joints.size
   claim result.is_whole(figure, @pose, aims)
+
+  // It changes just those of the unit's joints that are off their aims.
+  claim result.changes.size <= figure.joints.size
+  claim every change in result.changes { change.setting.position != @pose[change.joint] }
+  claim every member in @units[unit].joints {
+    @pose[member] == aims[member] or any change in result.changes { change.joint == member }
+  }
 
   var changes = List<Change>(), late_joints = 0, gain = 0
   for done, index in @units[unit].joints {
@@ -206,11 +221,23 @@ pub fn Backlog.settling_moves(self, show: Show, tick: Size, aims: [Position]) ->
 // tolerance, so every joint that's away counts as late.
 pub fn Backlog.parking_moves(self, figure: Figure, tick: Size) -> List<Move> {
   proved require @suits(figure)
+  claim (result.size == 0) == (@pose == figure.homes())
+  claim every move in result { move.is_whole(figure, @pose, figure.homes()) }
+  claim every move in result {
+    move.unit < @units.size
+      and 0 < move.late_joints <= figure.joints.size
+      and move.changes.size > 0
+      and every change in move.changes { change.setting.position != @pose[change.joint] }
+  }
 
   homes = figure.homes()
   targets = homes.map(home => Target(home))
   var moves = List<Move>()
   for unit in 0..@units.size {
+    invariant moves.size > 0 or every done in 0..unit {
+      every member in @units[done].joints { @pose[member] == homes[member] }
+    }
+
     changes = @move_to_aims(figure, unit, tick, targets, homes).changes
     if changes.is_empty() { continue }
     moves.push(Move { unit, changes, due: tick, late_joints: changes.size, gain: 0 })

@@ -47,6 +47,7 @@ fn Schedule.room(self, since: Size = 0) -> Room {
   claim result.tick == @ticks.size and result.budget == @budget and result.free_from == @free_from
   claim result.is_in_order()
   claim @has_openings(result.openings)
+  claim every opening in result.openings { opening.tick >= since }
 
   now = @ticks.size
   var openings = List<Opening>()
@@ -68,7 +69,7 @@ fn Schedule.stage(
 ) {
   proved require @is_sound(figure) and @can_stage(figure, aims, earlier, changes)
   claim @is_sound(figure) and @has_staged(old self, figure, aims, changes)
-  claim every index, tick in @ticks { index == earlier or tick.spare == (old @ticks)[index].spare }
+  claim every index, tick in @ticks { index == earlier or tick == (old @ticks)[index] }
 
   @ticks[earlier].send(:stage(Cue.wrap(@ticks.size), changes.map(change => change.setting)))
   proof staging_is_sound(old self, self, figure, aims, earlier, changes)
@@ -115,6 +116,7 @@ fn Schedule.add_tick(
 
   claim @is_settled(figure) and @ticks.size == old @ticks.size + 1
   claim keeps_the_past(figure, (old self).commands(), @commands())
+  claim @differs_only_in(old self, openings)
   claim every index, joint in figure.joints {
     @position(joint)
       == if any sent in choice.sent { has_joint(moves[sent].changes, index) } {
@@ -128,6 +130,7 @@ fn Schedule.add_tick(
   for done, stage in choice.stages {
     invariant @holds(figure, aims, choice.stages[..done])
     invariant keeps_the_past(figure, (old self).commands(), @commands())
+    invariant @differs_only_in(old self, openings)
     invariant every left in done..choice.stages.size {
       opening = openings[choice.stages[left].opening]
       @ticks[opening.tick].spare == opening.spare
@@ -149,6 +152,21 @@ fn Schedule.carry_out(
   figure: ProofOnly<Figure>,
   aims: ProofOnly<Pose>,
 ) {
+  proved require @tracks(figure, backlog) and aims.size == figure.joints.size
+  proved require every move in moves {
+    backlog.has_unit(move.unit) and move.is_whole(figure, backlog.pose, aims)
+  }
+
+  proved require choice.carries(moves) and @has_room_for(choice, openings)
+
+  claim @tracks(figure, backlog) and @ticks.size == old @ticks.size + 1
+  claim keeps_the_past(figure, (old self).commands(), @commands())
+  claim @differs_only_in(old self, openings)
+  claim audit.moves_in_step(figure, old backlog.pose, backlog.pose, aims)
+  claim every sent in choice.sent {
+    every change in moves[sent].changes { backlog.pose[change.joint] == aims[change.joint] }
+  }
+
   @add_tick(choice, openings, proof_only(moves), figure, aims)
   for done, index in choice.sent {
     invariant every at in 0..figure.joints.size {
@@ -234,25 +252,82 @@ pub Stranded is Shown {
 const longest_parking_wait = max_lead + 256
 
 // Adds ticks until the figure is home. It stages nothing in the show's own ticks.
-fn Schedule.park(edit self, edit backlog: Backlog, figure: Figure) {
-  proved require @tracks(figure, backlog)
+fn Schedule.park(edit self, edit backlog: Backlog, figure: Figure, aims: ProofOnly<List<Pose>>) {
+  proved require @tracks(figure, backlog) and @ticks.size == aims.size
+  proved require every aimed in aims { aimed.size == figure.joints.size }
+  proved require audit.stays_in_step(figure, aims, @commands())
+  claim @tracks(figure, backlog) and audit.stays_in_step(figure, aims, @commands())
+  claim (old @ticks).is_prefix_of(@ticks)
+  claim if succeeds { audit.ends_well(figure, aims.size, :parked, @commands()) }
 
   homes = figure.homes()
   first_tick = @ticks.size
   var waited = 0
   loop {
+    invariant @tracks(figure, backlog) and audit.stays_in_step(figure, aims, @commands())
+    invariant (old @ticks).is_prefix_of(@ticks) and 0 <= waited <= longest_parking_wait
+    invariant every count in first_tick..@ticks.size {
+      not audit.is_home_after(figure, @commands(), count)
+    }
+
+    decreases (joints_away(backlog.pose, homes, homes.size), longest_parking_wait - waited)
+
+    spec before = @commands()
+    spec pose = backlog.pose
     moves = backlog.parking_moves(figure, @ticks.size)
     if moves.is_empty() { return }
     if waited == longest_parking_wait {
       fail Stranded { joint: figure.joints[moves[0].changes[0].joint], budget: @budget }
     }
 
+    proof has_few_joints(figure)
     room = @room(since: first_tick)
     choice = draft.fit(room, moves)
     openings = room.openings
     @carry_out(edit backlog, choice, openings, moves, proof_only(figure), proof_only(homes))
+    prove every count in 0..=before.size {
+      pose_after(figure, @commands(), count) == pose_after(figure, before, count)
+    }
+
+    prove if choice.sent.size > 0 {
+      moved = moves[choice.sent[0]].changes[0].joint
+      backlog.pose[moved] != pose[moved]
+    }
+
+    proof fewer_away(pose, backlog.pose, homes, homes.size)
+    prove if choice.sent.size > 0 {
+      joints_away(backlog.pose, homes, homes.size) < joints_away(pose, homes, homes.size)
+    }
+
     waited = if choice.sent.is_empty() { waited + 1 } else { 0 }
   }
+}
+
+// Plans the show's own ticks, with no regard to how it ends.
+fn schedule_show(show: Show, aiming: Aiming, aims: [Pose]) -> (Schedule, Backlog) {
+  proved require show.figure.has_distinct_addresses() and aim.are_possible(show, aims)
+  claim result.0.tracks(show.figure, result.1) and result.0.ticks.size == show.targets.size
+  claim result.0.budget == show.figure.bytes_per_tick
+  claim audit.stays_in_step(show.figure, aims, result.0.commands())
+
+  var backlog = Backlog(show.figure), outlook = Outlook()
+  var schedule = Schedule {
+    budget: show.figure.bytes_per_tick,
+    free_from: List.filled(show.figure.joints.size, 0),
+  }
+
+  for tick in 0..show.targets.size {
+    invariant schedule.tracks(show.figure, backlog) and schedule.ticks.size == tick
+    invariant audit.stays_in_step(show.figure, aims, schedule.commands())
+
+    spec before = schedule.commands()
+    schedule.plan_tick(edit backlog, edit outlook, show, aiming, aims)
+    prove every count in 0..=tick {
+      pose_after(show.figure, schedule.commands(), count) == pose_after(show.figure, before, count)
+    }
+  }
+
+  (schedule, backlog)
 }
 
 fn plan(show: Show, aiming: Aiming, aims: [Pose], ending: Ending) -> List<List<Command>> {
@@ -272,24 +347,12 @@ fn plan(show: Show, aiming: Aiming, aims: [Pose], ending: Ending) -> List<List<C
     }
   }
 
-  var backlog = Backlog(show.figure), outlook = Outlook()
-  var schedule = Schedule {
-    budget: show.figure.bytes_per_tick,
-    free_from: List.filled(show.figure.joints.size, 0),
+  claim if succeeds {
+    schedule_show(show, aiming, aims).0.commands().is_prefix_of(result)
   }
 
-  for tick in 0..show.targets.size {
-    invariant schedule.tracks(show.figure, backlog) and schedule.ticks.size == tick
-    invariant audit.stays_in_step(show.figure, aims, schedule.commands())
-
-    spec before = schedule.commands()
-    schedule.plan_tick(edit backlog, edit outlook, show, aiming, aims)
-    prove every count in 0..=tick {
-      pose_after(show.figure, schedule.commands(), count) == pose_after(show.figure, before, count)
-    }
-  }
-
-  if ending is :parked { schedule.park(edit backlog, show.figure) }
+  var (schedule, backlog) = schedule_show(show, aiming, aims)
+  if ending is :parked { schedule.park(edit backlog, show.figure, proof_only(aims)) }
   schedule.ticks.map(tick => tick.commands)
 }
 
@@ -297,6 +360,7 @@ fn planned_traffic(show: Show, aiming: Aiming, aims: [Pose], ending: Ending) -> 
   proved require show.figure.has_distinct_addresses() and aim.are_possible(show, aims)
   claim if ending is :in_place { succeeds }
   claim if succeeds { audit.is_sound(show.figure, aims, ending, result) }
+  claim if succeeds { begins_with(result, schedule_show(show, aiming, aims).0) }
 
   ticks = plan(show, aiming, aims, ending)
   traffic = ticks.map(commands => wire.encode(commands))
@@ -314,10 +378,27 @@ pub fn pack(show: Show, aiming: Aiming = :present, ending: Ending = :in_place) -
     audit.keeps_the_rules(show, aim.choose(show, aiming), ending, result)
   }
 
+  claim if succeeds {
+    begins_with(result.traffic, schedule_show(show, aiming, aim.choose(show, aiming)).0)
+  }
+
+  // However the show went, the next one can start from where these frames leave the figure.
+  claim if succeeds and ending is :parked and result.poses.last() is some(last) {
+    last == show.figure.homes()
+  }
+
   claim never panics
   claim terminates
 
   aims = aim.choose(show, aiming)
   traffic = planned_traffic(show, aiming, aims, ending)
   audit.review(show, aims, ending, traffic) catch e { panic("the plan failed its audit: {e}") }
+}
+
+// Rule 13 of NOTES.md.
+pub proof fn parking_keeps_the_show(show: Show, aiming: Aiming) {
+  require show.figure.has_distinct_addresses()
+  claim if pack(show, aiming, :parked) returns parked {
+    pack(show, aiming, :in_place) returns plain and plain.traffic.is_prefix_of(parked.traffic)
+  }
 }
