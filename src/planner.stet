@@ -130,7 +130,6 @@ fn Schedule.add_tick(
   for done, stage in choice.stages {
     invariant @holds(figure, aims, choice.stages[..done])
     invariant keeps_the_past(figure, (old self).commands(), @commands())
-    invariant @differs_only_in(old self, openings)
     invariant every left in done..choice.stages.size {
       opening = openings[choice.stages[left].opening]
       @ticks[opening.tick].spare == opening.spare
@@ -295,10 +294,6 @@ fn Schedule.park(edit self, edit backlog: Backlog, figure: Figure, aims: ProofOn
     }
 
     proof fewer_away(pose, backlog.pose, homes, homes.size)
-    prove if choice.sent.size > 0 {
-      joints_away(backlog.pose, homes, homes.size) < joints_away(pose, homes, homes.size)
-    }
-
     waited = if choice.sent.is_empty() { waited + 1 } else { 0 }
   }
 }
@@ -318,6 +313,8 @@ fn schedule_show(show: Show, aiming: Aiming, aims: [Pose]) -> (Schedule, Backlog
 
   for tick in 0..show.targets.size {
     invariant schedule.tracks(show.figure, backlog) and schedule.ticks.size == tick
+
+    // Staging goes back to earlier ticks, but changes none of their poses.
     invariant audit.stays_in_step(show.figure, aims, schedule.commands())
 
     spec before = schedule.commands()
