@@ -1,7 +1,8 @@
 #!/usr/bin/env python3
 """Packs a long show for the largest figure, and checks the files that the built program writes.
 
-The report has to list exactly the misses that the decoded positions give.
+The report has to list exactly the misses that the decoded positions give, and --park has to
+bring the figure home without changing them.
 Usage: long_show.py [TICKS [BYTES_PER_TICK]], with the program's path in PROGRAM.
 """
 import json
@@ -70,4 +71,19 @@ for tick, (line, row) in enumerate(zip(decoded[1:], targets)):
 
 rows = report[report.index(f"Missed tolerances: {len(misses)}") + 2:]
 assert [" ".join(row.split()[:5]) for row in rows] == misses
+
+parked_report = run("pack", "figure.json", "targets.csv", "--out", "parked.txt", "--park", exit_code=1)
+parked = run("decode", "figure.json", "parked.txt", exit_code=0)
+with open("frames.txt") as frames, open("parked.txt") as parked_frames:
+    assert parked_frames.read().startswith(frames.read())
+assert parked_report[0] == f"Ticks:  {len(parked) - 1}" and parked_report[3:] == report[3:]
+
+for line in parked[TICKS + 1:]:
+    assert before != [LOW] * len(joints)
+    pose = [int(cell) for cell in line.split(",")[1:]]
+    moved = {unit for unit, now, then in zip(units, pose, before) if now != then}
+    assert all(position == LOW for unit, position in zip(units, pose) if unit in moved), line
+    before = pose
+assert before == [LOW] * len(joints)
+
 print(*report[:3], f"{len(misses)} misses", sep="\n")
