@@ -58,6 +58,8 @@ ticks that `--park` adds, it's the joint's home.
   that has to be staged holds up those behind it.
 - A parking tick can be empty. A trigger's cue is its tick's number modulo 256, and the cue decides
   which bytes need escapes, so a staged group may have to wait for a cue that fits.
+- A staged group is parked by one trigger, as in the show. So on 8 to 10 bytes, a group with over 100
+  escaped homes can be refused because no one cue fits them all, though two triggers might serve.
 - A group may be split between a trigger and a write, but only within one tick.
 - A target is a whole number that fits in 32 bits, with a sign.
 - `decode` refuses frames that are damaged, over the budget, beyond a joint's limits or for an

@@ -28,7 +28,7 @@ The error is the commanded position minus the target. Its cause is `limit` if th
 as close as its limits allow, and otherwise `bus`.
 
 The exit code is 0 if all is well, 1 if a tolerance was missed (the frames are still saved), 2 for
-wrong input, and 3 if output couldn't be written.
+wrong input or a figure that can't be parked, and 3 if output couldn't be written.
 
 ## The files
 **The figure** is JSON, as in [pirate.json](example/pirate.json). It has `bytes_per_tick` and a list
@@ -106,6 +106,9 @@ the show has left. With the option, its aim is found like this:
 A joint still needs to move only when it would be out of tolerance, and the report still measures
 every error from the target.
 
+An aim can make a move larger, and so cause a miss on a tight bus. It may need an escape that the
+target doesn't, or send a joint of the group that's on its target but off its aim.
+
 A resting joint that needn't move, but is off its aim, *settles*: it's added to the tick's write,
 after all of the needed moves, if there's room. Joints settle in the figure's order, and one that
 doesn't fit is passed over until a later tick. A group settles whole, at its first joint's place, and
@@ -114,15 +117,44 @@ staged, and nobody waits for it. It has two limits:
 - It may use bytes that a later move could have been staged in, and so make that move late.
 - A group that's too large for one write may never settle.
 
+## Parking
+The frames assume that the figure starts at home, and normally leave it wherever it last moved to.
+`pack --park` sends it home after the show's last tick, so that the next show starts from the right
+pose. It works with or without `--aim-ahead`.
+
+    tmp/main pack example/pirate.json example/wake.csv --out tmp/frames.txt --park
+
+That show ends on tick 6, with the neck and the arm away from home. Its own frames stay the same,
+byte for byte, and [three more ticks](example/wake.parking.txt) follow them, which `decode` shows
+like any others:
+
+    7: 0401f4577e f209050000927e  # write neck=500; stage for cue 9 shoulder=0
+    8: f209060000070000080000257e  # stage for cue 9 elbow=0 wrist=0 hook=0
+    9: f309c37e  # trigger cue 9
+
+- A joint is sent if it was last commanded to anywhere but exactly its `home`, even within tolerance.
+- Parking keeps to the budget, and a group arrives whole, so it can take several ticks. The arm is
+  too large for one write, so it's staged, but never in the show's own ticks.
+- The frames end once the figure is home. If it's home already, nothing is added.
+- The report's first three lines count the parking too. Parking has no targets and so no misses, and
+  the rest of the report and the exit code are as they would be without it.
+
+A bus of under 12 bytes a tick may be unable to bring a joint or a group home. A home of 125, for
+one, needs an escape, and so doesn't fit in 5 bytes. `pack --park` then names the joint or the group,
+saves nothing, prints no report and exits with 2.
+
 ## What's proved, checked and tested
-**Proved of every show that `pack` accepts, with or without `--aim-ahead`:**
+**Proved of every show that `pack` accepts, with or without `--aim-ahead` and `--park`:**
 - Planning ends, and gives frames for every tick.
 - No tick is over its budget, counting every escape, checksum and end byte.
 - No command, even a staged one, is beyond its joint's limits.
 - A joint ends each tick where it was, or at that tick's aim. If it has moved, every joint of its
-  group is at its aim too.
-- Each aim is the one that's described above. It's within its joint's limits, and within tolerance of
-  that tick's target whenever the limits allow it.
+  group is at its aim too. While the figure parks, a joint's aim is its home.
+- Each aim in the show is the one that's described above. It's within its joint's limits, and within
+  tolerance of that tick's target whenever the limits allow it.
+- Parked frames end with every joint exactly at home, and as soon after the show as that's so. The
+  show's own ticks have the same bytes as without parking, and the added ticks have no misses.
+  Without parking, no tick is added, and planning refuses no show.
 - The commands decode to themselves, and the frames' text reads back as the same bytes on the same
   ticks.
 - The printed report has a row for every joint and tick that's out of tolerance, once each, with its
@@ -145,8 +177,12 @@ use up the memory.
   budgets, with and without `--aim-ahead`, and fails if the misses grow by more than about 5%, in
   number or in size.
 - Which joints settle, when, and in what order. Settling is proved only to keep the rules above.
-- That `--aim-ahead` turns the option on, and that without it the frames and the report are byte for
-  byte what they were before it existed.
+- That `--aim-ahead` and `--park` turn their options on, and that without one the frames and the
+  report are byte for byte what they were before it existed.
+- That parking is refused only under 12 bytes a tick, for a move home that fits neither one write nor
+  the staging frames of any one cue. It's proved only to get the figure home or refuse.
+- That parking sends each joint that's away once, and no other, and takes just one tick if one write
+  can hold it all. [parking.tests](src/parking.tests) bounds how long it takes otherwise.
 - That no joint is left behind. On 12 bytes a tick or more, no joint in a drawn figure of up to 240
   is late for more ticks than the figure has joints and groups before it moves, however short its
   gestures are. For a group that may be too large for one tick, only ticks in a row are counted.
@@ -165,9 +201,9 @@ use up the memory.
 - The header of `decode`'s CSV, the error messages and their exit codes.
 
 **Checked on every run:** `pack` plays its own bytes back before it saves them, and checks the
-budget, the limits and the groups again. That check is proved never to fail.
+budget, the limits, the groups and any parking again. That check is proved never to fail.
 
 An hour's show at 50 ticks a second, for 240 joints, packs in about 3 seconds and 430 MB. With a
 budget so small that nearly everything is missed, it takes about 18 seconds and 1.3 GB.
 `--aim-ahead` adds about a second. If every target jitters within tolerance for the whole hour, it
-takes about 4 seconds and 600 MB.
+takes about 4 seconds and 600 MB. `--park` adds too little to measure.

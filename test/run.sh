@@ -16,4 +16,9 @@ diff "$example/wake.positions.csv" positions
 "$PROGRAM" pack "$example/pirate.json" "$example/turn.csv" --out frames.txt --aim-ahead > report
 diff "$example/turn.frames.txt" frames.txt
 
+code=0
+"$PROGRAM" pack "$example/pirate.json" "$example/wake.csv" --out frames.txt --park > report || code=$?
+[ "$code" = 1 ]
+cat "$example/wake.frames.txt" "$example/wake.parking.txt" | diff - frames.txt
+
 "$PROGRAM" --help | grep -q usage
