@@ -144,6 +144,8 @@ one, needs an escape, and so doesn't fit in 5 bytes. `pack --park` then names th
 saves nothing, prints no report and exits with 2.
 
 ## What's proved, checked and tested
+All of this supposes that the figure starts at home, and that it receives every frame.
+
 **Proved of every show that `pack` accepts, with or without `--aim-ahead` and `--park`:**
 - Planning ends, and gives frames for every tick.
 - No tick is over its budget, counting every escape, checksum and end byte.
@@ -152,15 +154,15 @@ saves nothing, prints no report and exits with 2.
   group is at its aim too. While the figure parks, a joint's aim is its home.
 - Each aim in the show is the one that's described above. It's within its joint's limits, and within
   tolerance of that tick's target whenever the limits allow it.
-- Parked frames end with every joint exactly at home, and as soon after the show as that's so. The
-  show's own ticks have the same bytes as without parking, and the added ticks have no misses.
-  Without parking, no tick is added, and planning refuses no show.
-- The commands decode to themselves, and the frames' text reads back as the same bytes on the same
-  ticks.
+- With `--park`, the frames end with every joint exactly at home, or else `pack` refuses the show.
+  No tick is added once the figure is home, but it may not get there in the fewest ticks.
+- Parking doesn't change a byte of the show's own ticks, and adds no misses.
+- Without `--park`, no tick is added, and planning refuses no show.
+- The frames, as `pack` writes them, decode to the commands that were planned, on the same ticks.
 - The printed report has a row for every joint and tick that's out of tolerance, once each, with its
   exact error, and for nothing else. The cause is `limit` exactly when the joint's limits allow no
-  closer position.
-- The printed stretches are exactly the runs of ticks with a `bus` miss, each with the joints that
+  closer position. Any other miss is called `bus`, whether or not the bus was full.
+- "The bus fell behind" lists exactly the runs of ticks with a `bus` miss, each with the joints that
   had one. The counts of ticks, bytes, escapes and frames are exact too.
 - The report is printed only after the frames have been saved, and both come from the same plan,
   which is for the figure and the targets that were read.
@@ -171,7 +173,8 @@ writes, stages and triggers put the joints by the table above, which
 accepts has at least two joints. No input makes either command panic, though a large enough one can
 use up the memory.
 
-**Only tested:**
+**Only tested.** The three rules marked † pass their tests, but [REVIEWS.md](REVIEWS.md) has shows
+that break them.
 - That the planner uses the bus well. One that sent nothing, and reported every miss, would keep all
   the rules above. So [lifelike.tests](src/lifelike.tests) packs smooth moves for 37 joints on five
   budgets, with and without `--aim-ahead`, and fails if the misses grow by more than about 5%, in
@@ -180,16 +183,16 @@ use up the memory.
 - That `--aim-ahead` and `--park` turn their options on, and that without one the frames and the
   report are byte for byte what they were before it existed.
 - That parking is refused only under 12 bytes a tick, for a move home that fits neither one write nor
-  the staging frames of any one cue. It's proved only to get the figure home or refuse.
+  the staging frames of any one cue.
 - That parking sends each joint that's away once, and no other, and takes just one tick if one write
-  can hold it all. [parking.tests](src/parking.tests) bounds how long it takes otherwise.
-- That no joint is left behind. On 12 bytes a tick or more, no joint in a drawn figure of up to 240
-  is late for more ticks than the figure has joints and groups before it moves, however short its
-  gestures are. For a group that may be too large for one tick, only ticks in a row are counted.
+  can hold it all.† [parking.tests](src/parking.tests) bounds how long it takes otherwise.
+- That no joint is left behind on 12 bytes a tick or more.† In random shows for up to 240 joints, a
+  joint moves before it has been late for more ticks than the figure has joints and groups, however
+  short its gestures are. For a group that may be too large for one tick, only ticks in a row count.
 - That the bus waits for a large group only while it could still arrive, and that on 12 bytes or
   more it isn't overtaken while it could. [waits.tests](src/waits.tests) works that out from the
-  frames of drawn shows.
-- The order of the queue, in which error that a limit would leave anyway doesn't count.
+  frames of random shows.
+- The order of the queue, in which error that a limit would leave anyway doesn't count.†
 - That no frame sends a joint somewhere else in the middle of a tick.
 - That the frames' bytes and checksums are the ones described above, and that damaged frames are
   refused. The proofs only show that this program's encoder and decoder agree.
