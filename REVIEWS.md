@@ -77,7 +77,7 @@ README.md or NOTES.md names each of these gaps. All were seen, and could hurt a 
 - About 15,000 drawn shows on 4 to 60 bytes, half with `--aim-ahead`, each with and without `--park`,
   against a separate model. Budgets, limits, checksums, groups, aims, misses, exit codes and `decode`
   all agreed. Parking always ended at home or was rightly refused, and left the show's frames alone.
-  In 60 of the shows, the first move in the queue fitted and wasn't sent, which led to the two bugs.
+  In about 60, the first move in the queue fitted and wasn't sent, which led to the two bugs.
 - Odd CSV and JSON: byte-order marks, quotes, CRs, blank lines, repeated columns, keys and ticks, and
   numbers at and past their limits. Each was read rightly or refused.
 - `--out` as an input, a link to one, a folder and standard output; a full standard output; input
