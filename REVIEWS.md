@@ -84,3 +84,75 @@ README.md or NOTES.md names each of these gaps. All were seen, and could hurt a 
   from a pipe; `pack` piped into `decode`; and a frames file doubled, and cut at every byte.
 - An hour for 240 joints took 7 seconds and 420 MB on 200 or 300 bytes, and up to 28 seconds and
   1.4 GB on 6 to 12. The worst was contrived: 100 seconds for 120 pairs that can never move on 7.
+
+## 2027-01-08, a second review, at 9706332
+The code is the same as above, so both bugs are still there. I found no new kind of bug, but each of
+those two shows in a way that the cases above don't cover. Joints are as described above.
+
+### Bug 1 also makes a joint that's in no group late
+**Input.** On 12 bytes a tick, `a`, `b` and `c` are in no group.
+
+    tick,a,b,c
+    0,900,121,5
+
+**Right answer.** One write of all three, `f1010384020079030005ed7e`, which is 12 bytes, and exit code
+0. README.md has a move wait only if it doesn't fit.
+
+**What it did.** It wrote `a` and `b`, gave `c` a `bus` miss and exited with 1. With 122 in place of
+121, it writes all three.
+
+### Bug 2 also lets a trigger overtake the first move
+**Input.** On 12 bytes a tick, `a` to `c` are the group `arm`, and `v` to `z` are in none. Every
+target is 0 on ticks 0 to 3, and then:
+
+    tick,a,b,c,v,w,x,y,z
+    4,100,100,100,1,0,0,0,0
+    5,900,900,900,1,1,1,1,1
+
+**Right answer.** Tick 5 writes the arm, in 12 bytes. Nobody has waited, and it would remove an error
+of 800, against 1 for each of the others, so NOTES.md puts it first.
+
+**What it did.** It staged and triggered `w` to `z`, and left the whole arm 800 off. If only three of
+those four move, it writes the arm.
+
+### For the owner to decide
+These go on from the list above.
+
+8. **The figure can freeze for a gesture that's never made, with no escape and nobody ahead in the
+   queue.** It takes just one finger that lets go a tick after the others. On 12 bytes, with `f1` to
+   `f5` as the group `hand`:
+
+       tick,f1,f2,f3,f4,f5,jaw,neck
+       0,0,0,0,0,0,10,10
+       1,500,500,500,500,500,20,20
+       2,500,500,500,500,500,30,30
+       3,0,0,0,0,100,40,40
+
+   Ticks 1 and 2 go out empty, so the jaw and the neck miss both. Nothing is ever staged, and tick 3
+   writes `f5`, the jaw and the neck together, which needed no wait. With 0 in place of that 100, the
+   jaw and the neck never miss. A group of 60 froze them for 25 ticks in the same way, with or
+   without `--aim-ahead`. This keeps rule 8, since the group does "arrive" on tick 3, so I haven't
+   called it a bug. But it's the freeze that rule 8 was made to stop, and it isn't among the vain
+   waits that README.md names. Should the bus wait for a group whose move, by the time that it could
+   arrive, fits one write?
+9. **The report is lost without warning if it's redirected to the frames file,** as in
+   `pack … --out f > f`. The frames and the exit code are right.
+
+### What was tried, and held
+- 6,000 drawn shows of up to 40 joints and 700 ticks, on 5 to 40 bytes, with `--park`, and half with
+  `--aim-ahead`. A separate model judged the rules that are only tested: the queue's order, ties and
+  kept places, room left in a write, waits for large groups, which joints settle, and parking's order.
+  All that it flagged looked like bug 1, bug 2 or item 8. About 30 shows on 12 bytes or more had a
+  wait like that of item 8.
+- Rule 11, against builds of 052ebad and e8e7e95, from before each option. The frames, reports and
+  exit codes of 2,000 shows were the same, byte for byte.
+- `pack` interrupted or killed at 36 moments, stopped by a limit on file size, run twice at once on
+  one `--out`, and with its targets replaced while it ran. The file was always the old one or a whole
+  new one, and nothing was left beside it.
+- `--out` as an input that's reached by a hard link, standard input or another descriptor, and as a
+  dangling or looping link. Misspelled and repeated options. `decode`'s CSV given back to `pack`.
+- About 4,800 one-character slips in the parked example's frames. Each was refused or changed
+  nothing, unless it took out the line break before the last tick. That tick then joins a comment and
+  is lost without warning, as in item 2.
+- An hour in which all 240 joints move on every tick, alone or in groups of 2 to 240, on 13 to 2,000
+  bytes, with both options. It packed in 7 to 24 seconds and at most 1.4 GB, and decoded in about 2.
