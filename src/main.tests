@@ -528,3 +528,48 @@ test "a figure that can't be parked is refused, and the old frames are kept" wit
     expect read_file("frames") == "0:\n"
   })
 }
+
+// Joints at addresses that count up from `first`.
+fn joints_from(first: u8, names: [Name], group: Name? = none, tolerance: u16 = 0) -> List<Joint> {
+  List.filled_by(names.size, at => samples.joint(names[at], u8(first + at), tolerance, group))
+}
+
+fn pack_plain() -> CommandResult { run_command("pack figure.json show.csv --out frames") }
+
+test "a group that exactly fills a write is sent at once" with scenarios {
+  with_face(() => {
+    joints = joints_from(1, ["a", "b", "c"], "hand") + joints_from(4, ["jaw", "neck"])
+    write_show(12, joints, ["100,900,500,10,10", "100,900,500,20,20", "100,900,500,10,10"])
+    expect pack_plain() == CommandResult {
+      exit_code: 1,
+      stdout: "Ticks:  3\nBytes:  30, with 0 for escapes. The busiest tick has 12 of 12.\n"
+        + "Frames: 0 individual, 3 grouped, 0 staging, 0 trigger\n\n"
+        + "The bus fell behind:\n  tick 0: jaw, neck\n\n"
+        + "Missed tolerances: 2\n{miss_header}"
+        + "     0  jaw           10          0        -10          0  bus\n"
+        + "     0  neck          10          0        -10          0  bus\n",
+    }
+  })
+}
+
+test "a group whose homes exactly fill a write is parked in one tick" with scenarios {
+  with_face(() => {
+    var joints = joints_from(1, ["a", "b", "c"], "hand")
+    for index, home in [u16(100), 900, 500] { joints[index].home = home }
+    write_show(12, joints, ["0,0,0"])
+    expect pack_parked() == CommandResult {
+      stdout: "Ticks:  2\nBytes:  24, with 0 for escapes. The busiest tick has 12 of 12.\n"
+        + "Frames: 0 individual, 2 grouped, 0 staging, 0 trigger\n\n{no_misses}",
+    }
+  })
+}
+
+test "lone joints that exactly fill a write are all sent" with scenarios {
+  with_face(() => {
+    write_show(12, joints_from(1, ["a", "b", "c"]), ["900,121,5"])
+    expect pack_plain() == CommandResult {
+      stdout: "Ticks:  1\nBytes:  12, with 0 for escapes. The busiest tick has 12 of 12.\n"
+        + "Frames: 0 individual, 1 grouped, 0 staging, 0 trigger\n\n{no_misses}",
+    }
+  })
+}
