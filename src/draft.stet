@@ -129,6 +129,13 @@ fn Draft.place(edit self, room: Room, change: Change) -> Bool {
   claim @suits(room)
   claim @changes() == if result { (old self).changes() + [change] } else { (old self).changes() }
 
+  // It's turned away only if every frame that could take it would then be too large.
+  claim result or every index, frame in @frames {
+    if index == @frames.size - 1 or room.is_free(change.joint, index) {
+      wire.size_for(frame.meter.cue, frame.meter.settings + [change.setting]) > frame.capacity
+    }
+  }
+
   free_from = room.free_from[change.joint]
   first = room.openings[..@write_frame()].partition_point(opening => opening.tick < free_from)
   for index in first..@frames.size {

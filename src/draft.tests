@@ -1,0 +1,41 @@
+import random
+import ./samples { JointCount }
+import ./wire { Address, Position }
+
+// Each has up to four joints, and none has waited.
+fn drawn_moves(seed: u64, joints: JointCount) -> List<Move> {
+  var rng = random.new(seed), moves = List<Move>()
+  changes = List.filled_by(joints, joint => {
+    position = Position(rng.below(65_536))
+    Change { joint, setting: Setting { address: Address(joint), position } }
+  })
+
+  for unit, part in changes.chunks(1 + rng.below(4)) {
+    moves.push(Move { unit, changes: copy part, due: 9, late_joints: 1, gain: 1 })
+  }
+
+  moves
+}
+
+fn settings_of(moves: [Move]) -> List<Setting> {
+  moves.flat_map(move => move.changes.map(change => change.setting))
+}
+
+// One checksum in 128 needs an escape, so each seed draws many frames.
+test "moves are all sent just if their frame fits, to the byte" (seed: u32, joints: JointCount) {
+  free_from = List.filled(joints, Size(0))
+  for round in 0..20 {
+    moves = drawn_moves(u64(20 * Int(seed) + round), joints)
+    write_size = wire.cheapest_write(settings_of(moves)).frame().size
+    stage_size = Command.stage(9, settings_of(moves)).frame().size
+    for short in 0..2 {
+      writing = Room { tick: 9, budget: write_size - short, openings: [], free_from }
+      expect (fit(writing, moves).sent.size == moves.size) == (short == 0)
+
+      // This tick has room for just the trigger.
+      opening = Opening { tick: 8, spare: stage_size - short }
+      staging = Room { tick: 9, budget: 4, openings: [opening], free_from }
+      expect (fit(staging, moves).sent.size == moves.size) == (short == 0)
+    }
+  }
+}
