@@ -25,8 +25,8 @@ ticks that `--park` adds, it's the joint's home.
 9. Every group in an accepted figure has at least two joints.
 10. An aim is within its joint's limits, and within tolerance of that tick's target whenever the
     limits allow it.
-11. Without `--aim-ahead` and `--park`, the frames and the report are byte for byte what they were
-    before there were such options. With `--aim-ahead` alone, they're what they were before `--park`.
+11. A bus with room to spare, where one write holds each tick's moves, gets the same frames as in
+    earlier versions. A tight bus may not.
 12. Frames that are saved with `--park` end with every joint exactly at home.
 13. The show's own ticks have the same frames with `--park` as without it, byte for byte.
 

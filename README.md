@@ -180,8 +180,9 @@ that break them.
   budgets, with and without `--aim-ahead`, and fails if the misses grow by more than about 5%, in
   number or in size.
 - Which joints settle, when, and in what order. Settling is proved only to keep the rules above.
-- That `--aim-ahead` and `--park` turn their options on, and that without one the frames and the
-  report are byte for byte what they were before it existed.
+- That `--aim-ahead` and `--park` turn their options on.
+- That a bus with room to spare gets the same frames and report as in earlier versions, byte for
+  byte. A tight bus may not.
 - That parking is refused only under 12 bytes a tick, for a move home that fits neither one write nor
   the staging frames of any one cue.
 - That parking sends each joint that's away once, and no other, and takes just one tick if one write

@@ -1,4 +1,5 @@
-// Pins the frames and the report that `pack` gives without --park: rule 11 of NOTES.md.
+// Pins the frames and the report that `pack` gives on a bus with room to spare: rule 11 of
+// NOTES.md.
 import codec
 import sha256
 import ./aim { Aiming }
@@ -6,10 +7,10 @@ import ./frames_file
 import ./planner
 import ./report
 import ./samples
-import ./show { Show }
+import ./show { Ending, Show }
 
-fn frames_and_report(show: Show, aiming: Aiming) -> Text {
-  performance = planner.pack(show, aiming)
+fn frames_and_report(show: Show, aiming: Aiming, ending: Ending) -> Text {
+  performance = planner.pack(show, aiming, ending)
   var output = ""
   frames_file.write(show.figure, performance, line => output.add(line))
   output.add(report.summary(show.figure, performance))
@@ -17,25 +18,23 @@ fn frames_and_report(show: Show, aiming: Aiming) -> Text {
   output
 }
 
-test "without aiming ahead, the output is what it was before there was such an option" {
+// One write can hold all of the joints, even with everything escaped.
+fn roomy_budget(joints: Size) -> Size { 4 + 6 * joints }
+
+test "a bus with room to spare gets the output that it always has" {
+  (aiming, hash) = each(
+    (Aiming.present, "b2a3b650a0b006dfc41626b62abfb04b34ff049741c0ba8c9ffcf7c6174cdb57"),
+    (Aiming.ahead, "cb399e9f5b29c421f2d9decc5ceed396f02faea46ecdc0d2e773395c22f75cf9"),
+  )
+
   var output = ""
   for seed in 0..240 {
-    show = samples.drawn_show(u64(seed), 1 + seed, [0, 5, 9, 12, 20, 64, 900][seed % 7], 60)
-    output.add(frames_and_report(show, :present))
+    ending = Ending.all[seed % 2]
+    drawn = samples.drawn_show(u64(seed), 1 + seed, roomy_budget(1 + seed), 60)
+    drifting = samples.drifting_show(u64(seed), 12, roomy_budget(12), 60)
+    output.add(frames_and_report(drawn, aiming, ending))
+    output.add(frames_and_report(drifting, aiming, ending))
   }
 
-  expect codec.hex(sha256.sha256(output))
-    == "ac213f42e2951c4ac1b00af24073a388b48f41db4aa9398473539864f33aa9bb"
-}
-
-test "aiming ahead, the output is what it was before there was parking" {
-  var output = ""
-  for seed in 0..120 {
-    budget = [0, 5, 9, 12, 20, 64, 900][seed % 7]
-    output.add(frames_and_report(samples.drawn_show(u64(seed), 1 + 2 * seed, budget, 60), :ahead))
-    output.add(frames_and_report(samples.drifting_show(u64(seed), 12, budget, 60), :ahead))
-  }
-
-  expect codec.hex(sha256.sha256(output))
-    == "6b39c18ab14d34956d813f960addede2aa02d0c0d368b09acb14c05446c87182"
+  expect codec.hex(sha256.sha256(output)) == hash
 }
