@@ -140,7 +140,8 @@ fn Draft.place(edit self, room: Room, change: Change) -> Bool {
   first = room.openings[..@write_frame()].partition_point(opening => opening.tick < free_from)
   for index in first..@frames.size {
     edit frame = @frames[index]
-    if frame.meter.size + wire.setting_size > frame.capacity { continue }
+    proof wire.frames_grow(frame.meter.cue, frame.meter.settings, [change.setting])
+    if frame.meter.size + wire.least_growth > frame.capacity { continue }
     meter = frame.meter.plus(change.setting)
     if meter.size > frame.capacity { continue }
     @placements.push(Placement { change, frame: index, before: frame.meter })

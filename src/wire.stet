@@ -29,9 +29,12 @@ pub const escape_byte: u8 = 0x7d
 const escape_mask: u8 = 0x20
 
 // These sizes are without any escapes.
-pub const setting_size = 3
+const setting_size = 3
 pub const smallest_stage_size = 7
 pub const trigger_size = 4
+
+// A setting changes its frame's checksum, which may then lose an escape.
+pub const least_growth = setting_size - 1
 
 const write_group_code: u8 = 0xf1
 const stage_code: u8 = 0xf2
@@ -244,6 +247,10 @@ pub spec fn size_for(cue: Cue?, settings: [Setting]) -> Int {
   if settings.size == 0 { return 0 }
   if cue is none and settings.size == 1 { return framed_size(spelled(settings)) }
   framed_size(header(cue) + spelled(settings))
+}
+
+pub proof fn frames_grow(cue: Cue?, settings: [Setting], more: [Setting]) {
+  claim size_for(cue, settings + more) >= size_for(cue, settings) + least_growth * more.size
 }
 
 // The most settings that this many bytes could write, if none is escaped.
