@@ -573,3 +573,59 @@ test "lone joints that exactly fill a write are all sent" with scenarios {
     }
   })
 }
+
+// The table of misses when these joints are left at 0, with a target of 1.
+fn misses_by_one(tick: Int, names: [Str]) -> Text {
+  names
+    .map(name => "     {tick}  {name}              1          0         -1          0  bus\n")
+    .join("")
+}
+
+test "the front of the queue is sent, though more joints then miss" with scenarios {
+  with_face(() => {
+    joints = joints_from(1, ["a", "b", "c", "d"], "arm", 10) + joints_from(5, ["w", "x", "y", "z"])
+    write_show(16, joints, ["900,5,5,5,1,1,1,1"])
+    expect pack_plain() == CommandResult {
+      exit_code: 1,
+      stdout: "Ticks:  1\nBytes:  15, with 0 for escapes. The busiest tick has 15 of 16.\n"
+        + "Frames: 0 individual, 1 grouped, 0 staging, 0 trigger\n\n"
+        + "The bus fell behind:\n  tick 0: w, x, y, z\n\n"
+        + "Missed tolerances: 4\n{miss_header}{misses_by_one(0, ["w", "x", "y", "z"])}",
+    }
+  })
+}
+
+test "the second longest wait isn't overtaken either" with scenarios {
+  with_face(() => {
+    joints = joints_from(1, ["a", "b", "c"], "arm", 10)
+      + joints_from(4, ["p", "x", "y"])
+      + joints_from(10, ["h0", "h1", "h2", "h3"], "hand")
+    write_show(16, joints, ["500,5,5,600,0,0,900,900,900,900", "500,5,5,600,1,1,900,900,900,900"])
+    expect pack_plain() == CommandResult {
+      exit_code: 1,
+      stdout: "Ticks:  2\nBytes:  30, with 0 for escapes. The busiest tick has 15 of 16.\n"
+        + "Frames: 0 individual, 2 grouped, 0 staging, 0 trigger\n\n"
+        + "The bus fell behind:\n  ticks 0-1: a, p, x, y\n\n"
+        + "Missed tolerances: 4\n{miss_header}"
+        + "     0  a            500          0       -500         10  bus\n"
+        + "     0  p            600          0       -600          0  bus\n"
+        + misses_by_one(1, ["x", "y"]),
+    }
+  })
+}
+
+test "a trigger doesn't overtake the first move" with scenarios {
+  with_face(() => {
+    joints = joints_from(1, ["a", "b", "c"], "arm") + joints_from(4, ["v", "w", "x", "y", "z"])
+    still = "0,0,0,0,0,0,0,0"
+    rows = [still, still, still, still, "100,100,100,1,0,0,0,0", "900,900,900,1,1,1,1,1"]
+    write_show(12, joints, rows)
+    expect pack_plain() == CommandResult {
+      exit_code: 1,
+      stdout: "Ticks:  6\nBytes:  36, with 0 for escapes. The busiest tick has 12 of 12.\n"
+        + "Frames: 0 individual, 1 grouped, 2 staging, 1 trigger\n\n"
+        + "The bus fell behind:\n  tick 5: w, x, y, z\n\n"
+        + "Missed tolerances: 4\n{miss_header}{misses_by_one(5, ["w", "x", "y", "z"])}",
+    }
+  })
+}
