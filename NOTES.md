@@ -29,6 +29,8 @@ ticks that `--park` adds, it's the joint's home.
     earlier versions. A tight bus may not.
 12. Frames that are saved with `--park` end with every joint exactly at home.
 13. The show's own ticks have the same frames with `--park` as without it, byte for byte.
+14. A move that fits one write, along with the sent moves ahead of it in the queue, is never left
+    late, unless the bus is waiting for a large group ahead of it.
 
 ## Other rules
 - The protocol is the program's own, and README.md describes it. Real controllers have to speak it.

@@ -90,6 +90,29 @@ pub spec fn is_sent(moves: [Move], sent: [Size], change: Change) -> Bool {
   any index in sent { index < moves.size and moves[index].changes.has(change) }
 }
 
+spec fn settings_of(changes: [Change]) -> [Setting] { changes.map(change => change.setting) }
+
+// The settings of those of the first `count` moves that are sent.
+spec fn sent_ahead(moves: [Move], sent: [Size], count: Int) -> [Setting] {
+  if count <= 0 or count > moves.size { return [] }
+  earlier = sent_ahead(moves, sent, count - 1)
+  if sent.has(count - 1) { earlier + settings_of(moves[count - 1].changes) } else { earlier }
+}
+
+// The move doesn't fit one write along with the sent moves ahead of it, or it's behind a large
+// group that's left waiting.
+spec fn may_be_late(moves: [Move], sent: [Size], index: Int, budget: Size) -> Bool {
+  wire.size_for(none, sent_ahead(moves, sent, index) + settings_of(moves[index].changes)) > budget
+    or any ahead in 0..index {
+      not sent.has(ahead) and wire.size_for(none, settings_of(moves[ahead].changes)) > budget
+    }
+}
+
+// Rule 14 of NOTES.md.
+spec fn keeps_the_order(moves: [Move], sent: [Size], budget: Size) -> Bool {
+  every index in 0..moves.size { sent.has(index) or may_be_late(moves, sent, index, budget) }
+}
+
 // A frame that's being filled.
 data Frame { capacity: Int, meter: Meter }
 
@@ -247,6 +270,7 @@ pub fn fit(room: Room, moves: [Move]) -> Choice {
   proved require room.knows(moves)
   proved require room.is_in_order()
   claim result.fits(room) and result.carries(moves) and result.waits_for_triggers(room)
+  claim keeps_the_order(moves, result.sent, room.budget)
 
   best_draft(room, moves).finish()
 }

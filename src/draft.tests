@@ -17,7 +17,7 @@ fn drawn_moves(seed: u64, joints: JointCount) -> List<Move> {
   moves
 }
 
-fn settings_of(moves: [Move]) -> List<Setting> {
+fn all_settings(moves: [Move]) -> List<Setting> {
   moves.flat_map(move => move.changes.map(change => change.setting))
 }
 
@@ -26,8 +26,8 @@ test "moves are all sent just if their frame fits, to the byte" (seed: u32, join
   free_from = List.filled(joints, Size(0))
   for round in 0..20 {
     moves = drawn_moves(u64(20 * Int(seed) + round), joints)
-    write_size = wire.cheapest_write(settings_of(moves)).frame().size
-    stage_size = Command.stage(9, settings_of(moves)).frame().size
+    write_size = wire.cheapest_write(all_settings(moves)).frame().size
+    stage_size = Command.stage(9, all_settings(moves)).frame().size
     for short in 0..2 {
       writing = Room { tick: 9, budget: write_size - short, openings: [], free_from }
       expect (fit(writing, moves).sent.size == moves.size) == (short == 0)
