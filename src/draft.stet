@@ -218,15 +218,14 @@ fn Draft.fill(edit self, room: Room, moves: [Move]) {
   }
 }
 
-// The better draft sends the move that has been late for longest, and then helps more joints.
-fn Draft.merit(self, room: Room, moves: [Move]) -> (Bool, Int) {
-  proved require @carries(moves) and room.knows(moves)
+// Whether, of the moves that just one of the drafts sends, this one sends the first.
+fn Draft.beats(self, other: Draft) -> Bool {
+  for at, index in @sent {
+    rival = other.sent.get(at) else return true
+    if index != rival { return index < rival }
+  }
 
-  oldest = moves.find_where(move => {
-    move.due < room.tick and (move.fits_one_tick(room.budget) or room.could_stage(move))
-  })
-
-  (oldest is some(index) and @sent.has(index), @sent.sum(index => moves[index].late_joints))
+  false
 }
 
 fn Draft.finish(self) -> Choice {
@@ -251,7 +250,8 @@ fn Draft.finish(self) -> Choice {
   Choice { sent: @sent, writes: changes[@write_frame()], stages }
 }
 
-// Staging costs more bytes, so it's only used where it does better than writing alone.
+// Staging costs more bytes, so it's only used where it serves the queue better than writing alone.
+// It doesn't count how many joints each would move.
 fn best_draft(room: Room, moves: [Move]) -> Draft {
   proved require room.knows(moves)
   proved require room.is_in_order()
@@ -263,7 +263,7 @@ fn best_draft(room: Room, moves: [Move]) -> Draft {
 
   var staging = Draft.staging(room) else return writing
   staging.fill(room, moves)
-  if staging.merit(room, moves) > writing.merit(room, moves) { staging } else { writing }
+  if staging.beats(writing) { staging } else { writing }
 }
 
 pub fn fit(room: Room, moves: [Move]) -> Choice {

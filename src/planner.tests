@@ -194,7 +194,7 @@ test "bytes that are too old to stage in are no reason to wait" {
   expect missed(show).any(((_, index)) => index >= 5) == is_in_time
 }
 
-test "a joint that has waited isn't passed over again for a larger batch" {
+test "the front of the queue isn't passed over for a larger batch, whether it has waited or not" {
   // The arm can't be staged and needs the whole tick, which could trigger the larger hand instead.
   var figure = hand(6, 15)
   for index in 0..4 {
@@ -214,7 +214,7 @@ test "a joint that has waited isn't passed over again for a larger batch" {
   both: Pose = [5, 5, 5, 5, 5, 5, 900, 900, 900, 900]
   _ = backlog.moves(figure, due, arm.map(position => Target(position)), arm)
   moves = backlog.moves(figure, 9, both.map(position => Target(position)), both)
-  expect draft.fit(room, moves).sent == if due == 8 { [0] } else { [1] }
+  expect draft.fit(room, moves).sent == [0]
 }
 
 test "pushing a target further out of reach changes no frame" (seed: u64, budget: u8) {
