@@ -629,3 +629,29 @@ test "a trigger doesn't overtake the first move" with scenarios {
     }
   })
 }
+
+test "nobody waits for a group whose move fits one write by the time that it could arrive"
+    with scenarios {
+  with_face(() => {
+    fingers: List<Name> = ["f1", "f2", "f3", "f4", "f5"]
+    write_show(12, joints_from(1, fingers, "hand") + joints_from(6, ["jaw", "neck"]), [
+      "0,0,0,0,0,10,10", "500,500,500,500,500,20,20", "500,500,500,500,500,30,30",
+      "0,0,0,0,100,40,40",
+    ])
+
+    var misses = ""
+    for tick in 1..=2 {
+      for name in fingers {
+        misses.add("     {tick}  {name}           500          0       -500          0  bus\n")
+      }
+    }
+
+    expect pack_plain() == CommandResult {
+      exit_code: 1,
+      stdout: "Ticks:  4\nBytes:  39, with 0 for escapes. The busiest tick has 12 of 12.\n"
+        + "Frames: 0 individual, 4 grouped, 0 staging, 0 trigger\n\n"
+        + "The bus fell behind:\n  ticks 1-2: f1, f2, f3, f4, f5\n\n"
+        + "Missed tolerances: 10\n{miss_header}{misses}",
+    }
+  })
+}
