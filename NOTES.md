@@ -31,6 +31,8 @@ ticks that `--park` adds, it's the joint's home.
 13. The show's own ticks have the same frames with `--park` as without it, byte for byte.
 14. A move that fits one write, along with the sent moves ahead of it in the queue, is never left
     late, unless the bus is waiting for a large group ahead of it.
+15. Nobody waits for a group whose move fits one write by the time that it could arrive. It keeps
+    its place in the queue.
 
 ## Other rules
 - The protocol is the program's own, and README.md describes it. Real controllers have to speak it.

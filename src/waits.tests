@@ -134,10 +134,20 @@ fn Run.could_send(self, joints: [Int], now: Int, arrival: Int) -> Bool {
   plain_write_size(joints.size) <= budget or 4 + plain_write_size(left.size) <= budget
 }
 
-fn Run.could_arrive(self, unit: [Int], now: Int) -> Bool {
+// Whether one write can take these joints, in this order, to their aims.
+fn Run.fits_one_write(self, joints: [Int], tick: Int) -> Bool {
+  settings = joints.map(joint => {
+    Setting { address: @show.figure.joints[joint].address, position: @aims[tick][joint] }
+  })
+
+  wire.cheapest_write(settings).frame().size <= @show.figure.bytes_per_tick
+}
+
+// Whether the unit could still arrive, and the first move by which it could is too large to write.
+fn Run.is_worth_waiting_for(self, unit: [Int], now: Int) -> Bool {
   for arrival in now..@show.targets.size {
     joints = @to_send(unit, now, arrival)
-    if joints.is_empty() { return false }
+    if joints.is_empty() or @fits_one_write(joints, arrival) { return false }
     if @could_send(joints, now, arrival) { return true }
   }
 
@@ -153,7 +163,7 @@ fn Run.keeps_waiting(self, unit: [Int], tick: Int) -> Bool {
   @is_left_late(unit, tick) and needed <= @show.figure.bytes_per_tick
 }
 
-test "a joint is kept waiting only for a large group that could still arrive" (
+test "a joint is kept waiting only for a large group that's worth waiting for" (
   seed: u64,
   extra: Budget,
 ) {
@@ -161,21 +171,8 @@ test "a joint is kept waiting only for a large group that could still arrive" (
   units = run.units()
   for tick in 0..run.frames.size {
     if not units.any(unit => run.keeps_waiting(unit, tick)) { continue }
-    expect units.any(unit => {
-      run.is_left_late(unit, tick)
-        and run.most_bytes(run.to_send(unit, tick, tick), tick) > 7 + extra
-        and run.could_arrive(unit, tick)
-    })
+    expect units.any(unit => run.is_left_late(unit, tick) and run.is_worth_waiting_for(unit, tick))
   }
-}
-
-// Whether one write can take these joints, in this order, to their aims.
-fn Run.fits_one_write(self, joints: [Int], tick: Int) -> Bool {
-  settings = joints.map(joint => {
-    Setting { address: @show.figure.joints[joint].address, position: @aims[tick][joint] }
-  })
-
-  wire.cheapest_write(settings).frame().size <= @show.figure.bytes_per_tick
 }
 
 // The most error beyond its tolerance that a move could take from any of the unit's joints.
@@ -225,7 +222,7 @@ fn Run.check_order(self) {
         sent.extend(joints)
       } else if @fits_one_write(joints, tick) {
         expect not @fits_one_write(sent + joints, tick)
-      } else if @could_arrive(unit, tick) {
+      } else if @is_worth_waiting_for(unit, tick) {
         break
       }
     }
@@ -265,6 +262,49 @@ test "a move that fits one write with the sent moves ahead of it isn't left late
   Run(samples.drifting_show(seed, 20, budget, 60), aiming).check_order()
 }
 
+type Fingers = Int where 4 <= it <= 40
+
+// A jaw and a neck fill the bus, beside a hand that closes on tick 1. Each finger lets go after
+// a time of its own, and a few may hold on to the end.
+fn letting_go_show(seed: u64, fingers: Fingers) -> Show {
+  var rng = random.new(seed)
+  var joints: List<Joint> = [samples.joint("jaw", 0), samples.joint("neck", 1)]
+  for finger in 0..fingers {
+    joints.push(samples.joint("f{finger}", u8(2 + finger), group: "hand"))
+  }
+
+  longest = 1 + rng.below(fingers)
+  holds =
+    List.filled_by(fingers, _ => if rng.below(fingers) < 2 { 99 } else { rng.below(longest + 1) })
+  targets = List.filled_by(30, tick => {
+    List.filled(2, Target(1 + tick))
+      + holds.map(hold => if 1 <= tick <= hold { i32(500) } else { 0 })
+  })
+
+  Show { figure: Figure { bytes_per_tick: 12, joints }, targets }
+}
+
+// This doesn't go by the reckoning. Until the hand first moves, it's at the front of the queue and
+// no escape can spoil its staging, so a wait for it has to pay off.
+test "the jaw freezes only for a move that couldn't have been written" (
+  seed: u64,
+  fingers: Fingers,
+) {
+  run = Run(letting_go_show(seed, fingers), :present)
+  (jaw, hand) = (run.units()[0], run.units()[2])
+  var has_frozen = false
+  for tick in 0..run.frames.size {
+    if run.moves(hand, tick) {
+      expect not (has_frozen and run.fits_one_write(run.to_send(hand, tick, tick), tick))
+      return
+    }
+
+    if not run.moves(jaw, tick) { has_frozen = true }
+  }
+
+  expect not has_frozen
+}
+
 // The first tick on which the unit was late, since it last moved.
 fn Run.first_late(self, unit: [Int], now: Int) -> Int {
   var first = now
@@ -283,13 +323,13 @@ fn Run.gesture_start(self, unit: [Int], now: Int) -> Int {
   start
 }
 
-test "a large group that could still arrive isn't overtaken" (seed: u64, extra: Budget) {
+test "a large group that's worth waiting for isn't overtaken" (seed: u64, extra: Budget) {
   run = Run(gesturing_show(seed, 12 + extra), each(Aiming.all))
   units = run.units()
   for tick in 0..run.frames.size {
     for group in units {
       is_large = plain_write_size(run.to_send(group, tick, tick).size) > 12 + extra
-      if is_large and not run.moves(group, tick) and run.could_arrive(group, tick) {
+      if is_large and not run.moves(group, tick) and run.is_worth_waiting_for(group, tick) {
         start = run.gesture_start(group, tick)
         expect units.all(unit => not run.moves(unit, tick) or run.first_late(unit, tick) <= start)
       }
