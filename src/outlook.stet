@@ -1,4 +1,4 @@
-// Looks ahead in a show, to tell whether a large group could still arrive before its gesture ends.
+// Looks ahead in a show, to tell whether the bus should wait for a large group.
 //
 // It supposes that the group has the whole bus from now on, and that no byte is escaped. So it may
 // be too hopeful, but it never gives up on a group that waiting could have brought in time.
@@ -9,8 +9,7 @@ import ./playback { Pose }
 import ./show { Show }
 import ./wire
 
-// Whether a trigger and a write could make the changes, on the room's tick or a later one. A write
-// alone needn't be tried: they're too large for one now, and later a staging frame does as well.
+// Whether a trigger and a write could make the changes, on the room's tick or a later one.
 fn could_trigger(room: Room, changes: [Change], arrival: Size) -> Bool {
   proved require room.tick <= arrival
   proved require every change in changes { change.joint < room.free_from.size }
@@ -34,8 +33,9 @@ pub type Outlook { not_before: Map<Size, Size> = Map() }
 
 pub fn Outlook.new() -> Outlook { Outlook {} }
 
-// This is for a unit whose move is too large for the room's tick alone.
-pub fn Outlook.could_arrive(
+// Whether the unit could arrive before its gesture ends, and on the first tick that it could, its
+// move is too large for one write.
+pub fn Outlook.is_worth_waiting_for(
   edit self,
   show: Show,
   aims: [Pose],
@@ -51,7 +51,7 @@ pub fn Outlook.could_arrive(
   while arrival < show.targets.size {
     targets = show.targets[arrival]
     move = backlog.move_to_aims(show.figure, unit, arrival, targets, aims[arrival])
-    if not move.is_needed() { break }
+    if not move.is_needed() or move.fits_one_tick(room.budget) { break }
     if could_trigger(room, move.changes, arrival) { return true }
     arrival += 1
   }

@@ -177,9 +177,8 @@ fn Schedule.carry_out(
   }
 }
 
-// Leaves out each large group that couldn't arrive before its gesture ends, so that nobody waits
-// for it.
-fn Schedule.drop_hopeless(
+// Leaves out each large group that waiting wouldn't help. It keeps its place in the backlog.
+fn Schedule.drop_vain_waits(
   self,
   edit moves: List<Move>,
   edit outlook: Outlook,
@@ -196,7 +195,7 @@ fn Schedule.drop_hopeless(
   room = @room()
   moves.retain(move => {
     not backlog.is_too_large(move.unit)
-      or outlook.could_arrive(show, aims, backlog, room, move.unit)
+      or outlook.is_worth_waiting_for(show, aims, backlog, room, move.unit)
   })
 }
 
@@ -218,13 +217,13 @@ fn Schedule.plan_tick(
   tick = @ticks.size
   var moves = backlog.moves(figure, tick, show.targets[tick], aims[tick])
   needed = moves.size
-  @drop_hopeless(edit moves, edit outlook, backlog, show, aims)
+  @drop_vain_waits(edit moves, edit outlook, backlog, show, aims)
 
   proof has_few_joints(figure)
   room = @room()
   var choice = draft.fit(room, moves)
 
-  // A needed move that isn't sent is a `bus` miss, even a hopeless one, and then nothing settles.
+  // A needed move that isn't sent is a `bus` miss, even a dropped one, and then nothing settles.
   if aiming is :ahead and choice.sent.size == needed {
     first_settling = moves.size
     moves.append(backlog.settling_moves(show, tick, aims[tick]))

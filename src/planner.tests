@@ -178,6 +178,30 @@ test "nobody waits for a twitch that one escape makes too large" {
   expect missed(Show { figure, targets: [[126, 900, 900, 50]] }) == [(0, 0), (0, 1), (0, 2)]
 }
 
+test "a group that nobody waits for keeps its place in the queue" {
+  // On tick 3 the one finger has the least to gain, and the other three would fill the write.
+  var figure = hand(5, 12)
+  figure.joints.extend([joint("jaw", 10), joint("neck", 11), joint("tail", 12)])
+  targets: List<List<Target>> = [
+    [0, 0, 0, 0, 0, 100, 100, 100],
+    [500, 500, 500, 500, 500, 200, 200, 200],
+    [500, 500, 500, 500, 500, 300, 300, 300],
+    [0, 0, 0, 0, 1, 400, 400, 400],
+  ]
+
+  expect pack(Show { figure, targets }).poses[2..]
+    == [[0, 0, 0, 0, 0, 300, 300, 300], [0, 0, 0, 0, 1, 400, 400, 300]]
+}
+
+test "the bus still waits if an escape keeps the later move from fitting one write" {
+  var figure = hand(5, 12)
+  figure.joints.extend([joint("jaw", 10), joint("neck", 11)])
+  (third, first_jaw) = each((i32(124), 10), (i32(125), 0))
+  targets: List<List<Target>> = [[500, 500, 500, 500, 500, 10, 10], [9, 9, third, 0, 0, 20, 20]]
+  poses = pack(Show { figure, targets }).poses
+  expect poses[0][5] == first_jaw and poses[1][2] == third
+}
+
 test "bytes that are too old to stage in are no reason to wait" {
   // Only tick 0 is quiet, and the hand needs it as well as the show's last two ticks.
   var figure = hand(5, 12)
