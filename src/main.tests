@@ -52,6 +52,31 @@ test "frames that are cut at the end of a line decode as a shorter show" with sc
   })
 }
 
+const pirate: [u8] = embed "../example/pirate.json"
+
+test "decode refuses frames whose last tick has no line end" with scenarios {
+  with_face(() => {
+    write_file("figure.json", pirate)
+    first_ticks =
+      "0: f2030502580601c207012c367e  # stage for cue 3 shoulder=600 elbow=450 wrist=300\n"
+        + "1: 01007d5d347e f203080384357e  # write jaw=125; stage for cue 3 hook=900\n"
+        + "2: f2030200000300000101902d7e  # stage for cue 3 left_lid=0 right_lid=0 jaw=400\n"
+    last = each("3: f303f57e", "3: f303f57e  # trigger", "3: f303f57e\r", "3: f30", "3:", "3")
+    write_file("frames", first_ticks + last)
+    expect run_command("decode figure.json frames") == refused(
+      "frames: line 4: the last tick has no line end, so the file may have been cut short"
+    )
+  })
+}
+
+test "targets need no final line end" with scenarios {
+  with_face(() => {
+    write_file("nod.csv", "tick,jaw\n0,500")
+    expect run_command("pack face.json nod.csv --out frames").exit_code == 0
+    expect read_file("frames") == "0: 0101f4977e  # write jaw=500\n"
+  })
+}
+
 test "decode refuses lines that end in a lone CR" with scenarios {
   with_face(() => {
     write_file("frames", "0: f2090101f4ee7e  # stage\r1:\r2: f309c37e  # trigger\r")
