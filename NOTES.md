@@ -33,6 +33,7 @@ ticks that `--park` adds, it's the joint's home.
     late, unless the bus is waiting for a large group ahead of it.
 15. Nobody waits for a group whose move fits one write by the time that it could arrive. It keeps
     its place in the queue.
+16. A frames file that's cut partway through a tick's line is refused.
 
 ## Other rules
 - The protocol is the program's own, and README.md describes it. Real controllers have to speak it.

@@ -48,6 +48,8 @@ pub fn parse(text: Str) -> List<List<u8>> {
     if is_file_for(text, sent) { succeeds and result == sent }
   }
 
+  claim if stops_in_a_tick(text) { fails }
+
   var traffic = List<List<u8>>()
   for index, line in text.trim_prefix("\u{feff}").lines() {
     invariant every sent: List<List<u8>> {

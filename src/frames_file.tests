@@ -55,3 +55,22 @@ test "a packed show's file reads back" (seed: u64, count: JointCount, budget: u8
   show = samples.drawn_show(seed, count, budget, 20)
   expect reads_back(show.figure, planner.pack(show))
 }
+
+test "a file that's cut at any byte is refused, unless that's just after a line end" (
+  seed: u64,
+  budget: u8,
+) {
+  show = samples.drawn_show(seed, 4, budget, 6)
+  performance = planner.pack(show)
+  end = each(LineEnd.lf, LineEnd.crlf)
+  var text = ""
+  write(show.figure, performance, line => text.add(line.replace("\n", end.bytes)))
+  for size in 1..=text.size {
+    cut = text.first_bytes(size)
+    if cut.ends_with("\n") {
+      expect parse(cut) == performance.traffic[..cut.count("\n")]
+    } else {
+      expect parse(cut) fails _
+    }
+  }
+}

@@ -1,4 +1,4 @@
-// The terms and lemmas behind `reads_back`.
+// The terms and lemmas behind `reads_back` and `parse`.
 part of frames_file
 
 // The text is these bytes in hex, with spaces between some of them.
@@ -67,6 +67,12 @@ spec fn is_file_for(text: [u8], traffic: [List<u8>]) -> Bool {
   (text.size == 0 or (text[0] is '0'..='9' and text[text.size - 1] == '\n'))
     and lines.size == traffic.size
     and every tick, bytes in traffic { is_line_for(lines[tick], tick, bytes) }
+}
+
+// The last line starts with a tick's number, as each line that `write` writes does, and isn't
+// ended.
+spec fn stops_in_a_tick(text: [u8]) -> Bool {
+  text.last() != '\n' and text.line_list().last() is some(line) and line.first() is some('0'..='9')
 }
 
 spec fn is_named(names: Map<Address, Name>, command: Command) -> Bool {
