@@ -21,6 +21,14 @@ pub LoneReturn is Shown {
   }
 }
 
+pub data CutShort { line: Size }
+
+pub CutShort is Shown {
+  fn text(self) -> LogLine {
+    "line {@line}: the last tick has no line end, so the file may have been cut short"
+  }
+}
+
 fn parse_frames(text: Str) -> List<u8>? {
   claim every sent: List<u8> {
     if is_hex_for(text, sent) { result == sent }
@@ -51,15 +59,23 @@ pub fn parse(text: Str) -> List<List<u8>> {
   claim if stops_in_a_tick(text) { fails }
 
   var traffic = List<List<u8>>()
-  for index, line in text.trim_prefix("\u{feff}").lines() {
+  lines = text.trim_prefix("\u{feff}").lines()
+  prove if stops_in_a_tick(text) {
+    lines.last() is some(last) and last.first() is some('0'..='9')
+  }
+
+  for index, line in lines {
     invariant every sent: List<List<u8>> {
       if is_file_for(text, sent) { index <= sent.size and traffic == sent[..index] }
     }
+
+    invariant index < lines.size or not stops_in_a_tick(text)
 
     // A comment would run on past a lone CR, and hide the ticks after it.
     if line.trim_end().has('\r') { fail LoneReturn { line: index + 1 } }
     (content, _) = line.cut('#')
     if content.is_blank() { continue }
+    if index == lines.size - 1 and not text.ends_with("\n") { fail CutShort { line: index + 1 } }
     tick = traffic.size
     traffic.push(parse_line(content, tick) else fail BadLine { line: index + 1, tick })
   }
