@@ -1,5 +1,6 @@
 // The buspack command. This is the only module that reads or writes anything.
 import cli
+import file_details
 import io
 import system
 import ./aim { Aiming }
@@ -42,6 +43,35 @@ fn refuse_to_overwrite(input: cli.File, out: cli.File) {
 
   if is_same {
     fail Failure.bad_input("--out would overwrite {input.text()}")
+  }
+}
+
+// These are links to whatever the program has open, and not a file's own names.
+fn names_a_stream(path: [u8]) -> Bool {
+  path.starts_with("/dev/std") or path.starts_with("/dev/fd/") or path.starts_with("/proc/")
+}
+
+// Whether it names an ordinary file, itself or by a link. /dev/stdout never does.
+fn names_a_file(out: cli.File) -> Bool {
+  match io.stat_no_follow(out.path())?.kind {
+    some(:file) => true
+    some(:link) => io.stat(out.path())?.kind == :file
+      and not names_a_stream(out.text())
+      and not names_a_stream(file_details.link_target(out.path()))
+    else => false
+  }
+}
+
+// Saving replaces the file, so the report would be printed to one that's gone.
+fn refuse_to_lose_report(out: cli.File) {
+  is_shared = (names_a_file(out) and io.is_same_file(out.path(), "/dev/stdout")) catch e {
+    fail Failure.write_failed("the frames weren't saved: {e.unquoted()}")
+  }
+
+  if is_shared {
+    fail Failure.bad_input(
+      "--out and standard output both go to {out.text()}, so nothing was saved"
+    )
   }
 }
 
@@ -110,17 +140,19 @@ fn pack(
 
   claim never uses Stdout except [save_frames, print_report]
 
-  // The frames go to --out, and only once it's known to be neither input.
+  // The frames go to --out, and only once it's known to be neither input nor the report's file.
   claim before save_frames(_, _, file) {
     file == out
       and refuse_to_overwrite(input: figure_file, out: out) returned _
       and refuse_to_overwrite(input: targets, out: out) returned _
+      and refuse_to_lose_report(out) returned _
   }
 
   described = load(figure_file, text => figure.parse(text))
   wanted = load(targets, text => show.parse(described, text))
   refuse_to_overwrite(figure_file, out)
   refuse_to_overwrite(targets, out)
+  refuse_to_lose_report(out)
 
   performance = planner.pack(wanted, aiming, ending) catch e {
     fail Failure.bad_input("{figure_file.text()}: {e}")
