@@ -22,11 +22,9 @@ pub data Move {
   unit: Size,
   changes: List<Change>,
   due: Size,
-  late_joints: Int,  // how many joints are out of tolerance until it's made
-  gain: Int,         // the most error beyond its tolerance that it takes from any of those
+  is_needed: Bool,  // whether a joint is out of tolerance until it's made
+  gain: Int,        // the most error beyond its tolerance that it takes from any joint
 }
-
-pub fn Move.is_needed(self) -> Bool { @late_joints > 0 }
 
 // Measures a frame with these changes added to it.
 pub fn measure(start: Meter, changes: [Change]) -> Meter {
@@ -60,7 +58,7 @@ data Unit { joints: List<Size>, due: Size? = none, is_too_large: Bool = false }
 // A unit keeps its place when its target comes back, or a short gesture would never get a turn. But
 // a move that's too large for one tick gives it up, or it would hold up the bus for every gesture.
 fn Unit.update_place(edit self, move: Move, budget: Size) {
-  if move.is_needed() {
+  if move.is_needed {
     @due = move.due
     @is_too_large = not move.fits_one_tick(budget)
   } else if @is_too_large {
@@ -135,7 +133,7 @@ pub fn Backlog.move_to_aims(
 ) -> Move {
   proved require @suits(figure) and targets.size == figure.joints.size
   proved require playback.is_within_limits(figure, aims)
-  claim result.unit == unit and 0 <= result.late_joints <= figure.joints.size
+  claim result.unit == unit
   claim result.is_whole(figure, @pose, aims)
 
   // It changes just those of the unit's joints that are off their aims.
@@ -145,7 +143,7 @@ pub fn Backlog.move_to_aims(
     @pose[member] == aims[member] or any change in result.changes { change.joint == member }
   }
 
-  var changes = List<Change>(), late_joints = 0, gain = 0
+  var changes = List<Change>(), is_needed = false, gain = 0
   for done, index in @units[unit].joints {
     invariant every change in changes {
       change.is_aimed(figure, aims) and @units[unit].joints.has(change.joint)
@@ -162,12 +160,12 @@ pub fn Backlog.move_to_aims(
 
     error = Int(@pose[index]) - targets[index]
     if not joint.tolerates(error) {
-      late_joints += 1
+      is_needed = true
       gain = max(gain, joint.excess(error) - joint.excess(Int(position) - targets[index]))
     }
   }
 
-  Move { unit, changes, due: @units[unit].due else tick, late_joints, gain }
+  Move { unit, changes, due: @units[unit].due else tick, is_needed, gain }
 }
 
 // Returns the moves that this tick needs, with the longest wait first and then the largest gain.
@@ -183,15 +181,13 @@ pub fn Backlog.moves(
   proved require playback.is_within_limits(figure, aims)
   claim @suits(figure) and @pose == old @pose
   claim every move in result { move.is_whole(figure, @pose, aims) }
-  claim every move in result {
-    move.unit < @units.size and 0 < move.late_joints <= figure.joints.size
-  }
+  claim every move in result { move.unit < @units.size }
 
   var moves = List<Move>()
   for unit in 0..@units.size {
     move = @move_to_aims(figure, unit, tick, targets, aims)
     @units[unit].update_place(move, figure.bytes_per_tick)
-    if move.is_needed() { moves.push(move) }
+    if move.is_needed { moves.push(move) }
   }
 
   moves.sort_by(move => (move.due, -move.gain))
@@ -211,21 +207,20 @@ pub fn Backlog.settling_moves(self, show: Show, tick: Size, aims: [Position]) ->
     if unit.joints.all(index => @pose[index] == aims[index]) { continue }
     if not unit.joints.all(index => aim.rests(show, index, tick)) { continue }
     move = @move_to_aims(show.figure, number, tick, show.targets[tick], aims)
-    if not move.is_needed() { moves.push(move) }
+    if not move.is_needed { moves.push(move) }
   }
 
   moves
 }
 
 // Returns a move for each unit that isn't exactly at home, in the figure's order. Parking has no
-// tolerance, so every joint that's away counts as late.
+// tolerance, so each of them is needed.
 pub fn Backlog.parking_moves(self, figure: Figure, tick: Size) -> List<Move> {
   proved require @suits(figure)
   claim (result.size == 0) == (@pose == figure.homes())
   claim every move in result { move.is_whole(figure, @pose, figure.homes()) }
   claim every move in result {
     move.unit < @units.size
-      and 0 < move.late_joints <= figure.joints.size
       and move.changes.size > 0
       and every change in move.changes { change.setting.position != @pose[change.joint] }
   }
@@ -240,7 +235,7 @@ pub fn Backlog.parking_moves(self, figure: Figure, tick: Size) -> List<Move> {
 
     changes = @move_to_aims(figure, unit, tick, targets, homes).changes
     if changes.is_empty() { continue }
-    moves.push(Move { unit, changes, due: tick, late_joints: changes.size, gain: 0 })
+    moves.push(Move { unit, changes, due: tick, is_needed: true, gain: 0 })
   }
 
   moves

@@ -26,11 +26,10 @@ pub spec fn Room.is_in_order(self) -> Bool {
   }
 }
 
-// The moves are of the room's joints, which each have an address.
+// The moves are of the room's joints.
 pub spec fn Room.knows(self, moves: [Move]) -> Bool {
-  @free_from.size <= 240 and every move in moves {
-    0 < move.late_joints <= @free_from.size
-      and every change in move.changes { change.joint < @free_from.size }
+  every move in moves {
+    every change in move.changes { change.joint < @free_from.size }
   }
 }
 

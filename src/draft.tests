@@ -11,7 +11,7 @@ fn drawn_moves(seed: u64, joints: JointCount) -> List<Move> {
   })
 
   for unit, part in changes.chunks(1 + rng.below(4)) {
-    moves.push(Move { unit, changes: copy part, due: 9, late_joints: 1, gain: 1 })
+    moves.push(Move { unit, changes: copy part, due: 9, is_needed: true, gain: 1 })
   }
 
   moves

@@ -47,13 +47,6 @@ pub spec fn Figure.has_distinct_addresses(self) -> Bool {
   }
 }
 
-pub proof fn has_few_joints(figure: Figure) {
-  require figure.has_distinct_addresses()
-  claim figure.joints.size <= 240
-
-  pigeonhole_in_range(figure.joints, joint => Int(joint.address), 0, 240)
-}
-
 // The two indexes are of the same joint, or of joints in the same group.
 pub spec fn Figure.links(self, one: Int, other: Int) -> Bool {
   one == other or (@joints[one].group is not none and @joints[other].group == @joints[one].group)

@@ -51,7 +51,7 @@ pub fn Outlook.is_worth_waiting_for(
   while arrival < show.targets.size {
     targets = show.targets[arrival]
     move = backlog.move_to_aims(show.figure, unit, arrival, targets, aims[arrival])
-    if not move.is_needed() or move.fits_one_tick(room.budget) { break }
+    if not move.is_needed or move.fits_one_tick(room.budget) { break }
     if could_trigger(room, move.changes, arrival) { return true }
     arrival += 1
   }

@@ -8,7 +8,7 @@ import ./audit { Performance }
 import ./backlog { Backlog, Change, Move }
 import ./controller { Controller, Staged, after_ticks, pose_after, position_for }
 import ./draft { Choice, Opening, Room, Stage, max_lead }
-import ./figure { Figure, Joint, has_few_joints }
+import ./figure { Figure, Joint }
 import ./outlook { Outlook }
 import ./playback { Pose }
 import ./show { Ending, Show }
@@ -219,7 +219,6 @@ fn Schedule.plan_tick(
   needed = moves.size
   @drop_vain_waits(edit moves, edit outlook, backlog, show, aims)
 
-  proof has_few_joints(figure)
   room = @room()
   var choice = draft.fit(room, moves)
 
@@ -278,7 +277,6 @@ fn Schedule.park(edit self, edit backlog: Backlog, figure: Figure, aims: ProofOn
       fail Stranded { joint: figure.joints[moves[0].changes[0].joint], budget: @budget }
     }
 
-    proof has_few_joints(figure)
     room = @room(since: first_tick)
     choice = draft.fit(room, moves)
     openings = room.openings
