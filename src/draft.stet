@@ -124,7 +124,7 @@ type Draft { frames: List<Frame>, placements: List<Placement> = [], sent: List<S
 
 fn Draft.writing(room: Room) -> Draft {
   proved require room.is_in_order()
-  claim result.suits(room)
+  claim result.suits(room) and result.only_writes(room.budget)
 
   Draft { frames: [Frame { capacity: room.budget, meter: Meter.for_write() }] }
 }
@@ -148,7 +148,7 @@ fn Draft.write_frame(self) -> Size { @frames.size - 1 }
 fn Draft.place(edit self, room: Room, change: Change) -> Bool {
   proved require change.joint < room.free_from.size
   proved require @suits(room)
-  claim @suits(room)
+  claim @suits(room) and @has_frames_of(old self)
   claim @changes() == if result { (old self).changes() + [change] } else { (old self).changes() }
 
   // It's turned away only if every frame that could take it would then be too large.
@@ -178,6 +178,7 @@ fn Draft.place(edit self, room: Room, change: Change) -> Bool {
 fn Draft.take_back(edit self) {
   proved require @is_metered() and @placements.size > 0
   claim @is_metered() and @placements == (old @placements)[..old @placements.size - 1]
+  claim @has_frames_of(old self)
 
   placement = @placements.remove(@placements.size - 1)
   @frames[placement.frame].meter = placement.before
@@ -191,9 +192,17 @@ fn Draft.add(edit self, room: Room, move: Move) -> Bool {
   claim @changes()
     == if result { (old self).changes() + move.changes } else { (old self).changes() }
 
+  claim @has_frames_of(old self)
+  claim if @only_writes(room.budget) and not result {
+    wire.size_for(none, settings_of(@changes()) + settings_of(move.changes)) > room.budget
+  }
+
   start = @placements.size
-  for change in move.changes {
+  for done, change in move.changes {
+    invariant @changes() == (old self).changes() + move.changes[..done]
+
     if @place(room, change) { continue }
+    proof too_large_to_write(self, (old self).changes(), move.changes, done, room.budget)
     while @placements.size > start { @take_back() }
     return false
   }
@@ -205,11 +214,22 @@ fn Draft.add(edit self, room: Room, move: Move) -> Bool {
 // waiting to be staged, since a busy bus would otherwise never have the spare bytes for it.
 fn Draft.fill(edit self, room: Room, moves: [Move]) {
   proved require room.knows(moves)
-  proved require @suits(room) and @carries(moves)
-  claim @suits(room) and @carries(moves)
+  proved require @suits(room) and @sent.size == 0 and @placements.size == 0
+  claim @suits(room) and @carries(moves) and is_rising(@sent)
+  claim if (old self).only_writes(room.budget) { keeps_the_order(moves, @sent, room.budget) }
 
   for index, move in moves {
+    invariant @suits(room) and @carries(moves) and @has_frames_of(old self)
+    invariant is_rising(@sent) and every sent in @sent { sent < index }
+    invariant settings_of(@changes()) == sent_ahead(moves, @sent, index)
+    invariant if @only_writes(room.budget) {
+      every earlier in 0..index {
+        @sent.has(earlier) or may_be_late(moves, @sent, earlier, room.budget)
+      }
+    }
+
     if @add(room, move) {
+      proof same_so_far(moves, @sent, @sent + [index], index, room.budget)
       @sent.push(index)
     } else if room.could_stage(move) and not move.fits_one_tick(room.budget) {
       return
@@ -219,7 +239,16 @@ fn Draft.fill(edit self, room: Room, moves: [Move]) {
 
 // Whether, of the moves that just one of the drafts sends, this one sends the first.
 fn Draft.beats(self, other: Draft) -> Bool {
+  proved require is_rising(@sent) and is_rising(other.sent)
+  claim if result {
+    any first in @sent {
+      not other.sent.has(first) and agree_before(@sent, other.sent, first)
+    }
+  }
+
   for at, index in @sent {
+    invariant at <= other.sent.size and @sent[..at] == other.sent[..at]
+
     rival = other.sent.get(at) else return true
     if index != rival { return index < rival }
   }
@@ -255,6 +284,7 @@ fn best_draft(room: Room, moves: [Move]) -> Draft {
   proved require room.knows(moves)
   proved require room.is_in_order()
   claim result.suits(room) and result.carries(moves)
+  claim keeps_the_order(moves, result.sent, room.budget)
 
   var writing = Draft.writing(room)
   writing.fill(room, moves)
@@ -262,6 +292,16 @@ fn best_draft(room: Room, moves: [Move]) -> Draft {
 
   var staging = Draft.staging(room) else return writing
   staging.fill(room, moves)
+  prove every first in staging.sent {
+    if not writing.sent.has(first) and agree_before(staging.sent, writing.sent, first) {
+      keeps_the_order(moves, staging.sent, room.budget)
+    }
+  } by {
+    if not writing.sent.has(first) and agree_before(staging.sent, writing.sent, first) {
+      winner_keeps_the_order(moves, staging.sent, writing.sent, first, room.budget)
+    }
+  }
+
   if staging.beats(writing) { staging } else { writing }
 }
 

@@ -70,3 +70,105 @@ spec fn Draft.comes_to(self, choice: Choice) -> Bool {
         and every earlier in 0..index { choice.stages[earlier].opening < stage.opening }
     }
 }
+
+spec fn Draft.only_writes(self, budget: Size) -> Bool {
+  @frames.size == 1 and @frames[0].capacity == budget
+}
+
+spec fn Draft.has_frames_of(self, was: Draft) -> Bool {
+  @frames.size == was.frames.size
+    and every index, frame in @frames { frame.capacity == was.frames[index].capacity }
+}
+
+proof fn all_in_one_frame(placements: [Placement]) {
+  require every placed in placements { placed.frame == 0 }
+  claim changes_in(placements, 0) == placements.map(placed => placed.change)
+
+  if placements.size > 0 { all_in_one_frame(placements[..placements.size - 1]) }
+}
+
+// If a write can't take the next of a move's changes, it can't take the whole move.
+proof fn too_large_to_write(
+  draft: Draft,
+  ahead: [Change],
+  changes: [Change],
+  done: Size,
+  budget: Size,
+) {
+  require draft.is_metered(), done < changes.size, draft.changes() == ahead + changes[..done]
+  claim if draft.only_writes(budget)
+      and wire.size_for(none, draft.frames[0].meter.settings + [changes[done].setting]) > budget {
+    wire.size_for(none, settings_of(ahead) + settings_of(changes)) > budget
+  }
+
+  if draft.only_writes(budget) {
+    all_in_one_frame(draft.placements)
+    tried = draft.frames[0].meter.settings + [changes[done].setting]
+    rest = settings_of(changes[done + 1..])
+    prove tried + rest == settings_of(ahead) + settings_of(changes)
+    wire.frames_grow(none, tried, rest)
+  }
+}
+
+spec fn is_rising(sent: [Size]) -> Bool {
+  every at, index in sent {
+    every earlier in 0..at { sent[earlier] < index }
+  }
+}
+
+// The two send the same ones of the first `count` moves.
+spec fn agree_before(sent: [Size], other: [Size], count: Int) -> Bool {
+  every index in 0..count { sent.has(index) == other.has(index) }
+}
+
+// What's sent behind a move has no bearing on whether it may be late.
+proof fn same_so_far(moves: [Move], sent: [Size], other: [Size], count: Int, budget: Size) {
+  require 0 <= count < moves.size, agree_before(sent, other, count)
+  claim sent_ahead(moves, sent, count) == sent_ahead(moves, other, count)
+  claim every index in 0..=count {
+    may_be_late(moves, sent, index, budget) == may_be_late(moves, other, index, budget)
+  }
+
+  if count > 0 { same_so_far(moves, sent, other, count - 1, budget) }
+}
+
+// Once a move is sent that one write had no room for, it has none for any move behind it.
+proof fn stays_too_large(moves: [Move], sent: [Size], first: Int, count: Int, budget: Size) {
+  require 0 <= first < count <= moves.size, sent.has(first)
+  require wire.size_for(none, sent_ahead(moves, sent, first + 1)) > budget
+  claim wire.size_for(none, sent_ahead(moves, sent, count)) > budget
+
+  if count > first + 1 {
+    stays_too_large(moves, sent, first, count - 1, budget)
+    wire.frames_grow(
+      none,
+      sent_ahead(moves, sent, count - 1),
+      settings_of(moves[count - 1].changes),
+    )
+  }
+}
+
+// A draft that beats one which keeps the order keeps it too. `first` is where they first differ.
+proof fn winner_keeps_the_order(
+  moves: [Move],
+  sent: [Size],
+  other: [Size],
+  first: Size,
+  budget: Size,
+) {
+  require first < moves.size,
+    sent.has(first),
+    not other.has(first),
+    agree_before(sent, other, first)
+  require keeps_the_order(moves, other, budget)
+  claim keeps_the_order(moves, sent, budget)
+
+  same_so_far(moves, sent, other, first, budget)
+  prove may_be_late(moves, sent, first, budget)
+  prove every index in first + 1..moves.size { may_be_late(moves, sent, index, budget) } by {
+    if wire.size_for(none, sent_ahead(moves, sent, first + 1)) > budget {
+      stays_too_large(moves, sent, first, index, budget)
+      wire.frames_grow(none, sent_ahead(moves, sent, index), settings_of(moves[index].changes))
+    }
+  }
+}
