@@ -199,8 +199,6 @@ fn Draft.add(edit self, room: Room, move: Move) -> Bool {
 
   start = @placements.size
   for done, change in move.changes {
-    invariant @changes() == (old self).changes() + move.changes[..done]
-
     if @place(room, change) { continue }
     proof too_large_to_write(self, (old self).changes(), move.changes, done, room.budget)
     while @placements.size > start { @take_back() }

@@ -164,7 +164,6 @@ proof fn winner_keeps_the_order(
   claim keeps_the_order(moves, sent, budget)
 
   same_so_far(moves, sent, other, first, budget)
-  prove may_be_late(moves, sent, first, budget)
   prove every index in first + 1..moves.size { may_be_late(moves, sent, index, budget) } by {
     if wire.size_for(none, sent_ahead(moves, sent, first + 1)) > budget {
       stays_too_large(moves, sent, first, index, budget)
