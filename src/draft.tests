@@ -39,3 +39,17 @@ test "moves are all sent just if their frame fits, to the byte" (seed: u32, join
     }
   }
 }
+
+fn move_of(unit: Size, joints: [Address]) -> Move {
+  changes =
+    joints.map(address => Change { joint: address, setting: Setting { address, position: 9 } })
+  Move { unit, changes, due: 9, is_needed: true, gain: 1 }
+}
+
+test "a move is staged sooner than passed over for those behind it" {
+  moves = [move_of(0, [0]), move_of(1, [1, 2, 3]), move_of(2, [4]), move_of(3, [5])]
+  spare = each(12, 13)
+  openings: List<Opening> = [Opening { tick: 8, spare }]
+  room = Room { tick: 9, budget: 12, openings, free_from: [0, 0, 0, 0, 0, 0] }
+  expect fit(room, moves).sent == if spare == 13 { [0, 1] } else { [0, 2, 3] }
+}
