@@ -1,9 +1,7 @@
 # Notes
 
 ## Open questions about the spec
-- What should `--park` do when the bus can't bring a joint home? Under 12 bytes a tick, the escapes
-  in a home position can make its frame too large. The ticket says that saved frames end at home, and
-  rules 1 and 3 still hold. So for now `pack` names the joint, saves nothing and exits with 2.
+None.
 
 ## Rules that must always hold
 A joint's *aim* on a tick is its target, or the nearest limit. With `--aim-ahead`, it's chosen to
@@ -25,9 +23,10 @@ ticks that `--park` adds, it's the joint's home.
 9. Every group in an accepted figure has at least two joints.
 10. An aim is within its joint's limits, and within tolerance of that tick's target whenever the
     limits allow it.
-11. A bus with room to spare, where one write holds each tick's moves, gets the same frames as in
-    earlier versions. A tight bus may not.
-12. Frames that are saved with `--park` end with every joint exactly at home.
+11. A bus with room to spare, where one write holds each tick's moves with bytes left over, gets the
+    same frames as in earlier versions. A tight bus may not.
+12. Frames that are saved with `--park` end with every joint exactly at home. If the bus can't bring
+    a joint home, `pack` names it, saves nothing and exits with 2.
 13. The show's own ticks have the same frames with `--park` as without it, byte for byte.
 14. A move that fits one write, along with the sent moves ahead of it in the queue, is never left
     late, unless the bus is waiting for a large group ahead of it.
@@ -50,6 +49,9 @@ ticks that `--park` adds, it's the joint's home.
 - Among moves that have waited equally long, the one that would remove the most error goes first.
   That's how far a joint is beyond its tolerance now, less how far it would still be at its limit.
   A group counts its worst joint by that measure, and a tie goes by the figure's order.
+- A write lists its moves in the queue's order, and a group's joints in the figure's. A move *fits
+  one write* if it does so in that order, with every escape. No other order is tried, though one
+  might spare the checksum an escape.
 - A staged or late move goes to the aims of the tick on which it arrives. The ones in between are
   dropped. A move's size counts the joints that are off their aims, and the escapes in those aims.
 - Rest is judged by the targets as they were written, so a target that keeps changing beyond a limit
@@ -70,3 +72,5 @@ ticks that `--park` adds, it's the joint's home.
 - `decode` refuses frames that are damaged, over the budget, beyond a joint's limits or for an
   unknown address, and then prints no positions. It has no targets, so it doesn't check groups.
 - `--out` may not name an input, and is replaced whole or not at all.
+- The file that standard output goes to is refused as `--out` under any name, even a link's, and with
+  `>>` too. `/dev/stderr`, `/dev/fd/N` and a link straight to one count as streams, like `/dev/stdout`.

@@ -30,6 +30,10 @@ as close as its limits allow, and otherwise `bus`.
 The exit code is 0 if all is well, 1 if a tolerance was missed (the frames are still saved), 2 for
 wrong input or a figure that can't be parked, and 3 if output couldn't be written.
 
+If `--out` names an ordinary file that standard output also goes to, as in `--out f > f`, `pack` says
+so, saves nothing and exits with 2. To get the frames and then the report in one place, use
+`--out /dev/stdout`.
+
 ## The files
 **The figure** is JSON, as in [pirate.json](example/pirate.json). It has `bytes_per_tick` and a list
 of `joints`, each with:
@@ -51,8 +55,11 @@ misspelled. The message names the first such joint in the file, and its group.
 and a joint with no column stays at home.
 
 **The frames** have a line for each tick, with each frame in hex. `#` starts a comment. Here and in
-the targets, lines end in LF or CRLF. A frames file has no end mark, so one that's cut at the end of
-a line decodes as a shorter show.
+the targets, lines end in LF or CRLF. The targets need no final line end. But `decode` refuses frames
+whose last tick has none, even after a comment, since the file may have been cut short.
+
+A frames file has no end mark, so a cut just after a line end can't be seen, and it decodes as a
+shorter show. Nor can a cut in a line that has only spaces or a comment so far.
 
 ## The bus
 A frame is a body, a CRC-8 of the body (polynomial `07`, starting from `ff`), and the end byte `7e`.
@@ -68,13 +75,18 @@ address and then its position, high byte first.
 
 A joint is sent when it would otherwise be out of tolerance. If a tick's moves don't fit, they're
 staged in bytes that the 255 ticks before it left unused. What still doesn't fit waits, and the
-longest wait goes first. This is a greedy plan, so a miss doesn't show that no plan could avoid it.
+longest wait goes first. The queue's order wins even if more joints then miss, though a move that
+doesn't fit is passed over for a later one that does. This is a greedy plan, so a miss doesn't show
+that no plan could avoid it.
 
 A group that's too large for one tick holds up the moves behind it until it can be staged, but only
 while it could still arrive before its gesture ends. A gesture ends when the group no longer needs
 to move, or when the show ends. The reckoning is made on each tick, and gives the group the bytes
 left unused so far and the whole bus from that tick on. It leaves out escapes. So a wait can still
 be in vain, if escapes or moves that are ahead in the queue take bytes that the group needed.
+
+Take the first tick on which the group could arrive, by a write or by that reckoning. If its move on
+that tick fits one write, nobody waits for it, and it keeps its place in the queue.
 
 A budget under 12 bytes is accepted, but a very large group may then hold up the others and never
 move.
@@ -158,6 +170,9 @@ All of this supposes that the figure starts at home, and that it receives every 
   No tick is added once the figure is home, but it may not get there in the fewest ticks.
 - Parking doesn't change a byte of the show's own ticks, and adds no misses.
 - Without `--park`, no tick is added, and planning refuses no show.
+- Choosing from a tick's queue takes every move that fits one write along with the chosen moves ahead
+  of it, unless one that's ahead of it is too large for a write and is left late. Making up the queue,
+  sending just that choice, and which large groups are waited for, are only tested.
 - The frames, as `pack` writes them, decode to the commands that were planned, on the same ticks.
 - The printed report has a row for every joint and tick that's out of tolerance, once each, with its
   exact error, and for nothing else. The cause is `limit` exactly when the joint's limits allow no
@@ -169,12 +184,12 @@ All of this supposes that the figure starts at home, and that it receives every 
 
 **Also proved:** the positions that the report judges, and those that `decode` prints, are where
 writes, stages and triggers put the joints by the table above, which
-[controller.stet](src/controller.stet) restates. Every group in a figure that either command
-accepts has at least two joints. No input makes either command panic, though a large enough one can
+[controller.stet](src/controller.stet) restates. Every group in a figure that either command accepts
+has at least two joints. A frames file is refused if its last line starts with a digit, as all of
+`pack`'s do, and has no line end. No input makes either command panic, though a large enough one can
 use up the memory.
 
-**Only tested.** The three rules marked † pass their tests, but [REVIEWS.md](REVIEWS.md) has shows
-that break them.
+**Only tested:**
 - That the planner uses the bus well. One that sent nothing, and reported every miss, would keep all
   the rules above. So [lifelike.tests](src/lifelike.tests) packs smooth moves for 37 joints on five
   budgets, with and without `--aim-ahead`, and fails if the misses grow by more than about 5%, in
@@ -186,22 +201,23 @@ that break them.
 - That parking is refused only under 12 bytes a tick, for a move home that fits neither one write nor
   the staging frames of any one cue.
 - That parking sends each joint that's away once, and no other, and takes just one tick if one write
-  can hold it all.† [parking.tests](src/parking.tests) bounds how long it takes otherwise.
-- That no joint is left behind on 12 bytes a tick or more.† In random shows for up to 240 joints, a
+  can hold it all. [parking.tests](src/parking.tests) bounds how long it takes otherwise.
+- That no joint is left behind on 12 bytes a tick or more. In random shows for up to 240 joints, a
   joint moves before it has been late for more ticks than the figure has joints and groups, however
   short its gestures are. For a group that may be too large for one tick, only ticks in a row count.
-- That the bus waits for a large group only while it could still arrive, and that on 12 bytes or
-  more it isn't overtaken while it could. [waits.tests](src/waits.tests) works that out from the
-  frames of random shows.
-- The order of the queue, in which error that a limit would leave anyway doesn't count.†
+- That the bus waits for a large group only while it could still arrive, and not if its move fits one
+  write by then. On 12 bytes or more, a group that's waited for isn't overtaken.
+  [waits.tests](src/waits.tests) works that out from the frames of random shows.
+- The order of the queue, in which error that a limit would leave anyway doesn't count, and that
+  it decides which moves are staged.
 - That no frame sends a joint somewhere else in the middle of a tick.
 - That the frames' bytes and checksums are the ones described above, and that damaged frames are
   refused. The proofs only show that this program's encoder and decoder agree.
 - Reading the figure, the targets, and a frames file that was edited by hand. The proofs start from
   whatever those were read as.
 - Getting the frames' text into the file, whole or not at all, and the comments in it.
-- That an input is never overwritten. It's proved only that `--out` is checked against both inputs
-  before anything is saved.
+- That an input is never overwritten, and that the report isn't lost to the frames' file. It's proved
+  only that the checks of `--out` have passed before anything is saved.
 - The header of `decode`'s CSV, the error messages and their exit codes.
 
 **Checked on every run:** `pack` plays its own bytes back before it saves them, and checks the

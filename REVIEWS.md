@@ -1,4 +1,5 @@
 # Reviews
+Bugs 1 and 2, items 8 and 9, and item 2's cut partway through a line have since been fixed.
 
 ## 2027-01-08, at de14092
 Two bugs, both in which moves a tick sends. The report lists the misses that they cause, and neither
