@@ -10,36 +10,33 @@ ticks that `--park` adds, it's the joint's home.
 
 1. No tick sends more bytes than its budget, counting every escape, checksum and end byte.
 2. No command, even a staged one, asks a joint to go beyond its limits.
-3. When one joint of a group moves, every joint of that group is on its aim on that same tick.
-4. A joint never moves early, or to a stale value: it only ever moves to that tick's aim.
+3. A group moves whole, or not at all. When one of its joints moves, all of them are on their aims on
+   that same tick, even those that were close enough. It may be split between a trigger and a write,
+   but only within one tick.
+4. A joint never moves early, or to a stale value. Even a staged or late move goes to the aims of the
+   tick on which it arrives, and the ones in between are dropped.
 5. Every missed tolerance is listed once, with its joint, tick and exact error, and nothing else is.
+   The error is measured from the target that the workshop wrote.
 6. The frames decode to the commands that were packed.
 7. A busy bus makes a joint late, but never leaves it behind for good. This takes 12 bytes a tick or
    more, which is the size of a staging frame for one joint with everything escaped. A group that's
-   too large for one tick also needs a gesture that lasts until it has had its turn and been staged.
+   too large for one write also needs a gesture that lasts until it has had its turn and been staged.
    It then arrives whole, however busy the bus is.
-8. No joint is kept waiting for a group that couldn't arrive before its gesture ends, even with no
-   byte escaped. README.md says how that's reckoned.
+8. Nobody waits for a group that couldn't arrive before its gesture ends, even with no byte escaped,
+   or whose move fits one write by the time that it could arrive. Such a group keeps its place in the
+   queue. README.md says how that's reckoned.
 9. Every group in an accepted figure has at least two joints.
 10. An aim is within its joint's limits, and within tolerance of that tick's target whenever the
     limits allow it.
-11. A bus with room to spare, where one write holds each tick's moves with bytes left over, gets the
-    same frames as in earlier versions. A tight bus may not.
-12. Frames that are saved with `--park` end with every joint exactly at home. If the bus can't bring
+11. Frames that are saved with `--park` end with every joint exactly at home. If the bus can't bring
     a joint home, `pack` names it, saves nothing and exits with 2.
-13. The show's own ticks have the same frames with `--park` as without it, byte for byte.
-14. A move that fits one write, along with the sent moves ahead of it in the queue, is never left
+12. The show's own ticks have the same frames with `--park` as without it, byte for byte.
+13. A move that fits one write, along with the sent moves ahead of it in the queue, is never left
     late, unless the bus is waiting for a large group ahead of it.
-15. Nobody waits for a group whose move fits one write by the time that it could arrive. It keeps
-    its place in the queue.
-16. A frames file that's cut partway through a tick's line is refused.
+14. A frames file that's cut partway through a tick's line is refused.
 
 ## Other rules
 - The protocol is the program's own, and README.md describes it. Real controllers have to speak it.
-- A group moves whole, or not at all. If one of its joints is out of tolerance, all of them go to
-  that tick's aims, even those that were close enough.
-- A target beyond a limit is sent as the limit, unless aiming ahead picks another position that's
-  within tolerance. The error is always measured from the target that the workshop wrote.
 - Nothing is sent before tick 0, when the figure is at its home positions. So a show that opens with
   a large move needs a few still ticks first.
 - A budget under 12 bytes is accepted, even 0. A move that could never fit is passed over and
@@ -52,8 +49,7 @@ ticks that `--park` adds, it's the joint's home.
 - A write lists its moves in the queue's order, and a group's joints in the figure's. A move *fits
   one write* if it does so in that order, with every escape. No other order is tried, though one
   might spare the checksum an escape.
-- A staged or late move goes to the aims of the tick on which it arrives. The ones in between are
-  dropped. A move's size counts the joints that are off their aims, and the escapes in those aims.
+- A move's size counts the joints that are off their aims, and the escapes in those aims.
 - Rest is judged by the targets as they were written, so a target that keeps changing beyond a limit
   isn't at rest.
 - Only `--aim-ahead` settles resting joints, and never on a tick with a `bus` miss, even the miss of
@@ -67,7 +63,6 @@ ticks that `--park` adds, it's the joint's home.
   which bytes need escapes, so a staged group may have to wait for a cue that fits.
 - A staged group is parked by one trigger, as in the show. So on 8 to 10 bytes, a group with over 100
   escaped homes can be refused because no one cue fits them all, though two triggers might serve.
-- A group may be split between a trigger and a write, but only within one tick.
 - A target is a whole number that fits in 32 bits, with a sign.
 - `decode` refuses frames that are damaged, over the budget, beyond a joint's limits or for an
   unknown address, and then prints no positions. It has no targets, so it doesn't check groups.

@@ -82,7 +82,7 @@ pub spec fn ends_well(figure: Figure, length: Int, ending: Ending, ticks: [List<
   }
 }
 
-// Rules 1 to 4 and 12 of NOTES.md.
+// Rules 1 to 4 and 11 of NOTES.md.
 pub spec fn is_sound(figure: Figure, aims: [Pose], ending: Ending, traffic: [List<u8>]) -> Bool {
   ticks = traffic.map(bytes => playback.commands_in(bytes))
   ends_well(figure, aims.size, ending, ticks)
@@ -123,7 +123,7 @@ spec fn lists_the_misses(show: Show, poses: [Pose], misses: [Miss]) -> Bool {
     }
 }
 
-// Rules 1 to 5 and 12 of NOTES.md.
+// Rules 1 to 5 and 11 of NOTES.md.
 pub spec fn keeps_the_rules(
   show: Show,
   aims: [Pose],

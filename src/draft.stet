@@ -107,7 +107,7 @@ spec fn may_be_late(moves: [Move], sent: [Size], index: Int, budget: Size) -> Bo
     }
 }
 
-// Rule 14 of NOTES.md.
+// Rule 13 of NOTES.md.
 spec fn keeps_the_order(moves: [Move], sent: [Size], budget: Size) -> Bool {
   every index in 0..moves.size { sent.has(index) or may_be_late(moves, sent, index, budget) }
 }

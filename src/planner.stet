@@ -389,7 +389,7 @@ pub fn pack(show: Show, aiming: Aiming = :present, ending: Ending = :in_place) -
   audit.review(show, aims, ending, traffic) catch e { panic("the plan failed its audit: {e}") }
 }
 
-// Rule 13 of NOTES.md.
+// Rule 12 of NOTES.md.
 pub proof fn parking_keeps_the_show(show: Show, aiming: Aiming) {
   require show.figure.has_distinct_addresses()
   claim if pack(show, aiming, :parked) returns parked {

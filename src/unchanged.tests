@@ -1,5 +1,4 @@
-// Pins the frames and the report that `pack` gives on a bus with room to spare: rule 11 of
-// NOTES.md.
+// Pins the frames and the report that `pack` gives on a bus with room to spare.
 import codec
 import sha256
 import ./aim { Aiming }
