@@ -1,5 +1,5 @@
 import ./figure { Figure }
-import ./samples
+import ./testing/samples
 
 // A show for one joint that goes from 0 to 1,000, with a tolerance of 10.
 fn solo(targets: [Target]) -> Show {

@@ -1,4 +1,4 @@
-import ./samples
+import ./testing/samples
 import ./wire { Address, Command, Setting }
 
 fn write(address: Address, position: Position) -> Command { :write(Setting { address, position }) }

@@ -1,5 +1,5 @@
 import ./figure { Joint }
-import ./samples
+import ./testing/samples
 
 // The numbers are small, so that there are ties, and errors on either side of each tolerance.
 type Small = Int where 0 <= it <= 12

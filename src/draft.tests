@@ -1,5 +1,5 @@
 import random
-import ./samples { JointCount }
+import ./testing/samples { JointCount }
 import ./wire { Address, Position }
 
 // Each has up to four joints, and none has waited.

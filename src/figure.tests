@@ -1,4 +1,4 @@
-import ./samples
+import ./testing/samples
 
 fn with_joints(joints: Str) -> Text { `{"bytes_per_tick": 12, "joints": [` + joints + "]}" }
 

@@ -1,5 +1,6 @@
 import ./planner
-import ./samples { JointCount }
+import ./testing/output { whole_frames_file }
+import ./testing/samples { JointCount }
 
 test "spaces, comments and blank lines are skipped" {
   expect parse("# a show\n0:\n\n1: 01FF 7e  # note: 00\r\n2: # idle\n") == [[], [1, 255, 0x7e], []]
@@ -70,8 +71,7 @@ test "a file that's cut at any byte is refused, unless that's just after a line 
   show = samples.drawn_show(seed, 4, budget, 6)
   performance = planner.pack(show)
   end = each(LineEnd.lf, LineEnd.crlf)
-  var text = ""
-  write(show.figure, performance, line => text.add(line.replace("\n", end.bytes)))
+  text = whole_frames_file(show.figure, performance).replace("\n", end.bytes)
   for size in 1..=text.size {
     cut = text.first_bytes(size)
     if cut.ends_with("\n") {

@@ -4,7 +4,8 @@ import server/scenarios {
   CommandResult, check_all_or_nothing, check_concurrent, read_file, run_command, write_file,
 }
 import ./figure { Joint, Name }
-import ./samples
+import ./testing/output { whole_frames_file, whole_report }
+import ./testing/samples
 
 const nod = "tick,jaw,left,right\n0,500,,\n1,,,\n2,,10,40\n"
 
@@ -131,19 +132,16 @@ test "the file and the report are those of the show in the inputs" (seed: u64, b
   wanted = without_groups_of_one(samples.drawn_show(seed, 20, budget, 30))
   (aiming, option) = each((Aiming.present, ""), (Aiming.ahead, " --aim-ahead"))
   performance = planner.pack(wanted, aiming)
-  var frames = "", printed = report.summary(wanted.figure, performance)
-  frames_file.write(wanted.figure, performance, line => frames.add(line))
-  report.write_rows(wanted.figure, performance.misses, row => printed.add(row))
 
   with_face(() => {
     write_file("figure.json", json.encode(wanted.figure))
     write_file("show.csv", as_csv(wanted))
     expect run_command("pack figure.json show.csv -o frames{option}") == CommandResult {
       exit_code: if performance.misses.is_empty() { 0 } else { 1 },
-      stdout: printed,
+      stdout: whole_report(wanted.figure, performance),
     }
 
-    expect read_file("frames") == frames
+    expect read_file("frames") == whole_frames_file(wanted.figure, performance)
   })
 }
 

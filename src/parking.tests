@@ -2,9 +2,9 @@
 import ./aim { Aiming }
 import ./figure { Figure, Joint }
 import ./planner { Stranded }
-import ./rules { Budget, Model, bodies, group_of }
-import ./samples { JointCount }
+import ./rules { Model, bodies, group_of }
 import ./show { Show, Target }
+import ./testing/samples { Budget, JointCount, hand }
 import ./wire { Command, Setting }
 
 fn setting_for_home(joint: Joint) -> Setting {
@@ -91,22 +91,18 @@ test "a narrow bus is refused only if a joint or group can't be brought home" {
 }
 
 // Takes one joint to 900 on each tick, so that even a narrow bus can move a large group.
-fn one_by_one(budget: Size, take joints: List<Joint>) -> Show {
-  var row = joints.map(joint => Target(joint.home)), targets = List<List<Target>>()
-  for index in 0..joints.size {
+fn one_by_one(take figure: Figure) -> Show {
+  var row = figure.joints.map(joint => Target(joint.home)), targets = List<List<Target>>()
+  for index in 0..row.size {
     row[index] = 900
     targets.push(row)
   }
 
-  Show { figure: Figure { bytes_per_tick: budget, joints }, targets }
-}
-
-fn hand(fingers: JointCount) -> List<Joint> {
-  List.filled_by(fingers, index => samples.joint("f{index}", u8(index), group: "hand"))
+  Show { figure, targets }
 }
 
 test "a large group is staged after the show, even if the show's last ticks were idle" {
-  var show = one_by_one(12, hand(5))
+  var show = one_by_one(hand(5, 12))
   show.targets.grow_by(10, List.filled(5, Target(900)))
   check_parking(show, :present)
   expect planner.pack(show, ending: :parked).poses[15..]
@@ -114,14 +110,14 @@ test "a large group is staged after the show, even if the show's last ticks were
 }
 
 test "a group of 240 is parked on 12 bytes, though all its homes need escapes" {
-  joints = hand(240).map(joint => Joint { ..joint, max: 0x7e7d, home: 0x7e7d })
-  var show = one_by_one(12, joints)
+  joints = hand(240, 12).joints.map(joint => Joint { ..joint, max: 0x7e7d, home: 0x7e7d })
+  var show = one_by_one(Figure { bytes_per_tick: 12, joints })
   show.targets.grow_by(each(0, 157), List.filled(240, Target(900)))
   check_parking(show, :present)
 }
 
 test "on 7 bytes, a group waits for a cue with which no checksum needs an escape" {
-  show = one_by_one(7, hand(100))
+  show = one_by_one(hand(100, 7))
   check_parking(show, :present)
   expect planner.pack(show, ending: :parked).traffic[100..].any(bytes => bytes.is_empty())
 }
@@ -129,16 +125,17 @@ test "on 7 bytes, a group waits for a cue with which no checksum needs an escape
 test "a joint whose home needs an escape is stranded on 5 bytes, and parked on 6" {
   jaw = Joint { ..samples.joint("jaw", 1), home: 0x7d }
   joints: List<Joint> = [samples.joint("neck", 2), jaw]
-  expect planner.pack(one_by_one(5, joints), ending: :parked) fails Stranded {
-    joint: Joint { name: "jaw", .. },
-    budget: 5,
-  }
+  expect planner.pack(
+    one_by_one(Figure { bytes_per_tick: 5, joints }),
+    ending: :parked,
+  ) fails Stranded { joint: Joint { name: "jaw", .. }, budget: 5 }
 
-  expect planner.pack(one_by_one(6, joints), ending: :parked).poses[2..] == [[0, 900], [0, 0x7d]]
+  expect planner.pack(one_by_one(Figure { bytes_per_tick: 6, joints }), ending: :parked).poses[2..]
+    == [[0, 900], [0, 0x7d]]
 }
 
 test "a group that left home a joint at a time isn't split to bring it back" {
-  expect planner.pack(one_by_one(6, hand(2)), ending: :parked) fails Stranded { .. }
-  expect planner.pack(one_by_one(7, hand(2)), ending: :parked).poses[2..]
+  expect planner.pack(one_by_one(hand(2, 6)), ending: :parked) fails Stranded { .. }
+  expect planner.pack(one_by_one(hand(2, 7)), ending: :parked).poses[2..]
     == [[900, 900], [900, 900], [0, 0]]
 }

@@ -1,9 +1,7 @@
 import ./figure { Figure, Joint }
-import ./samples { joint }
 import ./show { Target }
-import ./wire { Address, Position, Setting }
-
-fn setting(address: Address, position: Position) -> Setting { Setting { address, position } }
+import ./testing/samples { hand, joint, setting }
+import ./wire { Address }
 
 fn face_show(budget: Size, targets: List<List<Target>>) -> Show {
   Show { figure: samples.face(budget), targets }
@@ -73,12 +71,6 @@ test "the eyelids still blink while other joints fill the bus" {
 test "a bus with no room sends nothing, and an empty show needs nothing" {
   expect missed(face_show(0, [[9, 9, 99], [0, 0, 0]])) == [(0, 0), (0, 1), (0, 2)]
   expect pack(face_show(12, [])).traffic.is_empty()
-}
-
-// A figure whose joints are all in one group.
-fn hand(fingers: Int, budget: Size) -> Figure {
-  joints = List.filled_by(fingers, index => joint("f{index}", Address(index), group: "hand"))
-  Figure { bytes_per_tick: budget, joints }
 }
 
 // Each position is the target of all the joints for one tick.

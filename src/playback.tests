@@ -1,6 +1,4 @@
-import ./samples
-
-fn setting(address: Address, position: Position) -> Setting { Setting { address, position } }
+import ./testing/samples { setting }
 
 fn play_face(ticks: [List<Command>], budget: Size = 100) -> List<Pose> {
   play(samples.face(budget), ticks.map(commands => wire.encode(commands)))

@@ -1,12 +1,7 @@
 import ./planner
-import ./samples
 import ./show { Show, Target }
-
-fn whole_report(figure: Figure, performance: Performance) -> Text {
-  var text = summary(figure, performance)
-  write_rows(figure, performance.misses, piece => text.add(piece))
-  text
-}
+import ./testing/output { whole_report }
+import ./testing/samples { Budget }
 
 fn face_report(budget: Size, targets: List<List<Target>>) -> Text {
   face = samples.face(budget)
@@ -83,7 +78,6 @@ fn model(show: Show, poses: [List<u16>]) -> (List<Text>, List<Text>) {
 }
 
 type FewJoints = Int where 1 <= it <= 16
-type Budget = Int where 0 <= it <= 30
 
 test "the stretches and the rows agree with a plain model" (
   seed: u64,

@@ -4,8 +4,8 @@ import random
 import ./aim { Aiming, slow_aims }
 import ./figure { Figure, Joint }
 import ./planner
-import ./samples { JointCount }
 import ./show { Show, Target }
+import ./testing/samples { Budget, JointCount, roomy_budget }
 
 type Team = alone | eyes | hand
 
@@ -22,7 +22,6 @@ table Spot      | target: Target {
 
 data Part { team: Team, is_loose: Bool }
 type Parts = List<Part> where 1 <= it.size <= 12
-pub type Budget = Int where 0 <= it <= 30
 type Step = wait | one(joint: u8, Spot) | all(Spot) | fan(first: u8)
 type Steps = List<Step> where it.size <= 40
 
@@ -185,11 +184,8 @@ test "a long show keeps the rules on each budget" {
   check_rules(make_show(parts, each(0..=30), steps))
 }
 
-// The size of a grouped write with everything escaped.
-fn largest_write(joints: Int) -> Int { 4 + 6 * joints }
-
 test "a bus with room for everything is never behind" (parts: Parts, steps: Steps) {
-  show = make_show(parts, largest_write(parts.size), steps)
+  show = make_show(parts, roomy_budget(parts.size), steps)
   for aiming in Aiming.all {
     expect planner.pack(show, aiming).misses.all(miss => {
       miss.commanded == reachable(show.figure.joints[miss.joint], miss.target)
@@ -205,7 +201,7 @@ fn longest_wait_when(show: Show, aiming: Aiming) -> Int {
   var longest = 0
   for index, joint in joints {
     group = group_of(joints, index)
-    may_not_fit = largest_write(group.size) > show.figure.bytes_per_tick
+    may_not_fit = roomy_budget(group.size) > show.figure.bytes_per_tick
     var waited = 0
     for tick, targets in show.targets {
       position = poses[tick][index]

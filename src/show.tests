@@ -1,5 +1,5 @@
 import tasks
-import ./samples
+import ./testing/samples
 
 fn targets_in(text: Str) -> List<List<Target>> { parse(samples.face(12), text).targets }
 

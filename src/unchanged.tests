@@ -2,23 +2,15 @@
 import codec
 import sha256
 import ./aim { Aiming }
-import ./frames_file
 import ./planner
-import ./report
-import ./samples
 import ./show { Ending, Show }
+import ./testing/output { whole_frames_file, whole_report }
+import ./testing/samples { roomy_budget }
 
 fn frames_and_report(show: Show, aiming: Aiming, ending: Ending) -> Text {
   performance = planner.pack(show, aiming, ending)
-  var output = ""
-  frames_file.write(show.figure, performance, line => output.add(line))
-  output.add(report.summary(show.figure, performance))
-  report.write_rows(show.figure, performance.misses, row => output.add(row))
-  output
+  whole_frames_file(show.figure, performance) + whole_report(show.figure, performance)
 }
-
-// One write can hold all of the joints, even with everything escaped.
-fn roomy_budget(joints: Size) -> Size { 4 + 6 * joints }
 
 test "a bus with room to spare gets the output that it always has" {
   (aiming, hash) = each(

@@ -6,9 +6,9 @@ import ./aim { Aiming, slow_aims, slow_rests }
 import ./figure { Figure, Joint }
 import ./planner
 import ./playback { Pose }
-import ./rules { Budget, bodies, group_of, reachable }
-import ./samples
+import ./rules { bodies, group_of, reachable }
 import ./show { Show, Target }
+import ./testing/samples { Budget }
 import ./wire { Setting }
 
 // A few lone joints and a few groups. Each leaves its home at a pace of its own, and soon returns.

@@ -1,8 +1,18 @@
 // Builds figures and shows for the other tests.
 import random { Rng }
-import ./figure { Figure, Joint, Name }
-import ./show { Show, Target }
-import ./wire { Address, Position }
+import ../figure { Figure, Joint, Name }
+import ../show { Show, Target }
+import ../wire { Address, Position, Setting }
+
+pub type JointCount = Int where 1 <= it <= 240
+
+// Bytes per tick, on a bus that's often too tight for its figure.
+pub type Budget = Int where 0 <= it <= 30
+
+// One write can hold this many joints, even with everything escaped.
+pub fn roomy_budget(joints: Size) -> Size { 4 + 6 * joints }
+
+pub fn setting(address: Address, position: Position) -> Setting { Setting { address, position } }
 
 // A joint that rests at 0 and can go up to 1,000.
 pub fn joint(name: Name, address: Address, tolerance: u16 = 0, group: Name? = none) -> Joint {
@@ -18,6 +28,12 @@ pub fn face(bytes_per_tick: Size) -> Figure {
       joint("right", 3, tolerance: 20, group: "lids"),
     ],
   }
+}
+
+// A figure whose joints are all in one group.
+pub fn hand(fingers: Int, budget: Size) -> Figure {
+  joints = List.filled_by(fingers, index => joint("f{index}", Address(index), group: "hand"))
+  Figure { bytes_per_tick: budget, joints }
 }
 
 // A joint may be fixed in place, have the whole range, or have only positions that need escapes.
@@ -47,8 +63,6 @@ fn drawn_target(edit rng: Rng, joint: Joint) -> Target {
   margin = span / 8 + 2
   Target(Int(joint.min) - margin + rng.below(span + 2 * margin + 1))
 }
-
-pub type JointCount = Int where 1 <= it <= 240
 
 // Each joint has its own address, limits, home and tolerance. Some get a new target on every tick
 // and others seldom, and now and then the whole figure rests.
