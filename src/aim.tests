@@ -1,4 +1,5 @@
 import ./figure { Figure }
+import ./testing/aim_model { slow_aims }
 import ./testing/samples
 
 // A show for one joint that goes from 0 to 1,000, with a tolerance of 10.
@@ -30,36 +31,6 @@ test "a run ends where the joint rests" {
 test "an aim stays within the limits, and is the nearest one if nothing serves" {
   expect solo_aims([995, 1010, 1011, 1005, 990]) == [1000, 1000, 1000, 995, 990]
   expect solo_aims([2147483647, 5, -2147483648]) == [1000, 5, 0]
-}
-
-pub fn slow_rests(show: Show, index: Int, tick: Int) -> Bool {
-  [tick + 1, tick + 2, tick + 3].all(later => {
-    later >= show.targets.size or show.targets[later][index] == show.targets[tick][index]
-  })
-}
-
-// Starts with every position that serves this tick, and strikes them out a tick at a time.
-fn slow_aim(show: Show, aiming: Aiming, index: Int, tick: Int) -> Int {
-  joint = show.figure.joints[index]
-  target = Int(show.targets[tick][index])
-  var aim = min(max(target, joint.min), joint.max)
-  if aiming is :present { return aim }
-
-  var serving = List.filled_by(2 * Int(joint.tolerance) + 1, at => target - joint.tolerance + at)
-  serving.retain(position => joint.min <= position <= joint.max)
-  for last in tick..show.targets.size {
-    serving.retain(position => (position - show.targets[last][index]).abs() <= joint.tolerance)
-    aim = serving.min_by(position => (position - show.targets[last][index]).abs()) else break
-    if slow_rests(show, index, last) { break }
-  }
-
-  aim
-}
-
-pub fn slow_aims(show: Show, aiming: Aiming) -> List<Pose> {
-  List.filled_by(show.targets.size, tick => {
-    List.filled_by(show.figure.joints.size, index => Position(slow_aim(show, aiming, index, tick)))
-  })
 }
 
 test "the aims are those of a slow model" (seed: u64, aiming: Aiming) {

@@ -1,9 +1,9 @@
-// Parks figures on buses of every width, and plays the frames through the model in rules.tests.
+// Parks figures on buses of every width, and plays the frames through the slow model.
 import ./aim { Aiming }
 import ./figure { Figure, Joint }
 import ./planner { Stranded }
-import ./rules { Model, bodies, group_of }
 import ./show { Show, Target }
+import ./testing/bus_model { Model, frames_in, group_of }
 import ./testing/samples { Budget, JointCount, hand }
 import ./wire { Command, Setting }
 
@@ -27,7 +27,7 @@ fn check_parking(show: Show, aiming: Aiming) {
   homes = joints.map(joint => Int(joint.home))
   plain = planner.pack(show, aiming)
   var model = Model(joints), away = List<Joint>()
-  for body in plain.traffic.flat_map(bytes => bodies(bytes)) { model.obey(joints, body) }
+  for frame in plain.traffic.flat_map(bytes => frames_in(bytes)) { model.obey(joints, frame) }
   for index, joint in joints {
     if model.positions[index] != joint.home { away.push(joint) }
   }
@@ -55,7 +55,7 @@ fn check_parking(show: Show, aiming: Aiming) {
   for bytes in parking {
     before = copy model.positions
     expect before != homes and bytes.size <= budget
-    for body in bodies(bytes) { model.obey(joints, body) }
+    for frame in frames_in(bytes) { model.obey(joints, frame) }
     for index, position in model.positions {
       if position == before[index] { continue }
       for other in group_of(joints, index) { expect model.positions[other] == homes[other] }

@@ -1,10 +1,11 @@
-// Packs generated shows, and holds the bytes to the rules in NOTES.md. The model here is written
-// from README.md's description of the bus, and shares no code with the decoder or the audit.
+// Packs generated shows, and holds the bytes to the rules in NOTES.md, by the slow models.
 import random
-import ./aim { Aiming, slow_aims }
+import ./aim { Aiming }
 import ./figure { Figure, Joint }
 import ./planner
 import ./show { Show, Target }
+import ./testing/aim_model { reachable, slow_aims }
+import ./testing/bus_model { Model, frames_in, group_of }
 import ./testing/samples { Budget, JointCount, roomy_budget }
 
 type Team = alone | eyes | hand
@@ -51,79 +52,6 @@ fn make_show(parts: Parts, budget: Size, steps: [Step]) -> Show {
   Show { figure: Figure { bytes_per_tick: budget, joints }, targets }
 }
 
-// Returns the body of each frame, after checking its checksum a bit at a time.
-pub fn bodies(bytes: [u8]) -> List<List<Int>> {
-  var found = List<List<Int>>(), body = List<Int>(), is_escaped = false, crc = 0xff
-  for byte in bytes {
-    if byte == 0x7e {
-      expect crc == 0
-      found.push(body[..body.size - 1])
-      body.clear()
-      crc = 0xff
-    } else if byte != 0x7d {
-      value = if is_escaped { Int(byte) ^ 0x20 } else { Int(byte) }
-      body.push(value)
-      crc = crc ^ value
-      for _ in 0..8 {
-        crc = if crc >= 0x80 { (crc * 2) ^ 0x107 } else { crc * 2 }
-      }
-    }
-
-    is_escaped = byte == 0x7d
-  }
-
-  expect body.is_empty()
-  found
-}
-
-pub data Model { positions: List<Int>, staged: List<(Int, Int)?> }
-
-pub fn Model.new(joints: [Joint]) -> Model {
-  Model { positions: joints.map(joint => Int(joint.home)), staged: joints.map(_ => none) }
-}
-
-pub fn Model.obey(edit self, joints: [Joint], body: [Int]) {
-  if body[0] == 0xf3 {
-    expect @staged.any(held => held is some((cue, _)) and cue == body[1])
-    for index in 0..@staged.size {
-      if @staged[index] is some((cue, position)) and cue == body[1] {
-        @positions[index] = position
-        @staged[index] = none
-      }
-    }
-
-    return
-  }
-
-  header = match body[0] {
-    0xf1 => 1
-    0xf2 => 2
-    else => 0
-  }
-
-  for setting in body[header..].chunks(3) {
-    index = joints.find_where(joint => joint.address == setting[0]) else panic("no such address")
-    position = setting[1] * 256 + setting[2]
-    expect joints[index].min <= position <= joints[index].max
-    if body[0] == 0xf2 {
-      expect @staged[index] is none
-      @staged[index] = (body[1], position)
-    } else {
-      @positions[index] = position
-    }
-  }
-}
-
-pub fn reachable(joint: Joint, target: Target) -> Int {
-  min(max(Int(target), joint.min), joint.max)
-}
-
-// Returns the indexes of a joint and of the others in its group.
-pub fn group_of(joints: [Joint], index: Int) -> List<Int> {
-  group = joints[index].group else return [index]
-  List.filled_by(joints.size, other => other).filter(other => joints[other].group == group)
-}
-
 fn check_packing(show: Show, aiming: Aiming) {
   joints = show.figure.joints
   packed = planner.pack(show, aiming)
@@ -132,10 +60,10 @@ fn check_packing(show: Show, aiming: Aiming) {
   for tick, targets in show.targets {
     expect packed.traffic[tick].size <= show.figure.bytes_per_tick
     before = copy model.positions
-    for body in bodies(packed.traffic[tick]) {
+    for frame in frames_in(packed.traffic[tick]) {
       // The claims only look at the end of a tick, so they'd allow a twitch within one.
       earlier = copy model.positions
-      model.obey(joints, body)
+      model.obey(joints, frame)
       for index, position in model.positions {
         expect position == earlier[index] or position == aims[tick][index]
       }

@@ -2,12 +2,13 @@
 // has to, and to when a joint settles. The model is written from README.md and NOTES.md, and looks
 // only at the targets and at the bytes that were sent.
 import random
-import ./aim { Aiming, slow_aims, slow_rests }
+import ./aim { Aiming }
 import ./figure { Figure, Joint }
 import ./planner
 import ./playback { Pose }
-import ./rules { bodies, group_of, reachable }
 import ./show { Show, Target }
+import ./testing/aim_model { reachable, slow_aims, slow_rests }
+import ./testing/bus_model { Effect, frames_in, units_of }
 import ./testing/samples { Budget }
 import ./wire { Setting }
 
@@ -40,33 +41,25 @@ fn gesturing_show(seed: u64, budget: Size) -> Show {
 }
 
 // `takes_effect` is the frame's own tick, unless it stages values for a later one.
-data Frame { size: Int, body: List<Int>, takes_effect: Int }
+data TimedFrame { size: Int, effect: Effect, takes_effect: Int }
 
-fn frames_of(tick: Int, bytes: [u8]) -> List<Frame> {
-  sizes = bytes.split(0x7e).map(frame => frame.size + 1)
-  var frames = List<Frame>()
-  for index, body in bodies(bytes) {
-    lead = if body[0] == 0xf2 { (body[1] - tick).floor_mod(256) } else { 0 }
-    frames.push(Frame { size: sizes[index], body, takes_effect: tick + lead })
-  }
-
-  frames
+fn timed_frames(tick: Int, bytes: [u8]) -> List<TimedFrame> {
+  frames_in(bytes).map(frame => {
+    lead = if frame.effect is :stage(cue, _) { (cue - tick).floor_mod(256) } else { 0 }
+    TimedFrame { size: frame.size, effect: frame.effect, takes_effect: tick + lead }
+  })
 }
 
 // A packed show. `poses` has the pose before each tick, and last the one after the show.
-data Run { show: Show, aims: List<Pose>, frames: List<List<Frame>>, poses: List<Pose> }
+data Run { show: Show, aims: List<Pose>, frames: List<List<TimedFrame>>, poses: List<Pose> }
 
 fn Run.new(show: Show, aiming: Aiming) -> Run {
   packed = planner.pack(show, aiming)
-  frames = List.filled_by(show.targets.size, tick => frames_of(tick, packed.traffic[tick]))
+  frames = List.filled_by(show.targets.size, tick => timed_frames(tick, packed.traffic[tick]))
   Run { show, aims: slow_aims(show, aiming), frames, poses: [show.figure.homes()] + packed.poses }
 }
 
-// Each group, and each joint that's in none.
-fn Run.units(self) -> List<List<Int>> {
-  joints = @show.figure.joints
-  Set.of(List.filled_by(joints.size, index => group_of(joints, index))).keys()
-}
+fn Run.units(self) -> List<List<Int>> { units_of(@show.figure.joints) }
 
 // The joints that would have to be sent on `tick`, if the unit stayed where it was before `now`.
 fn Run.to_send(self, unit: [Int], now: Int, tick: Int) -> List<Int> {
@@ -112,9 +105,9 @@ fn Run.unused(self, tick: Int, now: Int) -> Int {
 fn Run.is_taken(self, joint: Int, tick: Int, now: Int) -> Bool {
   address = @show.figure.joints[joint].address
   @frames[..now].any(frames => frames.any(frame => {
-    frame.body[0] == 0xf2
+    frame.effect is :stage(_, settings)
       and tick < frame.takes_effect < now
-      and frame.body[2..].chunks(3).any(setting => setting[0] == address)
+      and settings.any(setting => setting.address == address)
   }))
 }
 
@@ -158,7 +151,7 @@ fn Run.is_worth_waiting_for(self, unit: [Int], now: Int) -> Bool {
 // been filled with room left for a trigger.
 fn Run.keeps_waiting(self, unit: [Int], tick: Int) -> Bool {
   own = @frames[tick].filter(frame => frame.takes_effect == tick)
-  trigger = if own.is_empty() or own[0].body[0] == 0xf3 { 0 } else { 6 }
+  trigger = if own.is_empty() or own[0].effect is :trigger(_) { 0 } else { 6 }
   needed = own.sum(frame => frame.size) + trigger + @most_bytes(@to_send(unit, tick, tick), tick)
   @is_left_late(unit, tick) and needed <= @show.figure.bytes_per_tick
 }
@@ -346,14 +339,12 @@ fn Run.check_settling(self, tick: Int) {
 
   var written = List<Setting>(), room = Int(@show.figure.bytes_per_tick)
   for frame in @frames[..tick + 1].flat_map(frames => frames.filter(f => f.takes_effect == tick)) {
-    match frame.body[0] {
-      0xf2 => expect not frame.body[2..].chunks(3).any(bytes => idle_addresses.has(bytes[0]))
-      0xf3 => room -= frame.size
-      else => {
+    match frame.effect {
+      :stage(_, settings) => expect not settings.any(setting => idle_addresses.has(setting.address))
+      :trigger(_) => room -= frame.size
+      :write(settings) => {
         expect written.is_empty()
-        written = frame.body[frame.body.size % 3..].chunks(3).map(bytes => {
-          Setting { address: u8(bytes[0]), position: u16(256 * bytes[1] + bytes[2]) }
-        })
+        written = settings
       }
     }
   }
