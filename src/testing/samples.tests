@@ -126,3 +126,31 @@ pub fn drifting_show(seed: u64, count: JointCount, budget: Size, ticks: Size) ->
 
   Show { figure: Figure { bytes_per_tick: budget, joints }, targets }
 }
+
+// A few lone joints and a few groups. Each leaves its home at a pace of its own, and soon returns.
+pub fn gesturing_show(seed: u64, budget: Size) -> Show {
+  var rng = random.new(seed), joints = List<Joint>(), targets = List.filled(60, List<Target>())
+  sizes =
+    List.filled(1 + rng.below(4), 1) + List.filled_by(1 + rng.below(3), _ => 2 + rng.below(16))
+  for unit, size in sizes {
+    for _ in 0..size {
+      group = if size == 1 { none } else { some("g{unit}") }
+      joints.push(joint("j{joints.size}", u8(joints.size), u16(5 * rng.below(2)), group))
+    }
+
+    pace = [1, 1, 2, 3, 6, 12][rng.below(6)]
+    var row = List.filled(size, Target(0))
+    for edit whole_row in targets {
+      if rng.below(pace) == 0 {
+        is_rest = rng.below(3) == 0
+        for edit target in row {
+          target = if is_rest { 0 } else { [i32(0), 3, 126, 500, 700, 900, 1200][rng.below(7)] }
+        }
+      }
+
+      whole_row.extend(row)
+    }
+  }
+
+  Show { figure: Figure { bytes_per_tick: budget, joints }, targets }
+}
