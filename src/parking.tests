@@ -3,7 +3,7 @@ import ./aim { Aiming }
 import ./figure { Figure, Joint }
 import ./planner { Stranded }
 import ./show { Show, Target }
-import ./testing/bus_model { Model, frames_in, group_of }
+import ./testing/bus_model { Model, frames_in, group_of, units_of }
 import ./testing/samples { Budget, JointCount, hand }
 import ./wire { Command, Setting }
 
@@ -26,13 +26,14 @@ fn check_parking(show: Show, aiming: Aiming) {
   (joints, budget) = (show.figure.joints, show.figure.bytes_per_tick)
   homes = joints.map(joint => Int(joint.home))
   plain = planner.pack(show, aiming)
-  var model = Model(joints), away = List<Joint>()
+  var model = Model(joints)
   for frame in plain.traffic.flat_map(bytes => frames_in(bytes)) { model.obey(joints, frame) }
-  for index, joint in joints {
-    if model.positions[index] != joint.home { away.push(joint) }
-  }
 
-  units = away.group_by(joint => joint.group else joint.name).values()
+  // The joints that are away, in a write's order, which keeps each group's joints together.
+  units = units_of(joints)
+    .map(unit => unit.filter(at => model.positions[at] != homes[at]).map(at => joints[at]))
+    .filter(unit => not unit.is_empty())
+  away = units.join([])
   stranded = units.filter(unit => not could_arrive_together(budget, unit))
   parked = planner.pack(show, aiming, :parked) catch refusal {
     expect budget < 12 and stranded.any(unit => unit.has(refusal.joint))
@@ -138,4 +139,19 @@ test "a group that left home a joint at a time isn't split to bring it back" {
   expect planner.pack(one_by_one(hand(2, 6)), ending: :parked) fails Stranded { .. }
   expect planner.pack(one_by_one(hand(2, 7)), ending: :parked).poses[2..]
     == [[900, 900], [900, 900], [0, 0]]
+}
+
+// The jaw's home decides whether the checksum is escaped: 49 has it so only in the write's order,
+// and 69 only in the figure's.
+test "parking takes one tick if one write holds it with each group's joints together" {
+  (home, ticks) = each((u16(49), 2), (u16(69), 1))
+  joints: List<Joint> = [
+    samples.joint("left", 1, group: "lids"),
+    Joint { ..samples.joint("jaw", 2), home },
+    samples.joint("right", 3, group: "lids"),
+  ]
+
+  show = one_by_one(Figure { bytes_per_tick: 12, joints })
+  check_parking(show, :present)
+  expect planner.pack(show, ending: :parked).traffic.size == show.targets.size + ticks
 }
