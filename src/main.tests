@@ -4,59 +4,55 @@ import server/scenarios {
   CommandResult, check_all_or_nothing, check_concurrent, read_file, run_command, write_file,
 }
 import ./figure { Joint, Name }
-import ./testing/output { whole_frames_file, whole_report }
-import ./testing/samples
-
-const nod = "tick,jaw,left,right\n0,500,,\n1,,,\n2,,10,40\n"
-
-// Runs a test's commands on a machine that has the sample face, on a bus of 12 bytes a tick.
-fn with_face(scene: fn()) {
-  face = json.encode(samples.face(12))
-  scenarios.run(main, autostart: false, files: [("face.json", face), ("nod.csv", nod)], scene)
+import ./testing/commands {
+  check_positions, left_at_zero, miss_header, no_misses, on_machine, refused, run_decode, run_pack,
+  write_show,
 }
+import ./testing/output { whole_frames_file, whole_report }
+import ./testing/samples { centered, joints_from }
 
-fn refused(message: Str) -> CommandResult {
-  CommandResult { exit_code: 2, stderr: "buspack: {message}\n" }
+// The machine has the sample face, on a bus of 12 bytes a tick, and a show in which it nods.
+fn with_face(scene: fn()) {
+  on_machine(() => {
+    write_show(12, samples.face(12).joints, ["500,,", ",,", ",10,40"])
+    scene()
+  })
 }
 
 test "decode prints the position of each joint on each tick" with scenarios {
   with_face(() => {
     write_file("frames", "0: f2090101f4ee7e\n1:\n2: f309c37e\n")
-    expect run_command("decode face.json frames")
+    expect run_decode()
       == CommandResult { stdout: "tick,jaw,left,right\n0,0,0,0\n1,0,0,0\n2,500,0,0\n" }
   })
 }
 
 test "decode says where its input is wrong, and prints no positions" with scenarios {
   with_face(() => {
-    expect run_command("decode face.json frames") == refused("frames: no such file or folder")
+    expect run_decode() == refused("frames: no such file or folder")
 
     write_file("frames", "0:\n2:\n")
-    expect run_command("decode face.json frames")
-      == refused(`frames: line 2: expected "1:" and then frames in hex`)
+    expect run_decode() == refused(`frames: line 2: expected "1:" and then frames in hex`)
 
     write_file("frames", "0:\n1: f309c47e\n")
-    expect run_command("decode face.json frames")
-      == refused("frames: tick 1: a frame's checksum is wrong")
+    expect run_decode() == refused("frames: tick 1: a frame's checksum is wrong")
 
-    write_file("face.json", `{"bytes_per_tick": 9, "joints": []}`)
-    expect run_command("decode face.json frames")
-      == refused(`face.json: "joints": must list at least one joint`)
+    write_file("figure.json", `{"bytes_per_tick": 9, "joints": []}`)
+    expect run_decode() == refused(`figure.json: "joints": must list at least one joint`)
   })
 }
 
 test "frames that are cut at the end of a line decode as a shorter show" with scenarios {
   with_face(() => {
     write_file("frames", "0: f2090101f4ee7e\n1:\n")
-    expect run_command("decode face.json frames")
-      == CommandResult { stdout: "tick,jaw,left,right\n0,0,0,0\n1,0,0,0\n" }
+    expect run_decode() == CommandResult { stdout: "tick,jaw,left,right\n0,0,0,0\n1,0,0,0\n" }
   })
 }
 
 const pirate: [u8] = embed "../example/pirate.json"
 
 test "decode refuses frames whose last tick has no line end" with scenarios {
-  with_face(() => {
+  on_machine(() => {
     write_file("figure.json", pirate)
     first_ticks =
       "0: f2030502580601c207012c367e  # stage for cue 3 shoulder=600 elbow=450 wrist=300\n"
@@ -64,7 +60,7 @@ test "decode refuses frames whose last tick has no line end" with scenarios {
         + "2: f2030200000300000101902d7e  # stage for cue 3 left_lid=0 right_lid=0 jaw=400\n"
     last = each("3: f303f57e", "3: f303f57e  # trigger", "3: f303f57e\r", "3: f30", "3:", "3")
     write_file("frames", first_ticks + last)
-    expect run_command("decode figure.json frames") == refused(
+    expect run_decode() == refused(
       "frames: line 4: the last tick has no line end, so the file may have been cut short"
     )
   })
@@ -72,8 +68,8 @@ test "decode refuses frames whose last tick has no line end" with scenarios {
 
 test "targets need no final line end" with scenarios {
   with_face(() => {
-    write_file("nod.csv", "tick,jaw\n0,500")
-    expect run_command("pack face.json nod.csv --out frames").exit_code == 0
+    write_file("show.csv", "tick,jaw\n0,500")
+    expect run_pack().exit_code == 0
     expect read_file("frames") == "0: 0101f4977e  # write jaw=500\n"
   })
 }
@@ -81,19 +77,17 @@ test "targets need no final line end" with scenarios {
 test "decode refuses lines that end in a lone CR" with scenarios {
   with_face(() => {
     write_file("frames", "0: f2090101f4ee7e  # stage\r1:\r2: f309c37e  # trigger\r")
-    expect run_command("decode face.json frames")
-      == refused("frames: line 1: a line has to end in LF or CRLF, and not in CR")
+    expect run_decode() == refused("frames: line 1: a line has to end in LF or CRLF, and not in CR")
   })
 }
 
 test "pack saves frames that decode to the targets" with scenarios {
   with_face(() => {
-    packed = run_command("pack face.json nod.csv --out frames")
+    packed = run_pack()
     expect packed.exit_code == 0 and packed.stderr == ""
-    expect packed.stdout.ends_with("The bus kept up.\n\nMissed tolerances: 0\n")
+    expect packed.stdout.ends_with(no_misses)
     expect (read_file("frames") else "").starts_with("0: 0101f4977e  # write jaw=500\n1:\n2: f1")
-    expect run_command("decode face.json frames").stdout
-      == "tick,jaw,left,right\n0,500,0,0\n1,500,0,0\n2,500,10,40\n"
+    expect run_decode().stdout == "tick,jaw,left,right\n0,500,0,0\n1,500,0,0\n2,500,10,40\n"
   })
 }
 
@@ -133,7 +127,7 @@ test "the file and the report are those of the show in the inputs" (seed: u64, b
   (aiming, option) = each((Aiming.present, ""), (Aiming.ahead, " --aim-ahead"))
   performance = planner.pack(wanted, aiming)
 
-  with_face(() => {
+  on_machine(() => {
     write_file("figure.json", json.encode(wanted.figure))
     write_file("show.csv", as_csv(wanted))
     expect run_command("pack figure.json show.csv -o frames{option}") == CommandResult {
@@ -147,24 +141,27 @@ test "the file and the report are those of the show in the inputs" (seed: u64, b
 
 test "a missed tolerance exits with 1, and the frames are still saved" with scenarios {
   with_face(() => {
-    write_file("far.csv", "tick,jaw\n0,1010\n")
-    packed = run_command("pack face.json far.csv -o frames")
+    write_file("show.csv", "tick,jaw\n0,1010\n")
+    packed = run_pack()
     expect packed.exit_code == 1
     expect packed.stdout.ends_with("0  jaw         1010       1000        -10          5  limit\n")
-    expect run_command("decode face.json frames").stdout == "tick,jaw,left,right\n0,1000,0,0\n"
+    expect run_decode().stdout == "tick,jaw,left,right\n0,1000,0,0\n"
   })
 }
 
-test "pack saves nothing if an input is wrong, and never overwrites one" with scenarios {
+test "pack saves nothing if an input is wrong" with scenarios {
   with_face(() => {
-    write_file("bad.csv", "tick,jaw\n0,1\n1,wide\n")
-    expect run_command("pack face.json bad.csv -o frames")
-      == refused("bad.csv: line 3: jaw's target isn't a whole number of 32 bits")
+    write_file("show.csv", "tick,jaw\n0,1\n1,wide\n")
+    expect run_pack() == refused("show.csv: line 3: jaw's target isn't a whole number of 32 bits")
     expect read_file("frames") is none
+  })
+}
 
-    input = each("face.json", "nod.csv")
+test "pack never overwrites an input" with scenarios {
+  with_face(() => {
+    input = each("figure.json", "show.csv")
     before = read_file(input)
-    expect run_command("pack face.json nod.csv -o ./{input}")
+    expect run_command("pack figure.json show.csv -o ./{input}")
       == refused("--out would overwrite {input}")
     expect read_file(input) == before
   })
@@ -172,7 +169,7 @@ test "pack saves nothing if an input is wrong, and never overwrites one" with sc
 
 test "frames that can't be saved exit with 3, and get no report" with scenarios {
   with_face(() => {
-    packed = run_command("pack face.json nod.csv -o nowhere/frames")
+    packed = run_command("pack figure.json show.csv -o nowhere/frames")
     expect packed.exit_code == 3 and packed.stdout == ""
     expect packed.stderr.starts_with("buspack: the frames weren't saved")
   })
@@ -181,75 +178,66 @@ test "frames that can't be saved exit with 3, and get no report" with scenarios 
 test "whatever fails, the frames are the old ones or the new ones" with scenarios {
   with_face(() => {
     write_file("frames", "0:\n")
-    check_all_or_nothing("pack face.json nod.csv -o frames", reads: ["decode face.json frames"])
+    check_all_or_nothing("pack figure.json show.csv -o frames", reads: [
+      "decode figure.json frames",
+    ])
   })
 }
 
 test "frames that are being saved are never read in part" with scenarios {
   with_face(() => {
     write_file("frames", "0:\n")
-    other = each("decode face.json frames", "pack face.json nod.csv -o frames")
-    check_concurrent("pack face.json nod.csv -o frames", other)
+    other = each("decode figure.json frames", "pack figure.json show.csv -o frames")
+    check_concurrent("pack figure.json show.csv -o frames", other)
   })
 }
 
-// A jaw, a neck and a group of five fingers, on a bus of 12 bytes a tick.
-fn pack_hand(rows: [Str]) -> CommandResult {
-  fingers = List.filled_by(5, index => samples.joint("f{index}", u8(10 + index), group: "hand"))
-  joints = [samples.joint("jaw", 1), samples.joint("neck", 2)] + fingers
-  write_file("figure.json", json.encode(Figure { bytes_per_tick: 12, joints }))
-  write_file("show.csv", "tick,jaw,neck,f0,f1,f2,f3,f4\n{rows.join("\n")}\n")
-  run_command("pack figure.json show.csv --out frames")
-}
+const fingers: List<Name> = ["f0", "f1", "f2", "f3", "f4"]
 
-const miss_header = "  tick  joint     target  commanded      error  tolerance  cause\n"
-
-fn finger_misses(tick: Int) -> Text {
-  List
-    .filled_by(5, index => {
-      "     {tick}  f{index}           900          0       -900          0  bus\n"
-    })
-    .join("")
+fn jaw_neck_and_hand() -> List<Joint> {
+  joints_from(1, ["jaw", "neck"]) + joints_from(10, fingers, "hand")
 }
 
 test "nobody waits for a twitch that's too short to stage" with scenarios {
-  with_face(() => {
-    packed =
-      pack_hand(["0,100,200,0,0,0,0,0", "1,200,300,900,900,900,900,900", "2,300,400,0,0,0,0,0"])
-    expect packed == CommandResult {
+  on_machine(() => {
+    write_show(12, jaw_neck_and_hand(), [
+      "100,200,0,0,0,0,0", "200,300,900,900,900,900,900", "300,400,0,0,0,0,0",
+    ])
+    expect run_pack() == CommandResult {
       exit_code: 1,
       stdout: "Ticks:  3\nBytes:  27, with 0 for escapes. The busiest tick has 9 of 12.\n"
         + "Frames: 0 individual, 3 grouped, 0 staging, 0 trigger\n\n"
         + "The bus fell behind:\n  tick 1: f0, f1, f2, f3, f4\n\n"
-        + "Missed tolerances: 5\n{miss_header}{finger_misses(1)}",
+        + "Missed tolerances: 5\n{miss_header}{left_at_zero(1, fingers, 900)}",
     }
 
-    expect run_command("decode figure.json frames") == CommandResult {
-      stdout: "tick,jaw,neck,f0,f1,f2,f3,f4\n"
-        + "0,100,200,0,0,0,0,0\n1,200,300,0,0,0,0,0\n2,300,400,0,0,0,0,0\n",
-    }
+    check_positions(jaw_neck_and_hand(), [
+      "100,200,0,0,0,0,0", "200,300,0,0,0,0,0", "300,400,0,0,0,0,0",
+    ])
   })
 }
 
 test "nobody waits for a group that the end of the show would cut off" with scenarios {
-  with_face(() => {
-    packed = pack_hand(["0,100,200,0,0,0,0,0", "1,200,300,900,900,900,900,900", "2,300,400,,,,,"])
-    expect packed == CommandResult {
+  on_machine(() => {
+    write_show(12, jaw_neck_and_hand(), [
+      "100,200,0,0,0,0,0", "200,300,900,900,900,900,900", "300,400,,,,,",
+    ])
+    expect run_pack() == CommandResult {
       exit_code: 1,
       stdout: "Ticks:  3\nBytes:  27, with 0 for escapes. The busiest tick has 9 of 12.\n"
         + "Frames: 0 individual, 3 grouped, 0 staging, 0 trigger\n\n"
         + "The bus fell behind:\n  ticks 1-2: f0, f1, f2, f3, f4\n\n"
-        + "Missed tolerances: 10\n{miss_header}{finger_misses(1)}{finger_misses(2)}",
+        + "Missed tolerances: 10\n{miss_header}{left_at_zero(1, fingers, 900)}{left_at_zero(2, fingers, 900)}",
     }
   })
 }
 
 test "the bus waits for a group that arrives on its gesture's last tick" with scenarios {
-  with_face(() => {
-    packed = pack_hand([
-      "0,100,200,0,0,0,0,0", "1,200,300,900,900,900,900,900", "2,300,400,,,,,", "3,400,500,,,,,",
+  on_machine(() => {
+    write_show(12, jaw_neck_and_hand(), [
+      "100,200,0,0,0,0,0", "200,300,900,900,900,900,900", "300,400,,,,,", "400,500,,,,,",
     ])
-    expect packed == CommandResult {
+    expect run_pack() == CommandResult {
       exit_code: 1,
       stdout: "Ticks:  4\nBytes:  38, with 0 for escapes. The busiest tick has 10 of 12.\n"
         + "Frames: 1 individual, 1 grouped, 2 staging, 1 trigger\n\n"
@@ -257,10 +245,10 @@ test "the bus waits for a group that arrives on its gesture's last tick" with sc
         + "Missed tolerances: 16\n{miss_header}"
         + "     1  jaw          200        100       -100          0  bus\n"
         + "     1  neck         300        200       -100          0  bus\n"
-        + finger_misses(1)
+        + left_at_zero(1, fingers, 900)
         + "     2  jaw          300        100       -200          0  bus\n"
         + "     2  neck         400        200       -200          0  bus\n"
-        + finger_misses(2)
+        + left_at_zero(2, fingers, 900)
         + "     3  jaw          400        100       -300          0  bus\n"
         + "     3  neck         500        200       -300          0  bus\n",
     }
@@ -268,50 +256,41 @@ test "the bus waits for a group that arrives on its gesture's last tick" with sc
 }
 
 test "a twitch is made if the ticks before it were quiet" with scenarios {
-  with_face(() => {
-    packed = pack_hand(["0,0,0,0,0,0,0,0", "1,,,,,,,", "2,,,,,,,", "3,100,0,900,900,900,900,900"])
-    expect packed == CommandResult {
+  on_machine(() => {
+    write_show(12, jaw_neck_and_hand(), [
+      "0,0,0,0,0,0,0", ",,,,,,", ",,,,,,", "100,0,900,900,900,900,900",
+    ])
+    expect run_pack() == CommandResult {
       stdout: "Ticks:  4\nBytes:  34, with 0 for escapes. The busiest tick has 10 of 12.\n"
         + "Frames: 0 individual, 0 grouped, 3 staging, 1 trigger\n\n"
-        + "The bus kept up.\n\nMissed tolerances: 0\n",
+        + no_misses,
     }
   })
 }
 
-// Each joint is a name and its group.
-fn write_figure(budget: Size, grouped: [(Name, Name)]) {
-  joints = List.filled_by(
-    grouped.size,
-    at => samples.joint(grouped[at].0, u8(at + 1), group: grouped[at].1),
-  )
-  write_file("figure.json", json.encode(Figure { bytes_per_tick: budget, joints }))
-}
-
 test "pack refuses a misspelled group, and saves nothing" with scenarios {
-  with_face(() => {
-    write_figure(5, [("left_lid", "lids"), ("right_lid", "lid")])
-    write_file("show.csv", "tick,left_lid,right_lid\n0,800,800\n1,800,800\n")
-    expect run_command("pack figure.json show.csv --out frames")
-      == refused("figure.json: the joint left_lid is alone in the group lids")
+  on_machine(() => {
+    joints = joints_from(1, ["left_lid"], "lids") + joints_from(2, ["right_lid"], "lid")
+    write_show(5, joints, ["800,800", "800,800"])
+    expect run_pack() == refused("figure.json: the joint left_lid is alone in the group lids")
     expect read_file("frames") is none
   })
 }
 
 test "decode refuses a misspelled group" with scenarios {
-  with_face(() => {
-    write_figure(12, [("shoulder", "arm"), ("elbow", "arm"), ("wrist", "amr")])
+  on_machine(() => {
+    joints = joints_from(1, ["shoulder", "elbow"], "arm") + joints_from(3, ["wrist"], "amr")
+    write_show(12, joints, [])
     write_file("frames", "0: 010384ea7e\n")
-    expect run_command("decode figure.json frames")
-      == refused("figure.json: the joint wrist is alone in the group amr")
+    expect run_decode() == refused("figure.json: the joint wrist is alone in the group amr")
   })
 }
 
 test "a target beyond a limit doesn't jump the queue" with scenarios {
-  with_face(() => {
+  on_machine(() => {
     joints = [samples.joint("jaw", 1), Joint { ..samples.joint("neck", 2), home: 999 }]
-    write_file("figure.json", json.encode(Figure { bytes_per_tick: 5, joints }))
-    write_file("show.csv", "tick,jaw,neck\n0,900,5000\n1,900,5000\n")
-    expect run_command("pack figure.json show.csv --out frames") == CommandResult {
+    write_show(5, joints, ["900,5000", "900,5000"])
+    expect run_pack() == CommandResult {
       exit_code: 1,
       stdout: "Ticks:  2\nBytes:  10, with 0 for escapes. The busiest tick has 5 of 5.\n"
         + "Frames: 2 individual, 0 grouped, 0 staging, 0 trigger\n\n"
@@ -323,34 +302,8 @@ test "a target beyond a limit doesn't jump the queue" with scenarios {
   })
 }
 
-// A joint that starts at 500, with a tolerance of 10.
-fn centered(name: Name, address: u8, group: Name? = none) -> Joint {
-  Joint { ..samples.joint(name, address, 10, group), home: 500 }
-}
-
-// Returns CSV with these rows, numbered from tick 0. Targets and positions both take this form.
-fn table_of(joints: [Joint], rows: [Str]) -> Text {
-  var text = "tick,{joints.map(joint => joint.name).join(",")}\n"
-  for tick, row in rows { text.add("{tick},{row}\n") }
-  text
-}
-
-fn write_show(budget: Size, joints: List<Joint>, rows: [Str]) {
-  write_file("figure.json", json.encode(Figure { bytes_per_tick: budget, joints }))
-  write_file("show.csv", table_of(joints, rows))
-}
-
-fn pack_ahead() -> CommandResult {
-  run_command("pack figure.json show.csv --out frames --aim-ahead")
-}
-
-fn check_positions(joints: [Joint], rows: [Str]) {
-  expect run_command("decode figure.json frames")
-    == CommandResult { stdout: table_of(joints, rows) }
-}
-
 test "three gliding joints keep up on one write a tick, but only by aiming ahead" with scenarios {
-  with_face(() => {
+  on_machine(() => {
     joints: List<Joint> = [centered("jaw", 1), centered("neck", 2), centered("wrist", 3)]
     write_show(5, joints, [
       "520,510,500", "530,520,510", "540,530,520", "550,540,530", "560,550,540", "570,560,550",
@@ -359,14 +312,13 @@ test "three gliding joints keep up on one write a tick, but only by aiming ahead
 
     usage = "Ticks:  9\nBytes:  45, with 0 for escapes. The busiest tick has 5 of 5.\n"
       + "Frames: 9 individual, 0 grouped, 0 staging, 0 trigger\n\n"
-    expect pack_ahead()
-      == CommandResult { stdout: "{usage}The bus kept up.\n\nMissed tolerances: 0\n" }
+    expect run_pack("--aim-ahead") == CommandResult { stdout: usage + no_misses }
     check_positions(joints, [
       "530,500,500", "530,530,500", "530,530,530", "560,530,530", "560,560,530", "560,560,560",
       "590,560,560", "590,590,560", "590,590,580",
     ])
 
-    expect run_command("pack figure.json show.csv --out frames") == CommandResult {
+    expect run_pack() == CommandResult {
       exit_code: 1,
       stdout: "{usage}The bus fell behind:\n  ticks 2-8: jaw, neck, wrist\n\n"
         + "Missed tolerances: 7\n{miss_header}"
@@ -382,14 +334,14 @@ test "three gliding joints keep up on one write a tick, but only by aiming ahead
 }
 
 test "a group goes to its aims, and settles despite a limit miss" with scenarios {
-  with_face(() => {
+  on_machine(() => {
     neck = Joint { ..centered("neck", 3), max: 900, tolerance: 20 }
     joints: List<Joint> = [centered("left_lid", 1, "lids"), centered("right_lid", 2, "lids"), neck]
     write_show(20, joints, [
       "520,505,885", "530,510,900", "540,512,915", "540,514,950", "540,514,950", "540,514,950",
     ])
 
-    expect pack_ahead() == CommandResult {
+    expect run_pack("--aim-ahead") == CommandResult {
       exit_code: 1,
       stdout: "Ticks:  6\nBytes:  17, with 0 for escapes. The busiest tick has 12 of 20.\n"
         + "Frames: 1 individual, 1 grouped, 0 staging, 0 trigger\n\n"
@@ -407,14 +359,14 @@ test "a group goes to its aims, and settles despite a limit miss" with scenarios
 }
 
 test "resting joints settle in order, in the bytes that needed moves leave" with scenarios {
-  with_face(() => {
+  on_machine(() => {
     jaw = Joint { ..centered("jaw", 4), tolerance: 0 }
     joints: List<Joint> = [centered("tail", 1), centered("brow", 2), centered("ear", 3), jaw]
     write_show(9, joints, ["505,503,508,700", ",,,", ",,,", "500,,,", ",,,"])
-    expect pack_ahead() == CommandResult {
+    expect run_pack("--aim-ahead") == CommandResult {
       stdout: "Ticks:  5\nBytes:  14, with 0 for escapes. The busiest tick has 9 of 9.\n"
         + "Frames: 1 individual, 1 grouped, 0 staging, 0 trigger\n\n"
-        + "The bus kept up.\n\nMissed tolerances: 0\n",
+        + no_misses,
     }
 
     check_positions(joints, [
@@ -425,15 +377,15 @@ test "resting joints settle in order, in the bytes that needed moves leave" with
 
 test "nothing settles beside a hopeless group, and a staged move uses its own tick's aims"
     with scenarios {
-  with_face(() => {
-    fingers = List.filled_by(4, index => centered("f{index}", u8(2 + index), "hand"))
-    joints = [centered("brow", 1)] + fingers
+  on_machine(() => {
+    hand = List.filled_by(4, index => centered("f{index}", u8(2 + index), "hand"))
+    joints = [centered("brow", 1)] + hand
     write_show(12, joints, [
       "505,900,900,900,900", "505,500,500,500,500", "505,500,500,500,500", "505,600,600,600,600",
       "500,610,610,610,610", "500,620,620,620,620",
     ])
 
-    expect pack_ahead() == CommandResult {
+    expect run_pack("--aim-ahead") == CommandResult {
       exit_code: 1,
       stdout: "Ticks:  6\nBytes:  24, with 0 for escapes. The busiest tick has 10 of 12.\n"
         + "Frames: 0 individual, 0 grouped, 2 staging, 1 trigger\n\n"
@@ -452,22 +404,17 @@ test "nothing settles beside a hopeless group, and a staged move uses its own ti
   })
 }
 
-fn pack_parked(options: Str = "") -> CommandResult {
-  run_command("pack figure.json show.csv --out frames --park{options}")
-}
-
 fn jaw_and_neck() -> List<Joint> {
   [samples.joint("jaw", 1, 10), Joint { ..centered("neck", 2), tolerance: 20 }]
 }
 
-const no_misses = "The bus kept up.\n\nMissed tolerances: 0\n"
-
 test "parking goes by where a joint was commanded, and not by its last target" with scenarios {
-  with_face(() => {
+  on_machine(() => {
     write_show(20, jaw_and_neck(), ["200,500", "400,510", "300,510"])
-    expect pack_parked() == CommandResult {
+    expect run_pack("--park") == CommandResult {
       stdout: "Ticks:  4\nBytes:  20, with 0 for escapes. The busiest tick has 5 of 20.\n"
-        + "Frames: 4 individual, 0 grouped, 0 staging, 0 trigger\n\n{no_misses}",
+        + "Frames: 4 individual, 0 grouped, 0 staging, 0 trigger\n\n"
+        + no_misses,
     }
 
     check_positions(jaw_and_neck(), ["200,500", "400,500", "300,500", "0,500"])
@@ -476,7 +423,7 @@ test "parking goes by where a joint was commanded, and not by its last target" w
 
 test "a joint within tolerance of home is parked too, and the misses stay the show's"
     with scenarios {
-  with_face(() => {
+  on_machine(() => {
     joints: List<Joint> = [
       samples.joint("jaw", 1, 10),
       Joint { ..samples.joint("left_lid", 2, group: "lids"), home: 800 },
@@ -488,7 +435,7 @@ test "a joint within tolerance of home is parked too, and the misses stay the sh
       "300,800,800,500,600", "300,200,200,500,600", "6,200,200,500,300", "6,200,200,950,300",
     ])
 
-    expect pack_parked() == CommandResult {
+    expect run_pack("--park") == CommandResult {
       exit_code: 1,
       stdout: "Ticks:  5\nBytes:  47, with 0 for escapes. The busiest tick has 15 of 30.\n"
         + "Frames: 1 individual, 4 grouped, 0 staging, 0 trigger\n\n"
@@ -505,21 +452,23 @@ test "a joint within tolerance of home is parked too, and the misses stay the sh
 }
 
 test "parking adds nothing if the figure is home already" with scenarios {
-  with_face(() => {
+  on_machine(() => {
     write_show(20, jaw_and_neck(), ["200,500", "0,500", "8,515"])
-    expect pack_parked() == CommandResult {
+    expect run_pack("--park") == CommandResult {
       stdout: "Ticks:  3\nBytes:  10, with 0 for escapes. The busiest tick has 5 of 20.\n"
-        + "Frames: 2 individual, 0 grouped, 0 staging, 0 trigger\n\n{no_misses}",
+        + "Frames: 2 individual, 0 grouped, 0 staging, 0 trigger\n\n"
+        + no_misses,
     }
   })
 }
 
 test "parking adds nothing to a show with no ticks" with scenarios {
-  with_face(() => {
+  on_machine(() => {
     write_show(20, jaw_and_neck(), [])
-    expect pack_parked() == CommandResult {
+    expect run_pack("--park") == CommandResult {
       stdout: "Ticks:  0\nBytes:  0, with 0 for escapes. The busiest tick has 0 of 20.\n"
-        + "Frames: 0 individual, 0 grouped, 0 staging, 0 trigger\n\n{no_misses}",
+        + "Frames: 0 individual, 0 grouped, 0 staging, 0 trigger\n\n"
+        + no_misses,
     }
 
     expect read_file("frames") == ""
@@ -527,11 +476,12 @@ test "parking adds nothing to a show with no ticks" with scenarios {
 }
 
 test "parking follows aiming ahead and settling" with scenarios {
-  with_face(() => {
+  on_machine(() => {
     write_show(20, jaw_and_neck(), ["0,530", "0,555", "0,570", "0,595", "4,620", "4,630", "4,630"])
-    expect pack_parked(" --aim-ahead") == CommandResult {
+    expect run_pack("--park --aim-ahead") == CommandResult {
       stdout: "Ticks:  8\nBytes:  29, with 0 for escapes. The busiest tick has 9 of 20.\n"
-        + "Frames: 4 individual, 1 grouped, 0 staging, 0 trigger\n\n{no_misses}",
+        + "Frames: 4 individual, 1 grouped, 0 staging, 0 trigger\n\n"
+        + no_misses,
     }
 
     check_positions(jaw_and_neck(), [
@@ -541,29 +491,24 @@ test "parking follows aiming ahead and settling" with scenarios {
 }
 
 test "a figure that can't be parked is refused, and the old frames are kept" with scenarios {
-  with_face(() => {
+  on_machine(() => {
     write_file("frames", "0:\n")
     write_show(5, [Joint { ..samples.joint("jaw", 1), home: 125 }], ["900"])
-    expect pack_parked() == refused("figure.json: the joint jaw can't be parked on 5 bytes a tick")
+    expect run_pack("--park")
+      == refused("figure.json: the joint jaw can't be parked on 5 bytes a tick")
 
     write_show(5, [centered("left", 1, "lids"), centered("right", 2, "lids")], ["900,", ",900"])
-    expect pack_parked() == refused("figure.json: the group lids can't be parked on 5 bytes a tick")
+    expect run_pack("--park")
+      == refused("figure.json: the group lids can't be parked on 5 bytes a tick")
     expect read_file("frames") == "0:\n"
   })
 }
 
-// Joints at addresses that count up from `first`.
-fn joints_from(first: u8, names: [Name], group: Name? = none, tolerance: u16 = 0) -> List<Joint> {
-  List.filled_by(names.size, at => samples.joint(names[at], u8(first + at), tolerance, group))
-}
-
-fn pack_plain() -> CommandResult { run_command("pack figure.json show.csv --out frames") }
-
 test "a group that exactly fills a write is sent at once" with scenarios {
-  with_face(() => {
+  on_machine(() => {
     joints = joints_from(1, ["a", "b", "c"], "hand") + joints_from(4, ["jaw", "neck"])
     write_show(12, joints, ["100,900,500,10,10", "100,900,500,20,20", "100,900,500,10,10"])
-    expect pack_plain() == CommandResult {
+    expect run_pack() == CommandResult {
       exit_code: 1,
       stdout: "Ticks:  3\nBytes:  30, with 0 for escapes. The busiest tick has 12 of 12.\n"
         + "Frames: 0 individual, 3 grouped, 0 staging, 0 trigger\n\n"
@@ -576,55 +521,50 @@ test "a group that exactly fills a write is sent at once" with scenarios {
 }
 
 test "a group whose homes exactly fill a write is parked in one tick" with scenarios {
-  with_face(() => {
+  on_machine(() => {
     var joints = joints_from(1, ["a", "b", "c"], "hand")
     for index, home in [u16(100), 900, 500] { joints[index].home = home }
     write_show(12, joints, ["0,0,0"])
-    expect pack_parked() == CommandResult {
+    expect run_pack("--park") == CommandResult {
       stdout: "Ticks:  2\nBytes:  24, with 0 for escapes. The busiest tick has 12 of 12.\n"
-        + "Frames: 0 individual, 2 grouped, 0 staging, 0 trigger\n\n{no_misses}",
+        + "Frames: 0 individual, 2 grouped, 0 staging, 0 trigger\n\n"
+        + no_misses,
     }
   })
 }
 
 test "lone joints that exactly fill a write are all sent" with scenarios {
-  with_face(() => {
+  on_machine(() => {
     write_show(12, joints_from(1, ["a", "b", "c"]), ["900,121,5"])
-    expect pack_plain() == CommandResult {
+    expect run_pack() == CommandResult {
       stdout: "Ticks:  1\nBytes:  12, with 0 for escapes. The busiest tick has 12 of 12.\n"
-        + "Frames: 0 individual, 1 grouped, 0 staging, 0 trigger\n\n{no_misses}",
+        + "Frames: 0 individual, 1 grouped, 0 staging, 0 trigger\n\n"
+        + no_misses,
     }
   })
 }
 
-// The table of misses when these joints are left at 0, with a target of 1.
-fn misses_by_one(tick: Int, names: [Str]) -> Text {
-  names
-    .map(name => "     {tick}  {name}              1          0         -1          0  bus\n")
-    .join("")
-}
-
 test "the front of the queue is sent, though more joints then miss" with scenarios {
-  with_face(() => {
+  on_machine(() => {
     joints = joints_from(1, ["a", "b", "c", "d"], "arm", 10) + joints_from(5, ["w", "x", "y", "z"])
     write_show(16, joints, ["900,5,5,5,1,1,1,1"])
-    expect pack_plain() == CommandResult {
+    expect run_pack() == CommandResult {
       exit_code: 1,
       stdout: "Ticks:  1\nBytes:  15, with 0 for escapes. The busiest tick has 15 of 16.\n"
         + "Frames: 0 individual, 1 grouped, 0 staging, 0 trigger\n\n"
         + "The bus fell behind:\n  tick 0: w, x, y, z\n\n"
-        + "Missed tolerances: 4\n{miss_header}{misses_by_one(0, ["w", "x", "y", "z"])}",
+        + "Missed tolerances: 4\n{miss_header}{left_at_zero(0, ["w", "x", "y", "z"], 1)}",
     }
   })
 }
 
 test "the second longest wait isn't overtaken either" with scenarios {
-  with_face(() => {
+  on_machine(() => {
     joints = joints_from(1, ["a", "b", "c"], "arm", 10)
       + joints_from(4, ["p", "x", "y"])
       + joints_from(10, ["h0", "h1", "h2", "h3"], "hand")
     write_show(16, joints, ["500,5,5,600,0,0,900,900,900,900", "500,5,5,600,1,1,900,900,900,900"])
-    expect pack_plain() == CommandResult {
+    expect run_pack() == CommandResult {
       exit_code: 1,
       stdout: "Ticks:  2\nBytes:  30, with 0 for escapes. The busiest tick has 15 of 16.\n"
         + "Frames: 0 individual, 2 grouped, 0 staging, 0 trigger\n\n"
@@ -632,49 +572,42 @@ test "the second longest wait isn't overtaken either" with scenarios {
         + "Missed tolerances: 4\n{miss_header}"
         + "     0  a            500          0       -500         10  bus\n"
         + "     0  p            600          0       -600          0  bus\n"
-        + misses_by_one(1, ["x", "y"]),
+        + left_at_zero(1, ["x", "y"], 1),
     }
   })
 }
 
 test "a trigger doesn't overtake the first move" with scenarios {
-  with_face(() => {
+  on_machine(() => {
     joints = joints_from(1, ["a", "b", "c"], "arm") + joints_from(4, ["v", "w", "x", "y", "z"])
     still = "0,0,0,0,0,0,0,0"
     rows = [still, still, still, still, "100,100,100,1,0,0,0,0", "900,900,900,1,1,1,1,1"]
     write_show(12, joints, rows)
-    expect pack_plain() == CommandResult {
+    expect run_pack() == CommandResult {
       exit_code: 1,
       stdout: "Ticks:  6\nBytes:  36, with 0 for escapes. The busiest tick has 12 of 12.\n"
         + "Frames: 0 individual, 1 grouped, 2 staging, 1 trigger\n\n"
         + "The bus fell behind:\n  tick 5: w, x, y, z\n\n"
-        + "Missed tolerances: 4\n{miss_header}{misses_by_one(5, ["w", "x", "y", "z"])}",
+        + "Missed tolerances: 4\n{miss_header}{left_at_zero(5, ["w", "x", "y", "z"], 1)}",
     }
   })
 }
 
 test "nobody waits for a group whose move fits one write by the time that it could arrive"
     with scenarios {
-  with_face(() => {
-    fingers: List<Name> = ["f1", "f2", "f3", "f4", "f5"]
-    write_show(12, joints_from(1, fingers, "hand") + joints_from(6, ["jaw", "neck"]), [
+  on_machine(() => {
+    hand: List<Name> = ["f1", "f2", "f3", "f4", "f5"]
+    write_show(12, joints_from(1, hand, "hand") + joints_from(6, ["jaw", "neck"]), [
       "0,0,0,0,0,10,10", "500,500,500,500,500,20,20", "500,500,500,500,500,30,30",
       "0,0,0,0,100,40,40",
     ])
 
-    var misses = ""
-    for tick in 1..=2 {
-      for name in fingers {
-        misses.add("     {tick}  {name}           500          0       -500          0  bus\n")
-      }
-    }
-
-    expect pack_plain() == CommandResult {
+    expect run_pack() == CommandResult {
       exit_code: 1,
       stdout: "Ticks:  4\nBytes:  39, with 0 for escapes. The busiest tick has 12 of 12.\n"
         + "Frames: 0 individual, 4 grouped, 0 staging, 0 trigger\n\n"
         + "The bus fell behind:\n  ticks 1-2: f1, f2, f3, f4, f5\n\n"
-        + "Missed tolerances: 10\n{miss_header}{misses}",
+        + "Missed tolerances: 10\n{miss_header}{left_at_zero(1, hand, 500)}{left_at_zero(2, hand, 500)}",
     }
   })
 }

@@ -19,6 +19,21 @@ pub fn joint(name: Name, address: Address, tolerance: u16 = 0, group: Name? = no
   Joint { name, address, min: 0, max: 1000, home: 0, tolerance, group }
 }
 
+// A joint that starts at 500, with a tolerance of 10.
+pub fn centered(name: Name, address: u8, group: Name? = none) -> Joint {
+  Joint { ..joint(name, address, 10, group), home: 500 }
+}
+
+// Joints at addresses that count up from `first`.
+pub fn joints_from(
+  first: u8,
+  names: [Name],
+  group: Name? = none,
+  tolerance: u16 = 0,
+) -> List<Joint> {
+  List.filled_by(names.size, at => joint(names[at], u8(first + at), tolerance, group))
+}
+
 pub fn face(bytes_per_tick: Size) -> Figure {
   Figure {
     bytes_per_tick,
