@@ -1,5 +1,7 @@
 import random
-import ./testing/samples { JointCount }
+import server/scenarios { CommandResult }
+import ./testing/commands { miss_header, no_misses, on_machine, run_pack, write_show }
+import ./testing/samples { JointCount, joints_from }
 import ./wire { Address, Position }
 
 // Each has up to four joints, and none has waited.
@@ -52,4 +54,31 @@ test "a move is staged sooner than passed over for those behind it" {
   openings: List<Opening> = [Opening { tick: 8, spare }]
   room = Room { tick: 9, budget: 12, openings, free_from: [0, 0, 0, 0, 0, 0] }
   expect fit(room, moves).sent == if spare == 13 { [0, 1] } else { [0, 2, 3] }
+}
+
+test "a group that exactly fills a write is sent at once" with scenarios {
+  on_machine(() => {
+    joints = joints_from(1, ["a", "b", "c"], "hand") + joints_from(4, ["jaw", "neck"])
+    write_show(12, joints, ["100,900,500,10,10", "100,900,500,20,20", "100,900,500,10,10"])
+    expect run_pack() == CommandResult {
+      exit_code: 1,
+      stdout: "Ticks:  3\nBytes:  30, with 0 for escapes. The busiest tick has 12 of 12.\n"
+        + "Frames: 0 individual, 3 grouped, 0 staging, 0 trigger\n\n"
+        + "The bus fell behind:\n  tick 0: jaw, neck\n\n"
+        + "Missed tolerances: 2\n{miss_header}"
+        + "     0  jaw           10          0        -10          0  bus\n"
+        + "     0  neck          10          0        -10          0  bus\n",
+    }
+  })
+}
+
+test "lone joints that exactly fill a write are all sent" with scenarios {
+  on_machine(() => {
+    write_show(12, joints_from(1, ["a", "b", "c"]), ["900,121,5"])
+    expect run_pack() == CommandResult {
+      stdout: "Ticks:  1\nBytes:  12, with 0 for escapes. The busiest tick has 12 of 12.\n"
+        + "Frames: 0 individual, 1 grouped, 0 staging, 0 trigger\n\n"
+        + no_misses,
+    }
+  })
 }

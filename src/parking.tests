@@ -1,10 +1,12 @@
 // Parks figures on buses of every width, and plays the frames through the slow model.
+import server/scenarios { CommandResult, read_file, write_file }
 import ./aim { Aiming }
 import ./figure { Figure, Joint }
 import ./planner { Stranded }
 import ./show { Show, Target }
 import ./testing/bus_model { Model, frames_in, group_of, units_of }
-import ./testing/samples { Budget, JointCount, hand }
+import ./testing/commands { check_positions, no_misses, on_machine, refused, run_pack, write_show }
+import ./testing/samples { Budget, JointCount, centered, hand, joints_from }
 import ./wire { Command, Setting }
 
 fn setting_for_home(joint: Joint) -> Setting {
@@ -154,4 +156,117 @@ test "parking takes one tick if one write holds it with each group's joints toge
   show = one_by_one(Figure { bytes_per_tick: 12, joints })
   check_parking(show, :present)
   expect planner.pack(show, ending: :parked).traffic.size == show.targets.size + ticks
+}
+
+fn jaw_and_neck() -> List<Joint> {
+  [samples.joint("jaw", 1, 10), Joint { ..centered("neck", 2), tolerance: 20 }]
+}
+
+test "parking goes by where a joint was commanded, and not by its last target" with scenarios {
+  on_machine(() => {
+    write_show(20, jaw_and_neck(), ["200,500", "400,510", "300,510"])
+    expect run_pack("--park") == CommandResult {
+      stdout: "Ticks:  4\nBytes:  20, with 0 for escapes. The busiest tick has 5 of 20.\n"
+        + "Frames: 4 individual, 0 grouped, 0 staging, 0 trigger\n\n"
+        + no_misses,
+    }
+
+    check_positions(jaw_and_neck(), ["200,500", "400,500", "300,500", "0,500"])
+  })
+}
+
+test "a joint within tolerance of home is parked too, and the misses stay the show's"
+    with scenarios {
+  on_machine(() => {
+    joints: List<Joint> = [
+      samples.joint("jaw", 1, 10),
+      Joint { ..samples.joint("left_lid", 2, group: "lids"), home: 800 },
+      Joint { ..samples.joint("right_lid", 3, group: "lids"), home: 800 },
+      Joint { ..centered("neck", 4), min: 100, max: 900, tolerance: 20 },
+      Joint { ..centered("tail", 5), home: 300 },
+    ]
+    write_show(30, joints, [
+      "300,800,800,500,600", "300,200,200,500,600", "6,200,200,500,300", "6,200,200,950,300",
+    ])
+
+    expect run_pack("--park") == CommandResult {
+      exit_code: 1,
+      stdout: "Ticks:  5\nBytes:  47, with 0 for escapes. The busiest tick has 15 of 30.\n"
+        + "Frames: 1 individual, 4 grouped, 0 staging, 0 trigger\n\n"
+        + "The bus kept up.\n\nMissed tolerances: 1\n"
+        + "  tick  joint         target  commanded      error  tolerance  cause\n"
+        + "     3  neck             950        900        -50         20  limit\n",
+    }
+
+    check_positions(joints, [
+      "300,800,800,500,600", "300,200,200,500,600", "6,200,200,500,300", "6,200,200,900,300",
+      "0,800,800,500,300",
+    ])
+  })
+}
+
+test "parking adds nothing if the figure is home already" with scenarios {
+  on_machine(() => {
+    write_show(20, jaw_and_neck(), ["200,500", "0,500", "8,515"])
+    expect run_pack("--park") == CommandResult {
+      stdout: "Ticks:  3\nBytes:  10, with 0 for escapes. The busiest tick has 5 of 20.\n"
+        + "Frames: 2 individual, 0 grouped, 0 staging, 0 trigger\n\n"
+        + no_misses,
+    }
+  })
+}
+
+test "parking adds nothing to a show with no ticks" with scenarios {
+  on_machine(() => {
+    write_show(20, jaw_and_neck(), [])
+    expect run_pack("--park") == CommandResult {
+      stdout: "Ticks:  0\nBytes:  0, with 0 for escapes. The busiest tick has 0 of 20.\n"
+        + "Frames: 0 individual, 0 grouped, 0 staging, 0 trigger\n\n"
+        + no_misses,
+    }
+
+    expect read_file("frames") == ""
+  })
+}
+
+test "parking follows aiming ahead and settling" with scenarios {
+  on_machine(() => {
+    write_show(20, jaw_and_neck(), ["0,530", "0,555", "0,570", "0,595", "4,620", "4,630", "4,630"])
+    expect run_pack("--park --aim-ahead") == CommandResult {
+      stdout: "Ticks:  8\nBytes:  29, with 0 for escapes. The busiest tick has 9 of 20.\n"
+        + "Frames: 4 individual, 1 grouped, 0 staging, 0 trigger\n\n"
+        + no_misses,
+    }
+
+    check_positions(jaw_and_neck(), [
+      "0,550", "0,550", "0,550", "0,615", "4,615", "4,630", "4,630", "0,500",
+    ])
+  })
+}
+
+test "a group whose homes exactly fill a write is parked in one tick" with scenarios {
+  on_machine(() => {
+    var joints = joints_from(1, ["a", "b", "c"], "hand")
+    for index, home in [u16(100), 900, 500] { joints[index].home = home }
+    write_show(12, joints, ["0,0,0"])
+    expect run_pack("--park") == CommandResult {
+      stdout: "Ticks:  2\nBytes:  24, with 0 for escapes. The busiest tick has 12 of 12.\n"
+        + "Frames: 0 individual, 2 grouped, 0 staging, 0 trigger\n\n"
+        + no_misses,
+    }
+  })
+}
+
+test "a figure that can't be parked is refused, and the old frames are kept" with scenarios {
+  on_machine(() => {
+    write_file("frames", "0:\n")
+    write_show(5, [Joint { ..samples.joint("jaw", 1), home: 125 }], ["900"])
+    expect run_pack("--park")
+      == refused("figure.json: the joint jaw can't be parked on 5 bytes a tick")
+
+    write_show(5, [centered("left", 1, "lids"), centered("right", 2, "lids")], ["900,", ",900"])
+    expect run_pack("--park")
+      == refused("figure.json: the group lids can't be parked on 5 bytes a tick")
+    expect read_file("frames") == "0:\n"
+  })
 }

@@ -1,11 +1,13 @@
 // Holds the planner to the queue's order.
 import random
+import server/scenarios { CommandResult }
 import ./aim { Aiming }
 import ./figure { Figure, Joint }
 import ./show { Show, Target }
 import ./testing/aim_model { reachable }
+import ./testing/commands { left_at_zero, miss_header, on_machine, run_pack, write_show }
 import ./testing/replay { Replay }
-import ./testing/samples { Budget, gesturing_show }
+import ./testing/samples { Budget, gesturing_show, joints_from }
 
 // The most error beyond its tolerance that a move could take from any of the unit's joints.
 fn Replay.gain(self, unit: [Int], tick: Int) -> Int {
@@ -92,4 +94,69 @@ test "a move that fits one write with the sent moves ahead of it isn't left late
   Replay(crowded_show(seed, budget), aiming).check_order()
   Replay(gesturing_show(seed, budget), aiming).check_order()
   Replay(samples.drifting_show(seed, 20, budget, 60), aiming).check_order()
+}
+
+test "a target beyond a limit doesn't jump the queue" with scenarios {
+  on_machine(() => {
+    joints = [samples.joint("jaw", 1), Joint { ..samples.joint("neck", 2), home: 999 }]
+    write_show(5, joints, ["900,5000", "900,5000"])
+    expect run_pack() == CommandResult {
+      exit_code: 1,
+      stdout: "Ticks:  2\nBytes:  10, with 0 for escapes. The busiest tick has 5 of 5.\n"
+        + "Frames: 2 individual, 0 grouped, 0 staging, 0 trigger\n\n"
+        + "The bus fell behind:\n  tick 0: neck\n\n"
+        + "Missed tolerances: 2\n{miss_header}"
+        + "     0  neck        5000        999      -4001          0  bus\n"
+        + "     1  neck        5000       1000      -4000          0  limit\n",
+    }
+  })
+}
+
+test "the front of the queue is sent, though more joints then miss" with scenarios {
+  on_machine(() => {
+    joints = joints_from(1, ["a", "b", "c", "d"], "arm", 10) + joints_from(5, ["w", "x", "y", "z"])
+    write_show(16, joints, ["900,5,5,5,1,1,1,1"])
+    expect run_pack() == CommandResult {
+      exit_code: 1,
+      stdout: "Ticks:  1\nBytes:  15, with 0 for escapes. The busiest tick has 15 of 16.\n"
+        + "Frames: 0 individual, 1 grouped, 0 staging, 0 trigger\n\n"
+        + "The bus fell behind:\n  tick 0: w, x, y, z\n\n"
+        + "Missed tolerances: 4\n{miss_header}{left_at_zero(0, ["w", "x", "y", "z"], 1)}",
+    }
+  })
+}
+
+test "the second longest wait isn't overtaken either" with scenarios {
+  on_machine(() => {
+    joints = joints_from(1, ["a", "b", "c"], "arm", 10)
+      + joints_from(4, ["p", "x", "y"])
+      + joints_from(10, ["h0", "h1", "h2", "h3"], "hand")
+    write_show(16, joints, ["500,5,5,600,0,0,900,900,900,900", "500,5,5,600,1,1,900,900,900,900"])
+    expect run_pack() == CommandResult {
+      exit_code: 1,
+      stdout: "Ticks:  2\nBytes:  30, with 0 for escapes. The busiest tick has 15 of 16.\n"
+        + "Frames: 0 individual, 2 grouped, 0 staging, 0 trigger\n\n"
+        + "The bus fell behind:\n  ticks 0-1: a, p, x, y\n\n"
+        + "Missed tolerances: 4\n{miss_header}"
+        + "     0  a            500          0       -500         10  bus\n"
+        + "     0  p            600          0       -600          0  bus\n"
+        + left_at_zero(1, ["x", "y"], 1),
+    }
+  })
+}
+
+test "a trigger doesn't overtake the first move" with scenarios {
+  on_machine(() => {
+    joints = joints_from(1, ["a", "b", "c"], "arm") + joints_from(4, ["v", "w", "x", "y", "z"])
+    still = "0,0,0,0,0,0,0,0"
+    rows = [still, still, still, still, "100,100,100,1,0,0,0,0", "900,900,900,1,1,1,1,1"]
+    write_show(12, joints, rows)
+    expect run_pack() == CommandResult {
+      exit_code: 1,
+      stdout: "Ticks:  6\nBytes:  36, with 0 for escapes. The busiest tick has 12 of 12.\n"
+        + "Frames: 0 individual, 1 grouped, 2 staging, 1 trigger\n\n"
+        + "The bus fell behind:\n  tick 5: w, x, y, z\n\n"
+        + "Missed tolerances: 4\n{miss_header}{left_at_zero(5, ["w", "x", "y", "z"], 1)}",
+    }
+  })
 }

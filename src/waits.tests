@@ -1,10 +1,14 @@
 // Holds the planner to when the bus may wait for a large group, and when it has to.
 import random
+import server/scenarios { CommandResult }
 import ./aim { Aiming }
-import ./figure { Figure, Joint }
+import ./figure { Figure, Joint, Name }
 import ./show { Show, Target }
+import ./testing/commands {
+  check_positions, left_at_zero, miss_header, no_misses, on_machine, run_pack, write_show,
+}
 import ./testing/replay { Replay, plain_write_size }
-import ./testing/samples { Budget, gesturing_show }
+import ./testing/samples { Budget, gesturing_show, joints_from }
 
 // The most that these joints could add to a tick's write, or need for a write of their own.
 fn Replay.most_bytes(self, joints: [Int], tick: Int) -> Int {
@@ -114,4 +118,99 @@ test "a large group that's worth waiting for isn't overtaken" (seed: u64, extra:
       }
     }
   }
+}
+
+const five_fingers: List<Name> = ["f0", "f1", "f2", "f3", "f4"]
+
+fn jaw_neck_and_hand() -> List<Joint> {
+  joints_from(1, ["jaw", "neck"]) + joints_from(10, five_fingers, "hand")
+}
+
+test "nobody waits for a twitch that's too short to stage" with scenarios {
+  on_machine(() => {
+    write_show(12, jaw_neck_and_hand(), [
+      "100,200,0,0,0,0,0", "200,300,900,900,900,900,900", "300,400,0,0,0,0,0",
+    ])
+    expect run_pack() == CommandResult {
+      exit_code: 1,
+      stdout: "Ticks:  3\nBytes:  27, with 0 for escapes. The busiest tick has 9 of 12.\n"
+        + "Frames: 0 individual, 3 grouped, 0 staging, 0 trigger\n\n"
+        + "The bus fell behind:\n  tick 1: f0, f1, f2, f3, f4\n\n"
+        + "Missed tolerances: 5\n{miss_header}{left_at_zero(1, five_fingers, 900)}",
+    }
+
+    check_positions(jaw_neck_and_hand(), [
+      "100,200,0,0,0,0,0", "200,300,0,0,0,0,0", "300,400,0,0,0,0,0",
+    ])
+  })
+}
+
+test "nobody waits for a group that the end of the show would cut off" with scenarios {
+  on_machine(() => {
+    write_show(12, jaw_neck_and_hand(), [
+      "100,200,0,0,0,0,0", "200,300,900,900,900,900,900", "300,400,,,,,",
+    ])
+    expect run_pack() == CommandResult {
+      exit_code: 1,
+      stdout: "Ticks:  3\nBytes:  27, with 0 for escapes. The busiest tick has 9 of 12.\n"
+        + "Frames: 0 individual, 3 grouped, 0 staging, 0 trigger\n\n"
+        + "The bus fell behind:\n  ticks 1-2: f0, f1, f2, f3, f4\n\n"
+        + "Missed tolerances: 10\n{miss_header}{left_at_zero(1, five_fingers, 900)}{left_at_zero(2, five_fingers, 900)}",
+    }
+  })
+}
+
+test "the bus waits for a group that arrives on its gesture's last tick" with scenarios {
+  on_machine(() => {
+    write_show(12, jaw_neck_and_hand(), [
+      "100,200,0,0,0,0,0", "200,300,900,900,900,900,900", "300,400,,,,,", "400,500,,,,,",
+    ])
+    expect run_pack() == CommandResult {
+      exit_code: 1,
+      stdout: "Ticks:  4\nBytes:  38, with 0 for escapes. The busiest tick has 10 of 12.\n"
+        + "Frames: 1 individual, 1 grouped, 2 staging, 1 trigger\n\n"
+        + "The bus fell behind:\n  ticks 1-3: jaw, neck, f0, f1, f2, f3, f4\n\n"
+        + "Missed tolerances: 16\n{miss_header}"
+        + "     1  jaw          200        100       -100          0  bus\n"
+        + "     1  neck         300        200       -100          0  bus\n"
+        + left_at_zero(1, five_fingers, 900)
+        + "     2  jaw          300        100       -200          0  bus\n"
+        + "     2  neck         400        200       -200          0  bus\n"
+        + left_at_zero(2, five_fingers, 900)
+        + "     3  jaw          400        100       -300          0  bus\n"
+        + "     3  neck         500        200       -300          0  bus\n",
+    }
+  })
+}
+
+test "a twitch is made if the ticks before it were quiet" with scenarios {
+  on_machine(() => {
+    write_show(12, jaw_neck_and_hand(), [
+      "0,0,0,0,0,0,0", ",,,,,,", ",,,,,,", "100,0,900,900,900,900,900",
+    ])
+    expect run_pack() == CommandResult {
+      stdout: "Ticks:  4\nBytes:  34, with 0 for escapes. The busiest tick has 10 of 12.\n"
+        + "Frames: 0 individual, 0 grouped, 3 staging, 1 trigger\n\n"
+        + no_misses,
+    }
+  })
+}
+
+test "nobody waits for a group whose move fits one write by the time that it could arrive"
+    with scenarios {
+  on_machine(() => {
+    hand: List<Name> = ["f1", "f2", "f3", "f4", "f5"]
+    write_show(12, joints_from(1, hand, "hand") + joints_from(6, ["jaw", "neck"]), [
+      "0,0,0,0,0,10,10", "500,500,500,500,500,20,20", "500,500,500,500,500,30,30",
+      "0,0,0,0,100,40,40",
+    ])
+
+    expect run_pack() == CommandResult {
+      exit_code: 1,
+      stdout: "Ticks:  4\nBytes:  39, with 0 for escapes. The busiest tick has 12 of 12.\n"
+        + "Frames: 0 individual, 4 grouped, 0 staging, 0 trigger\n\n"
+        + "The bus fell behind:\n  ticks 1-2: f1, f2, f3, f4, f5\n\n"
+        + "Missed tolerances: 10\n{miss_header}{left_at_zero(1, hand, 500)}{left_at_zero(2, hand, 500)}",
+    }
+  })
 }
