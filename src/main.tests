@@ -4,11 +4,17 @@ import json
 import server/scenarios {
   CommandResult, check_all_or_nothing, check_concurrent, read_file, run_command, write_file,
 }
-import ./testing/commands { no_misses, on_machine, refused, run_decode, run_pack, write_show }
+import ./figure { Joint }
+import ./testing/commands {
+  check_positions, no_misses, on_machine, refused, run_decode, run_pack, write_show,
+}
 import ./testing/output { whole_frames_file, whole_report }
 import ./testing/samples { joints_from }
 
 const pirate: [u8] = embed "../example/pirate.json"
+const wake: [u8] = embed "../example/wake.csv"
+const wake_frames: [u8] = embed "../example/wake.frames.txt"
+const wake_parking: [u8] = embed "../example/wake.parking.txt"
 
 // The machine has the sample face, on a bus of 12 bytes a tick, and a show in which it nods.
 fn with_face(scene: fn()) {
@@ -27,6 +33,33 @@ test "pack saves frames that decode to the targets" with scenarios {
     expect packed.stdout.ends_with(no_misses)
     expect (read_file("frames") else "").starts_with("0: 0101f4977e  # write jaw=500\n1:\n2: f1")
     expect run_decode().stdout == "tick,jaw,left,right\n0,500,0,0\n1,500,0,0\n2,500,10,40\n"
+  })
+}
+
+test "the parked pirate's frames and then its report can go to standard output" with scenarios {
+  on_machine(() => {
+    write_file("figure.json", pirate)
+    write_file("show.csv", wake)
+    packed = run_command("pack figure.json show.csv --out /dev/stdout --park")
+    expect packed.exit_code == 1
+    expect packed.stdout.bytes == concat([
+      wake_frames,
+      wake_parking,
+      """
+        Ticks:  10
+        Bytes:  103, with 1 for escapes. The busiest tick has 13 of 14.
+        Frames: 4 individual, 2 grouped, 5 staging, 2 trigger
+
+        The bus fell behind:
+          tick 4: neck
+
+        Missed tolerances: 2
+          tick  joint         target  commanded      error  tolerance  cause
+             4  neck             760        700        -60         20  bus
+             6  neck             950        900        -50         20  limit
+
+        """,
+    ])
   })
 }
 
@@ -98,10 +131,39 @@ test "targets need no final line end" with scenarios {
   })
 }
 
+test "targets may have CRLF and spaces, and name any of the joints in any order" with scenarios {
+  on_machine(() => {
+    neck = Joint { ..samples.joint("neck", 126), home: 500 }
+    tail = Joint { ..samples.joint("tail", 3), home: 300 }
+    write_show(20, [samples.joint("jaw", 1, tolerance: 5), neck, tail], [])
+    write_file("show.csv", "tick, neck, jaw\r\n0,,208\r\n1,125,\r\n2,,213\r\n3,600,-5")
+    expect run_command("pack figure.json show.csv -o /dev/stdout") == CommandResult {
+      stdout: "0: 0100d07d5e7e  # write jaw=208\n1: 7d5e007d5d147e  # write neck=125\n2:\n"
+        + "3: f17d5e0258010000af7e  # write neck=600 jaw=0\n"
+        + "Ticks:  4\nBytes:  23, with 4 for escapes. The busiest tick has 10 of 20.\n"
+        + "Frames: 2 individual, 1 grouped, 0 staging, 0 trigger\n\n"
+        + no_misses,
+    }
+  })
+}
+
 test "pack saves nothing if an input is wrong" with scenarios {
   with_face(() => {
     write_file("show.csv", "tick,jaw\n0,1\n1,wide\n")
     expect run_pack() == refused("show.csv: line 3: jaw's target isn't a whole number of 32 bits")
+    expect read_file("frames") is none
+  })
+}
+
+test "pack saves nothing if the figure can't be parked" with scenarios {
+  on_machine(() => {
+    write_show(
+      5,
+      [samples.joint("neck", 2), Joint { ..samples.joint("jaw", 1), home: 125 }],
+      [",900"],
+    )
+    expect run_pack("--park")
+      == refused("figure.json: the joint jaw can't be parked on 5 bytes a tick")
     expect read_file("frames") is none
   })
 }
@@ -132,6 +194,7 @@ test "frames that can't be saved exit with 3, and get no report" with scenarios 
     packed = run_command("pack figure.json show.csv -o nowhere/frames")
     expect packed.exit_code == 3 and packed.stdout == ""
     expect packed.stderr.starts_with("buspack: the frames weren't saved")
+    expect read_file("nowhere/frames") is none
   })
 }
 
@@ -159,6 +222,31 @@ test "decode prints the position of each joint on each tick" with scenarios {
     write_file("frames", "0: f2090101f4ee7e\n1:\n2: f309c37e\n")
     expect run_decode()
       == CommandResult { stdout: "tick,jaw,left,right\n0,0,0,0\n1,0,0,0\n2,500,0,0\n" }
+  })
+}
+
+test "decode plays frames that were edited by hand, even if they split a group" with scenarios {
+  on_machine(() => {
+    joints = joints_from(1, ["jaw"]) + joints_from(2, ["left", "right"], "lids")
+    write_show(14, joints, [])
+    write_file(
+      "frames",
+      "# edited by hand\r\n0: f20702001403001e5e7e\r\n\r\n1: F208030028217E 0101f4977e  # again\r\n"
+        + "2: f307e97e\r\n3: f308c47e\r\n# the end",
+    )
+
+    check_positions(joints, ["0,0,0", "500,0,0", "500,20,0", "500,20,40"])
+  })
+}
+
+test "decode prints no positions if a later tick is damaged or over the budget" with scenarios {
+  on_machine(() => {
+    write_show(5, joints_from(1, ["jaw"]), [])
+    write_file("frames", "0: 0101f4977e\n1: 0101f5977e\n")
+    expect run_decode() == refused("frames: tick 1: a frame's checksum is wrong")
+
+    write_file("frames", "0: 01007c337e\n1: 01007d5d347e\n")
+    expect run_decode() == refused("frames: tick 1: its 6 bytes are over the budget")
   })
 }
 
