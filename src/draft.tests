@@ -1,5 +1,6 @@
 import random
 import server/scenarios { CommandResult }
+import ./room { Opening }
 import ./testing/commands { miss_header, no_misses, on_machine, run_pack, write_show }
 import ./testing/samples { JointCount, joints_from }
 import ./wire { Address, Position }

@@ -4,8 +4,8 @@
 // be too hopeful, but it never gives up on a group that waiting could have brought in time.
 import ./aim
 import ./backlog { Backlog, Change }
-import ./draft { Room, max_lead }
 import ./playback { Pose }
+import ./room { Room, max_lead }
 import ./show { Show }
 import ./wire
 

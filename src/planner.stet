@@ -7,10 +7,11 @@ import ./aim { Aiming }
 import ./audit { Performance }
 import ./backlog { Backlog, Change, Move }
 import ./controller { Controller, Staged, after_ticks, pose_after, position_for }
-import ./draft { Choice, Opening, Room, Stage, max_lead }
+import ./draft { Choice, Stage }
 import ./figure { Figure, Joint }
 import ./outlook { Outlook }
 import ./playback { Pose }
+import ./room { Opening, Room, max_lead }
 import ./show { Ending, Show }
 import ./wire { Address, Command, Cue, Position, Settings }
 
