@@ -1,4 +1,5 @@
-// Decides which joints need to move on a tick, who goes first, and which could settle or park.
+// Keeps where each joint was last commanded, and makes the moves that would take joints on from
+// there.
 import ./aim
 import ./figure { Figure }
 import ./playback { Pose }
@@ -18,13 +19,7 @@ pub spec fn Change.is_aimed(self, figure: Figure, aims: [Position]) -> Bool {
 }
 
 // The changes that take one unit to its aims. They're sent on the same tick or not at all.
-pub data Move {
-  unit: Size,
-  changes: List<Change>,
-  due: Size,
-  is_needed: Bool,  // whether a joint is out of tolerance until it's made
-  gain: Int,        // the most error beyond its tolerance that it takes from any joint
-}
+pub data Move { unit: Size, changes: List<Change> }
 
 // Measures a frame with these changes added to it.
 pub fn measure(start: Meter, changes: [Change]) -> Meter {
@@ -37,7 +32,7 @@ pub fn measure(start: Meter, changes: [Change]) -> Meter {
   meter
 }
 
-pub fn Move.fits_one_tick(self, budget: Size) -> Bool {
+pub fn Move.fits_one_write(self, budget: Size) -> Bool {
   measure(Meter.for_write(), @changes).size <= budget
 }
 
@@ -52,19 +47,8 @@ pub spec fn Move.is_whole(self, figure: Figure, pose: [Position], aims: [Positio
   }
 }
 
-// A group, or a joint that's in none. `due` is the tick on which it joined the queue.
-data Unit { joints: List<Size>, due: Size? = none, is_too_large: Bool = false }
-
-// A unit keeps its place when its target comes back, or a short gesture would never get a turn. But
-// a move that's too large for one tick gives it up, or it would hold up the bus for every gesture.
-fn Unit.update_place(edit self, move: Move, budget: Size) {
-  if move.is_needed {
-    @due = move.due
-    @is_too_large = not move.fits_one_tick(budget)
-  } else if @is_too_large {
-    @due = none
-  }
-}
+// A group, or a joint that's in none.
+data Unit { joints: List<Size> }
 
 pub type Backlog { units: List<Unit>, pub readonly pose: Pose }
 
@@ -84,7 +68,7 @@ pub spec fn Backlog.suits(self, figure: Figure) -> Bool {
     }
 }
 
-pub spec fn Backlog.has_unit(self, unit: Size) -> Bool { unit < @units.size }
+pub fn Backlog.unit_count(self) -> Size { @units.size }
 
 pub fn Backlog.new(figure: Figure) -> Backlog {
   claim result.suits(figure) and result.pose == figure.homes()
@@ -122,16 +106,42 @@ pub fn Backlog.new(figure: Figure) -> Backlog {
   Backlog { units, pose: figure.homes() }
 }
 
-// The move that would put a unit on its aims, whether it needs one or not.
-pub fn Backlog.move_to_aims(
+// Whether one of the unit's joints is out of tolerance, and isn't on its aim already.
+pub fn Backlog.needs_move(
   self,
   figure: Figure,
   unit: Size,
-  tick: Size,
   targets: [Target],
   aims: [Position],
-) -> Move {
-  proved require @suits(figure) and targets.size == figure.joints.size
+) -> Bool {
+  proved require @suits(figure) and unit < @unit_count()
+  proved require targets.size == figure.joints.size and aims.size == figure.joints.size
+
+  @units[unit].joints.any(index => {
+    @pose[index] != aims[index]
+      and not figure.joints[index].tolerates(Int(@pose[index]) - targets[index])
+  })
+}
+
+// The most error beyond its tolerance that the unit's move would take from any one joint.
+pub fn Backlog.gain(self, figure: Figure, unit: Size, targets: [Target], aims: [Position]) -> Int {
+  proved require @suits(figure) and unit < @unit_count()
+  proved require targets.size == figure.joints.size and aims.size == figure.joints.size
+  claim result >= 0
+
+  var gain = 0
+  for index in @units[unit].joints {
+    joint = figure.joints[index]
+    excess = joint.excess(Int(@pose[index]) - targets[index])
+    gain = max(gain, excess - joint.excess(Int(aims[index]) - targets[index]))
+  }
+
+  gain
+}
+
+// The move that would put a unit on its aims, whether it needs one or not.
+pub fn Backlog.move_to_aims(self, figure: Figure, unit: Size, aims: [Position]) -> Move {
+  proved require @suits(figure)
   proved require playback.is_within_limits(figure, aims)
   claim result.unit == unit
   claim result.is_whole(figure, @pose, aims)
@@ -143,7 +153,8 @@ pub fn Backlog.move_to_aims(
     @pose[member] == aims[member] or any change in result.changes { change.joint == member }
   }
 
-  var changes = List<Change>(), is_needed = false, gain = 0
+  var changes = List<Change>()
+  changes.reserve(@units[unit].joints.size)
   for done, index in @units[unit].joints {
     invariant every change in changes {
       change.is_aimed(figure, aims) and @units[unit].joints.has(change.joint)
@@ -157,41 +168,9 @@ pub fn Backlog.move_to_aims(
     position = aims[index]
     if position == @pose[index] { continue }
     changes.push(Change { joint: index, setting: Setting { address: joint.address, position } })
-
-    error = Int(@pose[index]) - targets[index]
-    if not joint.tolerates(error) {
-      is_needed = true
-      gain = max(gain, joint.excess(error) - joint.excess(Int(position) - targets[index]))
-    }
   }
 
-  Move { unit, changes, due: @units[unit].due else tick, is_needed, gain }
-}
-
-// Returns the moves that this tick needs, with the longest wait first and then the largest gain.
-// Ordering by gain alone would let a restless joint shut a quiet one out for good.
-pub fn Backlog.moves(
-  edit self,
-  figure: Figure,
-  tick: Size,
-  targets: [Target],
-  aims: [Position],
-) -> List<Move> {
-  proved require @suits(figure) and targets.size == figure.joints.size
-  proved require playback.is_within_limits(figure, aims)
-  claim @suits(figure) and @pose == old @pose
-  claim every move in result { move.is_whole(figure, @pose, aims) }
-  claim every move in result { move.unit < @units.size }
-
-  var moves = List<Move>()
-  for unit in 0..@units.size {
-    move = @move_to_aims(figure, unit, tick, targets, aims)
-    @units[unit].update_place(move, figure.bytes_per_tick)
-    if move.is_needed { moves.push(move) }
-  }
-
-  moves.sort_by(move => (move.due, -move.gain))
-  moves
+  Move { unit, changes }
 }
 
 // Returns a move for each resting unit that needs none but is off its aims, in the figure's order.
@@ -206,16 +185,15 @@ pub fn Backlog.settling_moves(self, show: Show, tick: Size, aims: [Position]) ->
   for number, unit in @units {
     if unit.joints.all(index => @pose[index] == aims[index]) { continue }
     if not unit.joints.all(index => aim.rests(show, index, tick)) { continue }
-    move = @move_to_aims(show.figure, number, tick, show.targets[tick], aims)
-    if not move.is_needed { moves.push(move) }
+    if @needs_move(show.figure, number, show.targets[tick], aims) { continue }
+    moves.push(@move_to_aims(show.figure, number, aims))
   }
 
   moves
 }
 
-// Returns a move for each unit that isn't exactly at home, in the figure's order. Parking has no
-// tolerance, so each of them is needed.
-pub fn Backlog.parking_moves(self, figure: Figure, tick: Size) -> List<Move> {
+// Returns a move for each unit that isn't exactly at home, in the figure's order.
+pub fn Backlog.parking_moves(self, figure: Figure) -> List<Move> {
   proved require @suits(figure)
   claim (result.size == 0) == (@pose == figure.homes())
   claim every move in result { move.is_whole(figure, @pose, figure.homes()) }
@@ -226,31 +204,21 @@ pub fn Backlog.parking_moves(self, figure: Figure, tick: Size) -> List<Move> {
   }
 
   homes = figure.homes()
-  targets = homes.map(home => Target(home))
   var moves = List<Move>()
   for unit in 0..@units.size {
     invariant moves.size > 0 or every done in 0..unit {
       every member in @units[done].joints { @pose[member] == homes[member] }
     }
 
-    changes = @move_to_aims(figure, unit, tick, targets, homes).changes
-    if changes.is_empty() { continue }
-    moves.push(Move { unit, changes, due: tick, is_needed: true, gain: 0 })
+    move = @move_to_aims(figure, unit, homes)
+    if not move.changes.is_empty() { moves.push(move) }
   }
 
   moves
 }
 
-// Whether the unit's latest move is too large for one tick.
-pub fn Backlog.is_too_large(self, unit: Size) -> Bool {
-  proved require @has_unit(unit)
-
-  @units[unit].is_too_large
-}
-
 pub fn Backlog.mark_sent(edit self, move: Move) {
-  proved require move.unit < @units.size
-    and every change in move.changes { change.joint < @pose.size }
+  proved require every change in move.changes { change.joint < @pose.size }
   claim @units.size == old @units.size
   claim every figure: Figure {
     if (old self).suits(figure) { @suits(figure) }
@@ -266,6 +234,5 @@ pub fn Backlog.mark_sent(edit self, move: Move) {
     }
   }
 
-  @units[move.unit].due = none
   for change in move.changes { @pose[change.joint] = change.setting.position }
 }

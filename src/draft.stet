@@ -1,5 +1,6 @@
 // Fits one tick's moves into that tick's budget, and into the bytes that earlier ticks left unused.
 import ./backlog { Change, Move }
+import ./queue
 import ./room { Room }
 import ./wire { Command, Cue, Meter, Setting }
 
@@ -168,8 +169,7 @@ fn Draft.add(edit self, room: Room, move: Move) -> Bool {
   true
 }
 
-// Takes the moves in order, and passes over any that doesn't fit. But it stops at a group that's
-// waiting to be staged, since a busy bus would otherwise never have the spare bytes for it.
+// Takes the moves in order, and passes over any that doesn't fit, unless it holds up the rest.
 fn Draft.fill(edit self, room: Room, moves: [Move]) {
   proved require room.knows(moves)
   proved require @suits(room) and @sent.size == 0 and @placements.size == 0
@@ -189,7 +189,7 @@ fn Draft.fill(edit self, room: Room, moves: [Move]) {
     if @add(room, move) {
       proof same_so_far(moves, @sent, @sent + [index], index, room.budget)
       @sent.push(index)
-    } else if room.could_stage(move) and not move.fits_one_tick(room.budget) {
+    } else if queue.holds_up(room, move) {
       return
     }
   }

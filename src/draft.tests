@@ -5,7 +5,7 @@ import ./testing/commands { miss_header, no_misses, on_machine, run_pack, write_
 import ./testing/samples { JointCount, joints_from }
 import ./wire { Address, Position }
 
-// Each has up to four joints, and none has waited.
+// Each has up to four joints.
 fn drawn_moves(seed: u64, joints: JointCount) -> List<Move> {
   var rng = random.new(seed), moves = List<Move>()
   changes = List.filled_by(joints, joint => {
@@ -14,7 +14,7 @@ fn drawn_moves(seed: u64, joints: JointCount) -> List<Move> {
   })
 
   for unit, part in changes.chunks(1 + rng.below(4)) {
-    moves.push(Move { unit, changes: copy part, due: 9, is_needed: true, gain: 1 })
+    moves.push(Move { unit, changes: copy part })
   }
 
   moves
@@ -46,7 +46,7 @@ test "moves are all sent just if their frame fits, to the byte" (seed: u32, join
 fn move_of(unit: Size, joints: [Address]) -> Move {
   changes =
     joints.map(address => Change { joint: address, setting: Setting { address, position: 9 } })
-  Move { unit, changes, due: 9, is_needed: true, gain: 1 }
+  Move { unit, changes }
 }
 
 test "a move is staged sooner than passed over for those behind it" {

@@ -9,8 +9,8 @@ import ./backlog { Backlog, Change, Move }
 import ./controller { Controller, Staged, after_ticks, pose_after, position_for }
 import ./draft { Choice, Stage }
 import ./figure { Figure, Joint }
-import ./outlook { Outlook }
 import ./playback { Pose }
+import ./queue { Lineup, Queue }
 import ./room { Opening, Room, max_lead }
 import ./show { Ending, Show }
 import ./wire { Address, Command, Cue, Position, Settings }
@@ -153,15 +153,13 @@ fn Schedule.carry_out(
   aims: ProofOnly<Pose>,
 ) {
   proved require @tracks(figure, backlog) and aims.size == figure.joints.size
-  proved require every move in moves {
-    backlog.has_unit(move.unit) and move.is_whole(figure, backlog.pose, aims)
-  }
-
+  proved require every move in moves { move.is_whole(figure, backlog.pose, aims) }
   proved require choice.carries(moves) and @has_room_for(choice, openings)
 
   claim @tracks(figure, backlog) and @ticks.size == old @ticks.size + 1
   claim keeps_the_past(figure, (old self).commands(), @commands())
   claim @differs_only_in(old self, openings)
+  claim backlog.unit_count() == (old backlog).unit_count()
   claim audit.moves_in_step(figure, old backlog.pose, backlog.pose, aims)
   claim every sent in choice.sent {
     every change in moves[sent].changes { backlog.pose[change.joint] == aims[change.joint] }
@@ -178,52 +176,30 @@ fn Schedule.carry_out(
   }
 }
 
-// Leaves out each large group that waiting wouldn't help. It keeps its place in the backlog.
-fn Schedule.drop_vain_waits(
-  self,
-  edit moves: List<Move>,
-  edit outlook: Outlook,
-  backlog: Backlog,
-  show: Show,
-  aims: [Pose],
-) {
-  proved require aim.are_possible(show, aims)
-  proved require @tracks(show.figure, backlog)
-    and every move in moves { backlog.has_unit(move.unit) }
-  claim every move in moves { (old moves).has(move) }
-
-  if not moves.any(move => backlog.is_too_large(move.unit)) { return }
-  room = @room()
-  moves.retain(move => {
-    not backlog.is_too_large(move.unit)
-      or outlook.is_worth_waiting_for(show, aims, backlog, room, move.unit)
-  })
-}
-
 fn Schedule.plan_tick(
   edit self,
   edit backlog: Backlog,
-  edit outlook: Outlook,
+  edit queue: Queue,
   show: Show,
   aiming: Aiming,
   aims: [Pose],
 ) {
   proved require aim.are_possible(show, aims)
   proved require @tracks(show.figure, backlog) and @ticks.size < show.targets.size
+  proved require queue.suits(backlog)
+  claim queue.suits(backlog)
   claim @tracks(show.figure, backlog) and @ticks.size == old @ticks.size + 1
   claim keeps_the_past(show.figure, (old self).commands(), @commands())
   claim audit.moves_in_step(show.figure, old backlog.pose, backlog.pose, aims[old @ticks.size])
 
   figure = show.figure
   tick = @ticks.size
-  var moves = backlog.moves(figure, tick, show.targets[tick], aims[tick])
-  needed = moves.size
-  @drop_vain_waits(edit moves, edit outlook, backlog, show, aims)
-
   room = @room()
+  var Lineup { moves, needed } = queue.advance(show, aims, backlog, room)
   var choice = draft.fit(room, moves)
 
-  // A needed move that isn't sent is a `bus` miss, even a dropped one, and then nothing settles.
+  // A needed move that isn't sent is a `bus` miss, even one that was left out, and then nothing
+  // settles.
   if aiming is :ahead and choice.sent.size == needed {
     first_settling = moves.size
     moves.append(backlog.settling_moves(show, tick, aims[tick]))
@@ -232,6 +208,7 @@ fn Schedule.plan_tick(
 
   openings = room.openings
   @carry_out(edit backlog, choice, openings, moves, proof_only(figure), proof_only(aims[tick]))
+  for index in choice.sent { queue.mark_sent(moves[index]) }
 }
 
 // The bus is too narrow to bring this joint home, along with the rest of its group.
@@ -272,7 +249,7 @@ fn Schedule.park(edit self, edit backlog: Backlog, figure: Figure, aims: ProofOn
 
     spec before = @commands()
     spec pose = backlog.pose
-    moves = backlog.parking_moves(figure, @ticks.size)
+    moves = backlog.parking_moves(figure)
     if moves.is_empty() { return }
     if waited == longest_parking_wait {
       fail Stranded { joint: figure.joints[moves[0].changes[0].joint], budget: @budget }
@@ -303,7 +280,7 @@ fn schedule_show(show: Show, aiming: Aiming, aims: [Pose]) -> (Schedule, Backlog
   claim result.0.budget == show.figure.bytes_per_tick
   claim audit.stays_in_step(show.figure, aims, result.0.commands())
 
-  var backlog = Backlog(show.figure), outlook = Outlook()
+  var backlog = Backlog(show.figure), queue = Queue(backlog)
   var schedule = Schedule {
     budget: show.figure.bytes_per_tick,
     free_from: List.filled(show.figure.joints.size, 0),
@@ -311,12 +288,13 @@ fn schedule_show(show: Show, aiming: Aiming, aims: [Pose]) -> (Schedule, Backlog
 
   for tick in 0..show.targets.size {
     invariant schedule.tracks(show.figure, backlog) and schedule.ticks.size == tick
+    invariant queue.suits(backlog)
 
     // Staging goes back to earlier ticks, but changes none of their poses.
     invariant audit.stays_in_step(show.figure, aims, schedule.commands())
 
     spec before = schedule.commands()
-    schedule.plan_tick(edit backlog, edit outlook, show, aiming, aims)
+    schedule.plan_tick(edit backlog, edit queue, show, aiming, aims)
     prove every count in 0..=tick {
       pose_after(show.figure, schedule.commands(), count) == pose_after(show.figure, before, count)
     }

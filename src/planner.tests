@@ -224,13 +224,18 @@ test "the front of the queue isn't passed over for a larger batch, whether it ha
     free_from: [0, 0, 0, 0, 0, 0, 9, 9, 9, 9],
   }
 
-  var backlog = Backlog(figure)
   due = each(8, 9)
-  arm: Pose = [0, 0, 0, 0, 0, 0, 900, 900, 900, 900]
-  both: Pose = [5, 5, 5, 5, 5, 5, 900, 900, 900, 900]
-  _ = backlog.moves(figure, due, arm.map(position => Target(position)), arm)
-  moves = backlog.moves(figure, 9, both.map(position => Target(position)), both)
-  expect draft.fit(room, moves).sent == [0]
+  aims = List.filled_by(10, tick => {
+    List.filled(6, if tick < 9 { u16(0) } else { 5 })
+      + List.filled(4, if tick < due { u16(0) } else { 900 })
+  })
+
+  show = Show { figure, targets: aims.map(pose => pose.map(position => Target(position))) }
+  backlog = Backlog(figure)
+  var queue = Queue(backlog)
+  _ = queue.advance(show, aims, backlog, Room { ..room, tick: 8, openings: [] })
+  moves = queue.advance(show, aims, backlog, room).moves
+  expect moves.size == 2 and draft.fit(room, moves).sent == [0]
 }
 
 test "pushing a target further out of reach changes no frame" (seed: u64, budget: u8) {

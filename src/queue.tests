@@ -3,11 +3,52 @@ import random
 import server/scenarios { CommandResult }
 import ./aim { Aiming }
 import ./figure { Figure, Joint }
-import ./show { Show, Target }
+import ./show { Target }
 import ./testing/aim_model { reachable }
 import ./testing/commands { left_at_zero, miss_header, on_machine, run_pack, write_show }
 import ./testing/replay { Replay }
 import ./testing/samples { Budget, gesturing_show, joints_from }
+
+// The numbers are small, so that there are ties, and errors on either side of each tolerance.
+type Small = Int where 0 <= it <= 12
+type Team = eyes | hand
+data Part { team: Team?, home: Small, tolerance: Small, target: i8 }
+type Parts = List<Part> where 1 <= it.size <= 8
+
+// How much less a joint could be beyond its tolerance, at the best of all its positions.
+fn most_gained(joint: Joint, target: Target) -> Int {
+  beyond = List.filled_by(13, position => max((position - target).abs() - joint.tolerance, 0))
+  beyond[joint.home] - (beyond.min() else panic("a joint has positions"))
+}
+
+test "of moves that have waited equally long, the one that gains most goes first" (parts: Parts) {
+  targets = parts.map(part => Target(part.target))
+  joints = List.filled_by(parts.size, index => {
+    part = parts[index]
+    plain =
+      samples.joint("j{index}", u8(index), u16(part.tolerance), part.team.map(team => team.name))
+    Joint { ..plain, max: 12, home: u16(part.home) }
+  })
+
+  // Each unit is listed once, in the order of its first joint, which also settles a tie.
+  units = joints.map(joint => joint.group else joint.name)
+  var gains = Map<Text, Int>()
+  for index, unit in units {
+    gains[unit] = max(gains.get(unit) else 0, most_gained(joints[index], targets[index]))
+  }
+
+  expected = gains.entry_list().filter(unit => unit.value > 0).sorted_by(unit => -unit.value)
+  figure = Figure { bytes_per_tick: 12, joints }
+  backlog = Backlog(figure)
+  aims = List.filled_by(joints.size, index => joints[index].nearest(targets[index]))
+
+  // The targets last long enough that a large group is worth waiting for.
+  show = Show { figure, targets: List.filled(10, targets) }
+  room = Room { tick: 0, budget: 12, openings: [], free_from: List.filled(joints.size, Size(0)) }
+  var queue = Queue(backlog)
+  lineup = queue.advance(show, List.filled(10, aims), backlog, room)
+  expect lineup.moves.map(move => units[move.changes[0].joint]) == expected.map(unit => unit.key)
+}
 
 // The most error beyond its tolerance that a move could take from any of the unit's joints.
 fn Replay.gain(self, unit: [Int], tick: Int) -> Int {
