@@ -21,19 +21,12 @@ pub spec fn Change.is_aimed(self, figure: Figure, aims: [Position]) -> Bool {
 // The changes that take one unit to its aims. They're sent on the same tick or not at all.
 pub data Move { unit: Size, changes: List<Change> }
 
-// Measures a frame with these changes added to it.
-pub fn measure(start: Meter, changes: [Change]) -> Meter {
-  proved require start.settings.size <= 1 << 50
-  claim result.cue == start.cue
-  claim result.settings == start.settings + changes.map(change => change.setting)
-
-  var meter = start
-  for change in changes { meter = meter.plus(change.setting) }
-  meter
-}
-
 pub fn Move.fits_one_write(self, budget: Size) -> Bool {
-  measure(Meter.for_write(), @changes).size <= budget
+  claim result == (wire.size_for(none, @changes.map(change => change.setting)) <= budget)
+
+  var meter = Meter.for_write()
+  for change in @changes { meter = meter.plus(change.setting) }
+  meter.size <= budget
 }
 
 // The move leaves out no joint of its group, except those that are already in place.

@@ -81,7 +81,11 @@ data Placement { change: Change, frame: Size, before: Meter }
 
 // One way to send a tick's moves. It has a staging frame for each opening that it may use, and
 // last the tick's own write.
-type Draft { frames: List<Frame>, placements: List<Placement> = [], sent: List<Size> = [] }
+pub type Draft {
+  frames: List<Frame>,
+  placements: List<Placement> = [],
+  pub readonly sent: List<Size> = [],
+}
 
 fn Draft.writing(room: Room) -> Draft {
   proved require room.is_in_order()
@@ -106,24 +110,33 @@ fn Draft.staging(room: Room) -> Draft? {
 fn Draft.write_frame(self) -> Size { @frames.size - 1 }
 
 // Uses the oldest opening that it can, since newer ones suit more joints and more ticks.
-fn Draft.place(edit self, room: Room, change: Change) -> Bool {
+// This and `add` run for every change, and packing is about 3% slower if they aren't inline.
+inline fn Draft.place(edit self, room: Room, change: Change, may_stage: Bool) -> Bool {
   proved require change.joint < room.free_from.size
   proved require @suits(room)
   claim @suits(room) and @has_frames_of(old self)
   claim @changes() == if result { (old self).changes() + [change] } else { (old self).changes() }
+  claim may_stage or @only_writes_more_than(old self)
 
   // It's turned away only if every frame that could take it would then be too large.
   claim result or every index, frame in @frames {
-    if index == @frames.size - 1 or room.is_free(change.joint, index) {
+    if index == @frames.size - 1 or (may_stage and room.is_free(change.joint, index)) {
       wire.size_for(frame.meter.cue, frame.meter.settings + [change.setting]) > frame.capacity
     }
   }
 
   free_from = room.free_from[change.joint]
-  first = room.openings[..@write_frame()].partition_point(opening => opening.tick < free_from)
+  first = if may_stage {
+    room.openings[..@write_frame()].partition_point(opening => opening.tick < free_from)
+  } else {
+    @write_frame()
+  }
+
   for index in first..@frames.size {
     edit frame = @frames[index]
     proof wire.frames_grow(frame.meter.cue, frame.meter.settings, [change.setting])
+
+    // This only saves time. On a busy bus most frames are full, and measuring takes a checksum.
     if frame.meter.size + wire.least_growth > frame.capacity { continue }
     meter = frame.meter.plus(change.setting)
     if meter.size > frame.capacity { continue }
@@ -146,7 +159,7 @@ fn Draft.take_back(edit self) {
 }
 
 // Adds all of a move's changes, or none of them.
-fn Draft.add(edit self, room: Room, move: Move) -> Bool {
+inline fn Draft.add(edit self, room: Room, move: Move, may_stage: Bool) -> Bool {
   proved require every change in move.changes { change.joint < room.free_from.size }
   proved require @suits(room)
   claim @suits(room)
@@ -154,13 +167,14 @@ fn Draft.add(edit self, room: Room, move: Move) -> Bool {
     == if result { (old self).changes() + move.changes } else { (old self).changes() }
 
   claim @has_frames_of(old self)
+  claim may_stage or @only_writes_more_than(old self)
   claim if @only_writes(room.budget) and not result {
     wire.size_for(none, settings_of(@changes()) + settings_of(move.changes)) > room.budget
   }
 
   start = @placements.size
   for done, change in move.changes {
-    if @place(room, change) { continue }
+    if @place(room, change, may_stage) { continue }
     proof too_large_to_write(self, (old self).changes(), move.changes, done, room.budget)
     while @placements.size > start { @take_back() }
     return false
@@ -186,7 +200,7 @@ fn Draft.fill(edit self, room: Room, moves: [Move]) {
       }
     }
 
-    if @add(room, move) {
+    if @add(room, move, may_stage: true) {
       proof same_so_far(moves, @sent, @sent + [index], index, room.budget)
       @sent.push(index)
     } else if queue.holds_up(room, move) {
@@ -214,31 +228,8 @@ fn Draft.beats(self, other: Draft) -> Bool {
   false
 }
 
-fn Draft.finish(self) -> Choice {
-  proved require @is_metered()
-  claim @comes_to(result)
-  claim every change: Change { result.has(change) == @changes().has(change) }
-
-  var changes = List.filled(@frames.size, List<Change>())
-  for done, placed in @placements {
-    invariant every frame in 0..@frames.size {
-      changes[frame] == changes_in(@placements[..done], frame)
-    }
-
-    changes[placed.frame].push(placed.change)
-  }
-
-  var stages = List<Stage>()
-  for opening in 0..@write_frame() {
-    if not changes[opening].is_empty() { stages.push(Stage { opening, changes: changes[opening] }) }
-  }
-
-  Choice { sent: @sent, writes: changes[@write_frame()], stages }
-}
-
 // Staging costs more bytes, so it's only used where it serves the queue better than writing alone.
-// It doesn't count how many joints each would move.
-fn best_draft(room: Room, moves: [Move]) -> Draft {
+pub fn fit(room: Room, moves: [Move]) -> Draft {
   proved require room.knows(moves)
   proved require room.is_in_order()
   claim result.suits(room) and result.carries(moves)
@@ -263,35 +254,47 @@ fn best_draft(room: Room, moves: [Move]) -> Draft {
   if staging.beats(writing) { staging } else { writing }
 }
 
-pub fn fit(room: Room, moves: [Move]) -> Choice {
-  proved require room.knows(moves)
-  proved require room.is_in_order()
-  claim result.fits(room) and result.carries(moves) and result.waits_for_triggers(room)
-  claim keeps_the_order(moves, result.sent, room.budget)
-
-  best_draft(room, moves).finish()
-}
-
 // Adds the moves from `first` on to the tick's write, in order, and passes over any that doesn't
 // fit.
-pub fn Choice.top_up(edit self, room: Room, moves: [Move], first: Size) {
+pub fn Draft.top_up(edit self, room: Room, moves: [Move], first: Size) {
   proved require first <= moves.size and @carries(moves[..first])
-  proved require @fits(room)
-  claim @fits(room) and @carries(moves)
+  proved require room.knows(moves) and @suits(room)
+  claim @suits(room) and @carries(moves)
 
   // It takes nothing from the moves that were already chosen, and stages nothing.
-  claim (old @writes).is_prefix_of(@writes) and @stages == old @stages
+  claim @only_writes_more_than(old self)
 
-  if first == moves.size { return }
-  trigger_size = if @stages.is_empty() { 0 } else { Command.trigger(room.cue()).frame().size }
-  var meter = backlog.measure(Meter.for_write(), @writes)
   for index in first..moves.size {
-    invariant meter.cue is none and meter.settings == @writes.map(change => change.setting)
-
-    fuller = backlog.measure(meter, moves[index].changes)
-    if fuller.size > room.budget - trigger_size { continue }
-    meter = fuller
-    @writes.extend(moves[index].changes)
-    @sent.push(index)
+    if @add(room, moves[index], may_stage: false) { @sent.push(index) }
   }
+}
+
+pub fn Draft.finish(self) -> Choice {
+  proved require @is_metered()
+  claim every room: Room {
+    if @suits(room) { result.fits(room) and result.waits_for_triggers(room) }
+  }
+
+  claim every moves: List<Move> {
+    if @carries(moves) { result.carries(moves) }
+  }
+
+  claim @comes_to(result)
+  claim every change: Change { result.has(change) == @changes().has(change) }
+
+  var changes = List.filled(@frames.size, List<Change>())
+  for done, placed in @placements {
+    invariant every frame in 0..@frames.size {
+      changes[frame] == changes_in(@placements[..done], frame)
+    }
+
+    changes[placed.frame].push(placed.change)
+  }
+
+  var stages = List<Stage>()
+  for opening in 0..@write_frame() {
+    if not changes[opening].is_empty() { stages.push(Stage { opening, changes: changes[opening] }) }
+  }
+
+  Choice { sent: @sent, writes: changes[@write_frame()], stages }
 }

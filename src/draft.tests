@@ -33,12 +33,12 @@ test "moves are all sent just if their frame fits, to the byte" (seed: u32, join
     stage_size = Command.stage(9, all_settings(moves)).frame().size
     for short in 0..2 {
       writing = Room { tick: 9, budget: write_size - short, openings: [], free_from }
-      expect (fit(writing, moves).sent.size == moves.size) == (short == 0)
+      expect (fit(writing, moves).finish().sent.size == moves.size) == (short == 0)
 
       // This tick has room for just the trigger.
       opening = Opening { tick: 8, spare: stage_size - short }
       staging = Room { tick: 9, budget: 4, openings: [opening], free_from }
-      expect (fit(staging, moves).sent.size == moves.size) == (short == 0)
+      expect (fit(staging, moves).finish().sent.size == moves.size) == (short == 0)
     }
   }
 }
@@ -54,7 +54,7 @@ test "a move is staged sooner than passed over for those behind it" {
   spare = each(12, 13)
   openings: List<Opening> = [Opening { tick: 8, spare }]
   room = Room { tick: 9, budget: 12, openings, free_from: [0, 0, 0, 0, 0, 0] }
-  expect fit(room, moves).sent == if spare == 13 { [0, 1] } else { [0, 2, 3] }
+  expect fit(room, moves).finish().sent == if spare == 13 { [0, 1] } else { [0, 2, 3] }
 }
 
 test "a group that exactly fills a write is sent at once" with scenarios {

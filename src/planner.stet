@@ -196,16 +196,17 @@ fn Schedule.plan_tick(
   tick = @ticks.size
   room = @room()
   var Lineup { moves, needed } = queue.advance(show, aims, backlog, room)
-  var choice = draft.fit(room, moves)
+  var fitted = draft.fit(room, moves)
 
   // A needed move that isn't sent is a `bus` miss, even one that was left out, and then nothing
   // settles.
-  if aiming is :ahead and choice.sent.size == needed {
+  if aiming is :ahead and fitted.sent.size == needed {
     first_settling = moves.size
     moves.append(backlog.settling_moves(show, tick, aims[tick]))
-    choice.top_up(room, moves, first_settling)
+    fitted.top_up(room, moves, first_settling)
   }
 
+  choice = fitted.finish()
   openings = room.openings
   @carry_out(edit backlog, choice, openings, moves, proof_only(figure), proof_only(aims[tick]))
   for index in choice.sent { queue.mark_sent(moves[index]) }
@@ -256,7 +257,7 @@ fn Schedule.park(edit self, edit backlog: Backlog, figure: Figure, aims: ProofOn
     }
 
     room = @room(since: first_tick)
-    choice = draft.fit(room, moves)
+    choice = draft.fit(room, moves).finish()
     openings = room.openings
     @carry_out(edit backlog, choice, openings, moves, proof_only(figure), proof_only(homes))
     prove every count in 0..=before.size {

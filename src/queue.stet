@@ -139,6 +139,6 @@ fn could_trigger(room: Room, changes: [Change], arrival: Size) -> Bool {
   }
 
   still_to_stage = min(arrival - room.tick, max_lead) * wire.most_staged(room.budget)
-  written = wire.most_written(room.budget - wire.trigger_size)
+  written = wire.most_written(room.budget - wire.smallest_trigger_size)
   changes.size <= staged + still_to_stage + written
 }

@@ -31,7 +31,7 @@ const escape_mask: u8 = 0x20
 // These sizes are without any escapes.
 const setting_size = 3
 pub const smallest_stage_size = 7
-pub const trigger_size = 4
+pub const smallest_trigger_size = 4
 
 // A setting changes its frame's checksum, which may then lose an escape.
 pub const least_growth = setting_size - 1

@@ -80,6 +80,13 @@ spec fn Draft.has_frames_of(self, was: Draft) -> Bool {
     and every index, frame in @frames { frame.capacity == was.frames[index].capacity }
 }
 
+// It has every placement that `was` has, and any others are in the tick's write.
+spec fn Draft.only_writes_more_than(self, was: Draft) -> Bool {
+  was.placements.is_prefix_of(@placements) and every at in was.placements.size..@placements.size {
+    @placements[at].frame == @frames.size - 1
+  }
+}
+
 proof fn all_in_one_frame(placements: [Placement]) {
   require every placed in placements { placed.frame == 0 }
   claim changes_in(placements, 0) == placements.map(placed => placed.change)
