@@ -9,6 +9,15 @@ import ./wire { Meter, Position, Setting }
 // `joint` is an index into the figure's joints.
 pub data Change { joint: Size, setting: Setting }
 
+pub spec fn settings_of(changes: [Change]) -> [Setting] { changes.map(change => change.setting) }
+
+// Code can't call `settings_of`, which is for claims.
+pub fn settings_to_send(changes: [Change]) -> List<Setting> {
+  claim result == settings_of(changes)
+
+  changes.map(change => change.setting)
+}
+
 // The change takes its joint to its aim, which is within its limits.
 pub spec fn Change.is_aimed(self, figure: Figure, aims: [Position]) -> Bool {
   @joint < figure.joints.size
@@ -22,7 +31,7 @@ pub spec fn Change.is_aimed(self, figure: Figure, aims: [Position]) -> Bool {
 pub data Move { unit: Size, changes: List<Change> }
 
 pub fn Move.fits_one_write(self, budget: Size) -> Bool {
-  claim result == (wire.size_for(none, @changes.map(change => change.setting)) <= budget)
+  claim result == (wire.size_for(none, settings_of(@changes)) <= budget)
 
   var meter = Meter.for_write()
   for change in @changes { meter = meter.plus(change.setting) }

@@ -1,5 +1,5 @@
 // Fits one tick's moves into that tick's budget, and into the bytes that earlier ticks left unused.
-import ./backlog { Change, Move }
+import ./backlog { Change, Move, settings_of }
 import ./queue
 import ./room { Room }
 import ./wire { Command, Cue, Meter, Setting }
@@ -15,7 +15,7 @@ pub data Choice { sent: List<Size>, writes: List<Change>, stages: List<Stage> }
 // The bytes that it sends in its own tick: a trigger if anything is staged, and the write.
 pub spec fn Choice.own_size(self, cue: Cue) -> Int {
   trigger_size = if @stages.size == 0 { 0 } else { Command.trigger(cue).size() }
-  trigger_size + wire.size_for(none, @writes.map(change => change.setting))
+  trigger_size + wire.size_for(none, settings_of(@writes))
 }
 
 // It fits in its own tick, and each stage fits in an opening of its own.
@@ -23,7 +23,7 @@ pub spec fn Choice.fits(self, room: Room) -> Bool {
   @own_size(room.cue()) <= room.budget and every index, stage in @stages {
     stage.opening < room.openings.size
       and stage.changes.size > 0
-      and wire.size_for(room.cue(), stage.changes.map(change => change.setting))
+      and wire.size_for(room.cue(), settings_of(stage.changes))
         <= room.openings[stage.opening].spare
       and every earlier in 0..index { @stages[earlier].opening < stage.opening }
   }
@@ -49,8 +49,6 @@ pub spec fn Choice.carries(self, moves: [Move]) -> Bool {
 pub spec fn is_sent(moves: [Move], sent: [Size], change: Change) -> Bool {
   any index in sent { index < moves.size and moves[index].changes.has(change) }
 }
-
-spec fn settings_of(changes: [Change]) -> [Setting] { changes.map(change => change.setting) }
 
 // The settings of those of the first `count` moves that are sent.
 spec fn sent_ahead(moves: [Move], sent: [Size], count: Int) -> [Setting] {

@@ -21,7 +21,7 @@ fn drawn_moves(seed: u64, joints: JointCount) -> List<Move> {
 }
 
 fn all_settings(moves: [Move]) -> List<Setting> {
-  moves.flat_map(move => move.changes.map(change => change.setting))
+  moves.flat_map(move => backlog.settings_to_send(move.changes))
 }
 
 // One checksum in 128 needs an escape, so each seed draws many frames.

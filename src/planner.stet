@@ -5,7 +5,7 @@
 // takes a byte from a move that's due, and nothing is staged that won't be triggered.
 import ./aim { Aiming }
 import ./audit { Performance }
-import ./backlog { Backlog, Change, Move }
+import ./backlog { Backlog, Change, Move, settings_of, settings_to_send }
 import ./controller { Controller, Staged, after_ticks, pose_after, position_for }
 import ./draft { Choice, Stage }
 import ./figure { Figure, Joint }
@@ -34,7 +34,7 @@ fn Tick.new(budget: Size, cue: Cue, choice: Choice) -> Tick {
   var tick = Tick { spare: budget }
   if not choice.stages.is_empty() { tick.send(:trigger(cue)) }
   if not choice.writes.is_empty() {
-    tick.send(wire.cheapest_write(choice.writes.map(change => change.setting)))
+    tick.send(wire.cheapest_write(settings_to_send(choice.writes)))
   }
 
   tick
@@ -72,7 +72,7 @@ fn Schedule.stage(
   claim @is_sound(figure) and @has_staged(old self, figure, aims, changes)
   claim every index, tick in @ticks { index == earlier or tick == (old @ticks)[index] }
 
-  @ticks[earlier].send(:stage(Cue.wrap(@ticks.size), changes.map(change => change.setting)))
+  @ticks[earlier].send(:stage(Cue.wrap(@ticks.size), settings_to_send(changes)))
   proof staging_is_sound(old self, self, figure, aims, earlier, changes)
 }
 

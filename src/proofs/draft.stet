@@ -13,7 +13,7 @@ spec fn changes_in(placements: [Placement], frame: Int) -> [Change] {
 }
 
 spec fn settings_in(placements: [Placement], frame: Int) -> [Setting] {
-  changes_in(placements, frame).map(change => change.setting)
+  settings_of(changes_in(placements, frame))
 }
 
 // Each meter has measured just what's in its frame, which fits, and did before each placement too.

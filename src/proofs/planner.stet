@@ -100,7 +100,7 @@ spec fn is_aimed(choice: Choice, figure: Figure, aims: [Position]) -> Bool {
 proof fn aimed_settings(figure: Figure, aims: [Position], changes: [Change]) {
   require figure.has_distinct_addresses(), are_aimed(changes, figure, aims)
 
-  spec settings = changes.map(change => change.setting)
+  spec settings = settings_of(changes)
   claim every setting in settings { playback.is_safe(figure, setting) }
   claim every index, joint in figure.joints {
     if has_joint(changes, index) {
@@ -132,7 +132,7 @@ spec fn Schedule.can_stage(
   earlier: Size,
   changes: [Change],
 ) -> Bool {
-  size = wire.size_for(Cue.wrap(@ticks.size), changes.map(change => change.setting))
+  size = wire.size_for(Cue.wrap(@ticks.size), settings_of(changes))
   earlier < @ticks.size <= earlier + 255
     and size <= @ticks[earlier].spare
     and changes.size > 0
@@ -172,7 +172,7 @@ proof fn staging_is_sound(
   changes: [Change],
 ) {
   spec cue = Cue.wrap(was.ticks.size)
-  spec settings = changes.map(change => change.setting)
+  spec settings = settings_of(changes)
 
   require was.is_sound(figure), was.can_stage(figure, aims, earlier, changes)
   require settings.size <= 1 << 48,
@@ -198,7 +198,7 @@ proof fn staging_is_sound(
 
 // The commands do just what a trigger of the choice's stages does, followed by its writes.
 spec fn releases(commands: [Command], cue: Cue, choice: Choice) -> Bool {
-  writes = choice.writes.map(change => change.setting)
+  writes = settings_of(choice.writes)
   (every command in commands {
     match command {
       :write(setting) => writes == [setting]
