@@ -2,7 +2,7 @@
 import server/scenarios { CommandResult, read_file, write_file }
 import ./aim { Aiming }
 import ./figure { Figure, Joint }
-import ./planner { Stranded }
+import ./planner
 import ./show { Show, Target }
 import ./testing/bus_model { Model, frames_in, group_of, units_of }
 import ./testing/commands { check_positions, no_misses, on_machine, refused, run_pack, write_show }

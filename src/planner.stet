@@ -1,183 +1,18 @@
-// Chooses the commands for each tick of a show.
-//
-// Ticks are planned in order. When a tick's own bytes aren't enough, the planner goes back and
-// stages values in earlier ticks. Those have already had all that they need, so sending ahead never
-// takes a byte from a move that's due, and nothing is staged that won't be triggered.
+// Plans a show a tick at a time, and packs it into bytes.
 import ./aim { Aiming }
 import ./audit { Performance }
-import ./backlog { Backlog, Change, Move, settings_of, settings_to_send }
-import ./controller { Controller, Staged, after_ticks, pose_after, position_for }
-import ./draft { Choice, Stage }
-import ./figure { Figure, Joint }
+import ./backlog { Backlog }
+import ./controller { pose_after }
+import ./draft
+import ./parking
 import ./playback { Pose }
 import ./queue { Lineup, Queue }
-import ./room { Opening, Room, max_lead }
+import ./schedule { Schedule, are_safe, keeps_the_past }
 import ./show { Ending, Show }
-import ./wire { Address, Command, Cue, Position, Settings }
+import ./wire { Command }
 
-part proofs/planner, proofs/staging
-
-data Tick { commands: List<Command> = [], spare: Size }
-
-fn Tick.send(edit self, take command: Command) {
-  proved require command.size() <= @spare
-
-  @spare -= command.frame().size
-  @commands.push(command)
-}
-
-// The trigger goes first, so that the rest of this tick can stage the same joints again.
-fn Tick.new(budget: Size, cue: Cue, choice: Choice) -> Tick {
-  proved require choice.own_size(cue) <= budget
-  claim result.adds_up_to(budget) and releases(result.commands, cue, choice)
-
-  var tick = Tick { spare: budget }
-  if not choice.stages.is_empty() { tick.send(:trigger(cue)) }
-  if not choice.writes.is_empty() {
-    tick.send(wire.cheapest_write(settings_to_send(choice.writes)))
-  }
-
-  tick
-}
-
-// The ticks that have been planned so far.
-type Schedule { budget: Size, ticks: List<Tick> = [], free_from: List<Size> }
-
-// The room has no opening before the tick `since`.
-fn Schedule.room(self, since: Size = 0) -> Room {
-  claim result.tick == @ticks.size and result.budget == @budget and result.free_from == @free_from
-  claim result.is_in_order()
-  claim @has_openings(result.openings)
-  claim every opening in result.openings { opening.tick >= since }
-
-  now = @ticks.size
-  var openings = List<Opening>()
-  for tick in max(now - max_lead, since)..now {
-    spare = @ticks[tick].spare
-    if spare >= wire.smallest_stage_size { openings.push(Opening { tick, spare }) }
-  }
-
-  Room { tick: now, budget: @budget, openings, free_from: @free_from }
-}
-
-// Stages changes in an earlier tick, for the tick that's being planned.
-fn Schedule.stage(
-  edit self,
-  earlier: Size,
-  changes: [Change],
-  figure: ProofOnly<Figure>,
-  aims: ProofOnly<Pose>,
-) {
-  proved require @is_sound(figure) and @can_stage(figure, aims, earlier, changes)
-  claim @is_sound(figure) and @has_staged(old self, figure, aims, changes)
-  claim every index, tick in @ticks { index == earlier or tick == (old @ticks)[index] }
-
-  @ticks[earlier].send(:stage(Cue.wrap(@ticks.size), settings_to_send(changes)))
-  proof staging_is_sound(old self, self, figure, aims, earlier, changes)
-}
-
-// Adds the tick that triggers what the choice staged, and writes the rest.
-fn Schedule.release(edit self, choice: Choice, figure: ProofOnly<Figure>, aims: ProofOnly<Pose>) {
-  proved require @is_sound(figure) and @holds(figure, aims, choice.stages)
-  proved require choice.own_size(Cue.wrap(@ticks.size)) <= @budget
-    and is_aimed(choice, figure, aims)
-  claim @is_settled(figure) and @has_released(old self, figure, aims, choice)
-
-  mark_triggered(edit @free_from, choice.stages, @ticks.size)
-  @ticks.push(Tick(@budget, Cue.wrap(@ticks.size), choice))
-  proof releasing_settles(old self, self, figure, aims, choice)
-}
-
-fn mark_triggered(edit free_from: List<Size>, stages: [Stage], tick: Size) {
-  claim are_marked(old free_from, free_from, stages, tick)
-
-  for stage in stages {
-    spec before = free_from
-    for marked, change in stage.changes {
-      invariant every index, first in free_from {
-        first == if has_joint(stage.changes[..marked], index) { tick } else { before[index] }
-      }
-
-      free_from[change.joint] = tick
-    }
-  }
-}
-
-fn Schedule.add_tick(
-  edit self,
-  choice: Choice,
-  openings: List<Opening>,
-  moves: ProofOnly<List<Move>>,
-  figure: ProofOnly<Figure>,
-  aims: ProofOnly<Pose>,
-) {
-  proved require @is_settled(figure) and aims.size == figure.joints.size
-  proved require every move in moves { are_aimed(move.changes, figure, aims) }
-  proved require choice.carries(moves) and @has_room_for(choice, openings)
-
-  claim @is_settled(figure) and @ticks.size == old @ticks.size + 1
-  claim keeps_the_past(figure, (old self).commands(), @commands())
-  claim @differs_only_in(old self, openings)
-  claim every index, joint in figure.joints {
-    @position(joint)
-      == if any sent in choice.sent { has_joint(moves[sent].changes, index) } {
-        aims[index]
-      } else {
-        (old self).position(joint)
-      }
-  }
-
-  proof carried_moves(figure, aims, choice, moves)
-  for done, stage in choice.stages {
-    invariant @holds(figure, aims, choice.stages[..done])
-    invariant keeps_the_past(figure, (old self).commands(), @commands())
-    invariant every left in done..choice.stages.size {
-      opening = openings[choice.stages[left].opening]
-      @ticks[opening.tick].spare == opening.spare
-    }
-
-    @stage(openings[stage.opening].tick, stage.changes, figure, aims)
-  }
-
-  @release(choice, figure, aims)
-}
-
-// Adds the choice's tick, and tells the backlog which moves it made.
-fn Schedule.carry_out(
-  edit self,
-  edit backlog: Backlog,
-  choice: Choice,
-  openings: List<Opening>,
-  moves: List<Move>,
-  figure: ProofOnly<Figure>,
-  aims: ProofOnly<Pose>,
-) {
-  proved require @tracks(figure, backlog) and aims.size == figure.joints.size
-  proved require every move in moves { move.is_whole(figure, backlog.pose, aims) }
-  proved require choice.carries(moves) and @has_room_for(choice, openings)
-
-  claim @tracks(figure, backlog) and @ticks.size == old @ticks.size + 1
-  claim keeps_the_past(figure, (old self).commands(), @commands())
-  claim @differs_only_in(old self, openings)
-  claim backlog.unit_count() == (old backlog).unit_count()
-  claim audit.moves_in_step(figure, old backlog.pose, backlog.pose, aims)
-  claim every sent in choice.sent {
-    every change in moves[sent].changes { backlog.pose[change.joint] == aims[change.joint] }
-  }
-
-  @add_tick(choice, openings, proof_only(moves), figure, aims)
-  for done, index in choice.sent {
-    invariant every at in 0..figure.joints.size {
-      is_sent = any earlier in choice.sent[..done] { has_joint(moves[earlier].changes, at) }
-      backlog.pose[at] == if is_sent { aims[at] } else { (old backlog.pose)[at] }
-    }
-
-    backlog.mark_sent(moves[index])
-  }
-}
-
-fn Schedule.plan_tick(
-  edit self,
+fn plan_tick(
+  edit schedule: Schedule,
   edit backlog: Backlog,
   edit queue: Queue,
   show: Show,
@@ -185,16 +20,21 @@ fn Schedule.plan_tick(
   aims: [Pose],
 ) {
   proved require aim.are_possible(show, aims)
-  proved require @tracks(show.figure, backlog) and @ticks.size < show.targets.size
+  proved require schedule.tracks(show.figure, backlog) and schedule.ticks.size < show.targets.size
   proved require queue.suits(backlog)
   claim queue.suits(backlog)
-  claim @tracks(show.figure, backlog) and @ticks.size == old @ticks.size + 1
-  claim keeps_the_past(show.figure, (old self).commands(), @commands())
-  claim audit.moves_in_step(show.figure, old backlog.pose, backlog.pose, aims[old @ticks.size])
+  claim schedule.tracks(show.figure, backlog) and schedule.ticks.size == old schedule.ticks.size + 1
+  claim keeps_the_past(show.figure, (old schedule).commands(), schedule.commands())
+  claim audit.moves_in_step(
+    show.figure,
+    old backlog.pose,
+    backlog.pose,
+    aims[old schedule.ticks.size],
+  )
 
   figure = show.figure
-  tick = @ticks.size
-  room = @room()
+  tick = schedule.ticks.size
+  room = schedule.room()
   var Lineup { moves, needed } = queue.advance(show, aims, backlog, room)
   var fitted = draft.fit(room, moves)
 
@@ -208,70 +48,15 @@ fn Schedule.plan_tick(
 
   choice = fitted.finish()
   openings = room.openings
-  @carry_out(edit backlog, choice, openings, moves, proof_only(figure), proof_only(aims[tick]))
+  schedule.carry_out(
+    edit backlog,
+    choice,
+    openings,
+    moves,
+    proof_only(figure),
+    proof_only(aims[tick]),
+  )
   for index in choice.sent { queue.mark_sent(moves[index]) }
-}
-
-// The bus is too narrow to bring this joint home, along with the rest of its group.
-pub data Stranded { joint: Joint, budget: Size }
-
-pub Stranded is Shown {
-  fn text(self) -> LogLine {
-    match @joint.group {
-      some(group) => "the group {group} can't be parked on {@budget} bytes a tick"
-      none => "the joint {@joint.name} can't be parked on {@budget} bytes a tick"
-    }
-  }
-}
-
-// After this many ticks with no move, each cue has been tried with every opening empty.
-const longest_parking_wait = max_lead + 256
-
-// Adds ticks until the figure is home. It stages nothing in the show's own ticks.
-fn Schedule.park(edit self, edit backlog: Backlog, figure: Figure, aims: ProofOnly<List<Pose>>) {
-  proved require @tracks(figure, backlog) and @ticks.size == aims.size
-  proved require every aimed in aims { aimed.size == figure.joints.size }
-  proved require audit.stays_in_step(figure, aims, @commands())
-  claim @tracks(figure, backlog) and audit.stays_in_step(figure, aims, @commands())
-  claim (old @ticks).is_prefix_of(@ticks)
-  claim if succeeds { audit.ends_well(figure, aims.size, :parked, @commands()) }
-
-  homes = figure.homes()
-  first_tick = @ticks.size
-  var waited = 0
-  loop {
-    invariant @tracks(figure, backlog) and audit.stays_in_step(figure, aims, @commands())
-    invariant (old @ticks).is_prefix_of(@ticks) and 0 <= waited <= longest_parking_wait
-    invariant every count in first_tick..@ticks.size {
-      not audit.is_home_after(figure, @commands(), count)
-    }
-
-    decreases (joints_away(backlog.pose, homes, homes.size), longest_parking_wait - waited)
-
-    spec before = @commands()
-    spec pose = backlog.pose
-    moves = backlog.parking_moves(figure)
-    if moves.is_empty() { return }
-    if waited == longest_parking_wait {
-      fail Stranded { joint: figure.joints[moves[0].changes[0].joint], budget: @budget }
-    }
-
-    room = @room(since: first_tick)
-    choice = draft.fit(room, moves).finish()
-    openings = room.openings
-    @carry_out(edit backlog, choice, openings, moves, proof_only(figure), proof_only(homes))
-    prove every count in 0..=before.size {
-      pose_after(figure, @commands(), count) == pose_after(figure, before, count)
-    }
-
-    prove if choice.sent.size > 0 {
-      moved = moves[choice.sent[0]].changes[0].joint
-      backlog.pose[moved] != pose[moved]
-    }
-
-    proof fewer_away(pose, backlog.pose, homes, homes.size)
-    waited = if choice.sent.is_empty() { waited + 1 } else { 0 }
-  }
 }
 
 // Plans the show's own ticks, with no regard to how it ends.
@@ -281,12 +66,7 @@ fn schedule_show(show: Show, aiming: Aiming, aims: [Pose]) -> (Schedule, Backlog
   claim result.0.budget == show.figure.bytes_per_tick
   claim audit.stays_in_step(show.figure, aims, result.0.commands())
 
-  var backlog = Backlog(show.figure), queue = Queue(backlog)
-  var schedule = Schedule {
-    budget: show.figure.bytes_per_tick,
-    free_from: List.filled(show.figure.joints.size, 0),
-  }
-
+  var schedule = Schedule(show.figure), backlog = Backlog(show.figure), queue = Queue(backlog)
   for tick in 0..show.targets.size {
     invariant schedule.tracks(show.figure, backlog) and schedule.ticks.size == tick
     invariant queue.suits(backlog)
@@ -295,7 +75,7 @@ fn schedule_show(show: Show, aiming: Aiming, aims: [Pose]) -> (Schedule, Backlog
     invariant audit.stays_in_step(show.figure, aims, schedule.commands())
 
     spec before = schedule.commands()
-    schedule.plan_tick(edit backlog, edit queue, show, aiming, aims)
+    plan_tick(edit schedule, edit backlog, edit queue, show, aiming, aims)
     prove every count in 0..=tick {
       pose_after(show.figure, schedule.commands(), count) == pose_after(show.figure, before, count)
     }
@@ -326,8 +106,16 @@ fn plan(show: Show, aiming: Aiming, aims: [Pose], ending: Ending) -> List<List<C
   }
 
   var (schedule, backlog) = schedule_show(show, aiming, aims)
-  if ending is :parked { schedule.park(edit backlog, show.figure, proof_only(aims)) }
+  if ending is :parked {
+    parking.park(edit schedule, edit backlog, show.figure, proof_only(aims))
+  }
+
   schedule.ticks.map(tick => tick.commands)
+}
+
+spec fn begins_with(traffic: [List<u8>], schedule: Schedule) -> Bool {
+  schedule.ticks.size <= traffic.size
+    and every index, tick in schedule.ticks { traffic[index] == wire.encode(tick.commands) }
 }
 
 fn planned_traffic(show: Show, aiming: Aiming, aims: [Pose], ending: Ending) -> List<List<u8>> {

@@ -1,4 +1,5 @@
 import ./figure { Figure, Joint }
+import ./room { Opening, Room }
 import ./show { Target }
 import ./testing/samples { hand, joint, setting }
 import ./wire { Address }

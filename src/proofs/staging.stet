@@ -1,5 +1,5 @@
 // Why going back to stage a value in an earlier tick moves no joint until its own trigger.
-part of planner
+part of schedule
 
 // A tick only triggers its own cue, and never stages for it.
 spec fn is_timely(command: Command, tick: Int) -> Bool {

@@ -1,7 +1,7 @@
 // What stays true of a schedule as it grows.
-part of planner
+part of schedule
 
-spec fn Schedule.commands(self) -> [List<Command>] { @ticks.map(tick => tick.commands) }
+pub spec fn Schedule.commands(self) -> [List<Command>] { @ticks.map(tick => tick.commands) }
 
 spec fn Tick.adds_up_to(self, budget: Int) -> Bool {
   @commands.sum(command => command.size()) + @spare == budget
@@ -11,7 +11,7 @@ spec fn Schedule.is_in_budget(self) -> Bool {
   every tick in @ticks { tick.adds_up_to(@budget) }
 }
 
-spec fn are_safe(figure: Figure, ticks: [List<Command>]) -> Bool {
+pub spec fn are_safe(figure: Figure, ticks: [List<Command>]) -> Bool {
   every commands in ticks {
     every command in commands { playback.is_safe_command(figure, command) }
   }
@@ -27,13 +27,13 @@ spec fn Schedule.is_sound(self, figure: Figure) -> Bool {
 }
 
 // Every value that has been staged has been triggered.
-spec fn Schedule.is_settled(self, figure: Figure) -> Bool {
+spec fn Schedule.has_nothing_staged(self, figure: Figure) -> Bool {
   @is_sound(figure) and every joint in figure.joints { held(joint, @commands()) is none }
 }
 
 // The backlog is right about where the commands so far have left the figure.
-spec fn Schedule.tracks(self, figure: Figure, backlog: Backlog) -> Bool {
-  @is_settled(figure)
+pub spec fn Schedule.tracks(self, figure: Figure, backlog: Backlog) -> Bool {
+  @has_nothing_staged(figure)
     and backlog.suits(figure)
     and backlog.pose == pose_after(figure, @commands(), @ticks.size)
 }
@@ -52,7 +52,11 @@ spec fn Schedule.has_room_for(self, choice: Choice, openings: List<Opening>) -> 
     and choice.waits_for_triggers(room)
 }
 
-spec fn keeps_the_past(figure: Figure, before: [List<Command>], after: [List<Command>]) -> Bool {
+pub spec fn keeps_the_past(
+  figure: Figure,
+  before: [List<Command>],
+  after: [List<Command>],
+) -> Bool {
   every joint in figure.joints { moves_alike(joint, before, after) }
 }
 
@@ -242,7 +246,7 @@ spec fn Schedule.has_released(
     }
 }
 
-proof fn releasing_settles(
+proof fn releasing_leaves_nothing_staged(
   was: Schedule,
   now: Schedule,
   figure: Figure,
@@ -258,7 +262,7 @@ proof fn releasing_settles(
   require releases(now.ticks[tick].commands, Cue.wrap(tick), choice)
   require are_marked(was.free_from, now.free_from, choice.stages, tick)
 
-  claim now.is_settled(figure) and now.has_released(was, figure, aims, choice)
+  claim now.has_nothing_staged(figure) and now.has_released(was, figure, aims, choice)
 
   before = was.commands()
   after = now.commands()
@@ -284,33 +288,4 @@ spec fn Schedule.differs_only_in(self, was: Schedule, openings: [Opening]) -> Bo
   was.ticks.size <= @ticks.size and every index, tick in was.ticks {
     @ticks[index] == tick or any opening in openings { opening.tick == index }
   }
-}
-
-spec fn begins_with(traffic: [List<u8>], schedule: Schedule) -> Bool {
-  schedule.ticks.size <= traffic.size
-    and every index, tick in schedule.ticks { traffic[index] == wire.encode(tick.commands) }
-}
-
-// How many of the first `count` joints aren't at home.
-spec fn joints_away(pose: [Position], homes: [Position], count: Int) -> Int {
-  claim result >= 0
-
-  if count <= 0 { return 0 }
-  joints_away(pose, homes, count - 1)
-    + if pose.get(count - 1) == homes.get(count - 1) { 0 } else { 1 }
-}
-
-// If joints only move to their homes, any move leaves fewer of them away.
-proof fn fewer_away(before: [Position], after: [Position], homes: [Position], count: Int) {
-  require 0 <= count <= homes.size, before.size == homes.size, after.size == homes.size
-  require every index in 0..count {
-    after[index] == before[index] or after[index] == homes[index]
-  }
-
-  claim joints_away(after, homes, count) <= joints_away(before, homes, count)
-  claim if any index in 0..count { after[index] != before[index] } {
-    joints_away(after, homes, count) < joints_away(before, homes, count)
-  }
-
-  if count > 0 { fewer_away(before, after, homes, count - 1) }
 }
