@@ -7,9 +7,9 @@ import ./draft
 import ./parking
 import ./playback { Pose }
 import ./queue { Lineup, Queue }
-import ./schedule { Schedule, are_safe, keeps_the_past }
+import ./schedule { Schedule, keeps_the_past }
 import ./show { Ending, Show }
-import ./wire { Command }
+import ./wire
 
 fn plan_tick(
   edit schedule: Schedule,
@@ -59,8 +59,9 @@ fn plan_tick(
   for index in choice.sent { queue.mark_sent(moves[index]) }
 }
 
-// Plans the show's own ticks, with no regard to how it ends.
-fn schedule_show(show: Show, aiming: Aiming, aims: [Pose]) -> (Schedule, Backlog) {
+// Plans the show's own ticks, with no regard to how it ends. `pack` claims that its frames begin
+// with these, which is why parking can't change them.
+fn plan_show(show: Show, aiming: Aiming, aims: [Pose]) -> (Schedule, Backlog) {
   proved require show.figure.has_distinct_addresses() and aim.are_possible(show, aims)
   claim result.0.tracks(show.figure, result.1) and result.0.ticks.size == show.targets.size
   claim result.0.budget == show.figure.bytes_per_tick
@@ -84,52 +85,9 @@ fn schedule_show(show: Show, aiming: Aiming, aims: [Pose]) -> (Schedule, Backlog
   (schedule, backlog)
 }
 
-fn plan(show: Show, aiming: Aiming, aims: [Pose], ending: Ending) -> List<List<Command>> {
-  proved require show.figure.has_distinct_addresses() and aim.are_possible(show, aims)
-  claim if ending is :in_place { succeeds }
-  claim if succeeds {
-    audit.ends_well(show.figure, show.targets.size, ending, result)
-  }
-
-  claim if succeeds {
-    are_safe(show.figure, result) and audit.stays_in_step(show.figure, aims, result)
-  }
-
-  claim if succeeds {
-    every commands in result {
-      commands.sum(command => command.size()) <= show.figure.bytes_per_tick
-    }
-  }
-
-  claim if succeeds {
-    schedule_show(show, aiming, aims).0.commands().is_prefix_of(result)
-  }
-
-  var (schedule, backlog) = schedule_show(show, aiming, aims)
-  if ending is :parked {
-    parking.park(edit schedule, edit backlog, show.figure, proof_only(aims))
-  }
-
-  schedule.ticks.map(tick => tick.commands)
-}
-
 spec fn begins_with(traffic: [List<u8>], schedule: Schedule) -> Bool {
   schedule.ticks.size <= traffic.size
     and every index, tick in schedule.ticks { traffic[index] == wire.encode(tick.commands) }
-}
-
-fn planned_traffic(show: Show, aiming: Aiming, aims: [Pose], ending: Ending) -> List<List<u8>> {
-  proved require show.figure.has_distinct_addresses() and aim.are_possible(show, aims)
-  claim if ending is :in_place { succeeds }
-  claim if succeeds { audit.is_sound(show.figure, aims, ending, result) }
-  claim if succeeds { begins_with(result, schedule_show(show, aiming, aims).0) }
-
-  ticks = plan(show, aiming, aims, ending)
-  traffic = ticks.map(commands => wire.encode(commands))
-
-  // The bytes decode to the plan, so what holds of the plan holds of them.
-  prove traffic.map(bytes => playback.commands_in(bytes)) == ticks
-  traffic
 }
 
 // The audit is proved never to refuse a plan. It still runs, to find the poses and the misses.
@@ -141,7 +99,7 @@ pub fn pack(show: Show, aiming: Aiming = :present, ending: Ending = :in_place) -
   }
 
   claim if succeeds {
-    begins_with(result.traffic, schedule_show(show, aiming, aim.choose(show, aiming)).0)
+    begins_with(result.traffic, plan_show(show, aiming, aim.choose(show, aiming)).0)
   }
 
   // However the show went, the next one can start from where these frames leave the figure.
@@ -153,7 +111,12 @@ pub fn pack(show: Show, aiming: Aiming = :present, ending: Ending = :in_place) -
   claim terminates
 
   aims = aim.choose(show, aiming)
-  traffic = planned_traffic(show, aiming, aims, ending)
+  var (schedule, backlog) = plan_show(show, aiming, aims)
+  if ending is :parked {
+    parking.park(edit schedule, edit backlog, show.figure, proof_only(aims))
+  }
+
+  traffic = schedule.into_traffic(proof_only(show.figure))
   audit.review(show, aims, ending, traffic) catch e { panic("the plan failed its audit: {e}") }
 }
 

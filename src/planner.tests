@@ -2,14 +2,14 @@ import ./figure { Figure, Joint }
 import ./room { Opening, Room }
 import ./show { Target }
 import ./testing/samples { hand, joint, setting }
-import ./wire { Address }
+import ./wire { Address, Command }
 
 fn face_show(budget: Size, targets: List<List<Target>>) -> Show {
   Show { figure: samples.face(budget), targets }
 }
 
 fn planned(show: Show, aiming: Aiming = :present) -> List<List<Command>> {
-  plan(show, aiming, aim.choose(show, aiming), :in_place)
+  pack(show, aiming).traffic.map(bytes => wire.decode(bytes))
 }
 
 // Returns the tick and the joint of each miss.

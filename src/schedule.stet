@@ -180,3 +180,15 @@ pub fn Schedule.carry_out(
     backlog.mark_sent(moves[index])
   }
 }
+
+// Returns the bytes of each tick.
+pub fn Schedule.into_traffic(take self, figure: ProofOnly<Figure>) -> List<List<u8>> {
+  proved require @is_sound(figure) and @budget == figure.bytes_per_tick
+  claim result == (old @ticks).map(tick => wire.encode(tick.commands))
+  claim every bytes in result { playback.is_safe_tick(figure, bytes) }
+
+  // The bytes decode to the plan, so what holds of the plan holds of them.
+  claim result.map(bytes => playback.commands_in(bytes)) == (old self).commands()
+
+  @ticks.map(tick => wire.encode(tick.commands))
+}

@@ -11,7 +11,7 @@ spec fn Schedule.is_in_budget(self) -> Bool {
   every tick in @ticks { tick.adds_up_to(@budget) }
 }
 
-pub spec fn are_safe(figure: Figure, ticks: [List<Command>]) -> Bool {
+spec fn are_safe(figure: Figure, ticks: [List<Command>]) -> Bool {
   every commands in ticks {
     every command in commands { playback.is_safe_command(figure, command) }
   }
