@@ -9,8 +9,11 @@ import ./figure { Figure }
 import ./frames_file
 import ./planner
 import ./playback { Pose }
+import ./positions_csv
 import ./report
 import ./show { Ending }
+
+part out_checks
 
 // Fits an animatronic figure's joint movements into a limited serial bus.
 type Command =
@@ -32,47 +35,6 @@ type Failure = bad_input(Text) | write_failed(Text)
 fn load<T: Owned, E: Shown>(file: cli.File, parse: fn(Str) -> T fails E) -> T {
   text = io.read_text(file.path()) catch e { fail Failure.bad_input(e.unquoted()) }
   parse(text) catch e { fail Failure.bad_input("{file.text()}: {e}") }
-}
-
-fn refuse_to_overwrite(input: cli.File, out: cli.File) {
-  claim if succeeds { io.is_same_file returned false }
-
-  is_same = io.is_same_file(input.path(), out.path()) catch e {
-    fail Failure.write_failed(e.unquoted())
-  }
-
-  if is_same {
-    fail Failure.bad_input("--out would overwrite {input.text()}")
-  }
-}
-
-// These are links to whatever the program has open, and not a file's own names.
-fn names_a_stream(path: [u8]) -> Bool {
-  path.starts_with("/dev/std") or path.starts_with("/dev/fd/") or path.starts_with("/proc/")
-}
-
-// Whether it names an ordinary file, itself or by a link. /dev/stdout never does.
-fn names_a_file(out: cli.File) -> Bool {
-  match io.stat_no_follow(out.path())?.kind {
-    some(:file) => true
-    some(:link) => io.stat(out.path())?.kind == :file
-      and not names_a_stream(out.text())
-      and not names_a_stream(file_details.link_target(out.path()))
-    else => false
-  }
-}
-
-// Saving replaces the file, so the report would be printed to one that's gone.
-fn refuse_to_lose_report(out: cli.File) {
-  is_shared = (names_a_file(out) and io.is_same_file(out.path(), "/dev/stdout")) catch e {
-    fail Failure.write_failed("the frames weren't saved: {e.unquoted()}")
-  }
-
-  if is_shared {
-    fail Failure.bad_input(
-      "--out and standard output both go to {out.text()}, so nothing was saved"
-    )
-  }
 }
 
 fn save_frames(figure: Figure, performance: Performance, out: cli.File) {
@@ -163,33 +125,17 @@ fn pack(
   if performance.misses.is_empty() { 0 } else { 1 }
 }
 
-spec fn positions_row(tick: Int, pose: [u16]) -> [u8] {
-  "{tick}".bytes + pose.flat_map(position => ",{position}".bytes) + "\n"
-}
-
-fn format_pose(tick: Size, pose: Pose) -> Text {
-  claim result == positions_row(tick, pose)
-
-  var row = "{tick}"
-  for position in pose { row.add(",{position}") }
-  row + "\n"
-}
-
-fn positions_header(figure: Figure) -> Text {
-  "tick,{figure.joints.map(joint => joint.name).join(",")}\n"
-}
-
 fn print_positions(figure: Figure, poses: [Pose]) {
   claim if succeeds {
     io.printed()
-      == positions_header(figure).bytes
-        + range_list(0, poses.size).flat_map(tick => positions_row(tick, poses.get(tick) else []))
+      == positions_csv.header(figure).bytes + range_list(0, poses.size)
+        .flat_map(tick => positions_csv.row_text(tick, poses.get(tick) else []))
   }
 
-  header = positions_header(figure)
+  header = positions_csv.header(figure)
   io.with_stdout(add => {
     add(header)
-    for tick, pose in poses { add(format_pose(tick, pose)) }
+    for tick, pose in poses { add(positions_csv.row(tick, pose)) }
   }) catch e {
     fail Failure.write_failed("the positions are incomplete: {e}")
   }
