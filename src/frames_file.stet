@@ -7,25 +7,19 @@ import ./wire { Address, Command, Setting }
 
 part proofs/frames_file
 
-pub data BadLine { line: Size, tick: Size }
+pub type Mistake =
+  | bad_line(line: Size, tick: Size)
+  | lone_return(line: Size)
+  | cut_short(line: Size)
 
-pub BadLine is Shown {
-  fn text(self) -> LogLine { "line {@line}: expected \"{@tick}:\" and then frames in hex" }
-}
-
-pub data LoneReturn { line: Size }
-
-pub LoneReturn is Shown {
+pub Mistake is Shown {
   fn text(self) -> LogLine {
-    "line {@line}: a line has to end in LF or CRLF, and not in CR"
-  }
-}
-
-pub data CutShort { line: Size }
-
-pub CutShort is Shown {
-  fn text(self) -> LogLine {
-    "line {@line}: the last tick has no line end, so the file may have been cut short"
+    match self {
+      :bad_line(line, tick) => "line {line}: expected \"{tick}:\" and then frames in hex"
+      :lone_return(line) => "line {line}: a line has to end in LF or CRLF, and not in CR"
+      :cut_short(line) =>
+        "line {line}: the last tick has no line end, so the file may have been cut short"
+    }
   }
 }
 
@@ -72,12 +66,12 @@ pub fn parse(text: Str) -> List<List<u8>> {
     invariant index < lines.size or not stops_in_a_tick(text)
 
     // A comment would run on past a lone CR, and hide the ticks after it.
-    if line.trim_end().has('\r') { fail LoneReturn { line: index + 1 } }
+    if line.trim_end().has('\r') { fail Mistake.lone_return(index + 1) }
     (content, _) = line.cut('#')
     if content.is_blank() { continue }
-    if index == lines.size - 1 and not text.ends_with("\n") { fail CutShort { line: index + 1 } }
+    if index == lines.size - 1 and not text.ends_with("\n") { fail Mistake.cut_short(index + 1) }
     tick = traffic.size
-    traffic.push(parse_line(content, tick) else fail BadLine { line: index + 1, tick })
+    traffic.push(parse_line(content, tick) else fail Mistake.bad_line(index + 1, tick))
   }
 
   traffic

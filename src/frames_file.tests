@@ -7,15 +7,15 @@ test "spaces, comments and blank lines are skipped" {
 }
 
 test "a lost line or a wrong digit is refused" {
-  expect parse("0:\n\n2: 7e\n") fails BadLine { line: 3, tick: 1 }
+  expect parse("0:\n\n2: 7e\n") fails Mistake.bad_line(3, 1)
   line = each("0", "0: 7", "0: 7g", "x: 7e", "7e")
-  expect parse("{line}\n") fails BadLine { line: 1, tick: 0 }
+  expect parse("{line}\n") fails Mistake.bad_line(1, 0)
 }
 
 test "only a tick's line needs a line end" {
   rest = each("", "# the end", "  ")
   expect parse("0: 7e\n{rest}") == [[0x7e]]
-  expect parse("# a show\n\n0: 7e{rest}") fails CutShort { line: 3 }
+  expect parse("# a show\n\n0: 7e{rest}") fails Mistake.cut_short(3)
 }
 
 table LineEnd | bytes: Str {
@@ -77,7 +77,7 @@ test "a file that's cut at any byte is refused, unless that's just after a line 
     if cut.ends_with("\n") {
       expect parse(cut) == performance.traffic[..cut.count("\n")]
     } else {
-      expect parse(cut) fails CutShort { .. }
+      expect parse(cut) fails Mistake.cut_short(_)
     }
   }
 }
