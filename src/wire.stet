@@ -202,10 +202,6 @@ pub fn decode(bytes: [u8]) -> List<Command> {
   commands
 }
 
-pub proof fn commands_read_back(commands: List<Command>) {
-  claim if encode(commands) returns bytes { decode(bytes) == commands }
-}
-
 pub fn Command.settings(self) -> List<Setting> {
   match self {
     :write(setting) => [setting]

@@ -1,4 +1,4 @@
-// The terms and lemmas behind `commands_read_back`, and behind the sizes of frames.
+// The terms and lemmas behind the claims on `encode` and `decode`, and behind the sizes of frames.
 part of wire
 
 spec fn stuffed(bytes: [u8]) -> [u8] {
