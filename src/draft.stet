@@ -267,16 +267,17 @@ pub fn Draft.top_up(edit self, room: Room, moves: [Move], first: Size) {
   }
 }
 
-pub fn Draft.finish(self) -> Choice {
+pub fn Draft.finish(self, room: ProofOnly<Room>, moves: ProofOnly<List<Move>>) -> Choice {
+  proved require @suits(room) and @carries(moves)
+  claim result.fits(room) and result.carries(moves) and result.waits_for_triggers(room)
+  claim result.sent == @sent
+
+  @gather()
+}
+
+// Gathers the placements by their frames.
+fn Draft.gather(self) -> Choice {
   proved require @is_metered()
-  claim every room: Room {
-    if @suits(room) { result.fits(room) and result.waits_for_triggers(room) }
-  }
-
-  claim every moves: List<Move> {
-    if @carries(moves) { result.carries(moves) }
-  }
-
   claim @comes_to(result)
   claim every change: Change { result.has(change) == @changes().has(change) }
 

@@ -24,6 +24,10 @@ fn all_settings(moves: [Move]) -> List<Setting> {
   moves.flat_map(move => backlog.settings_to_send(move.changes))
 }
 
+fn sent_in(room: Room, moves: List<Move>) -> List<Size> {
+  fit(room, moves).finish(proof_only(room), proof_only(moves)).sent
+}
+
 // One checksum in 128 needs an escape, so each seed draws many frames.
 test "moves are all sent just if their frame fits, to the byte" (seed: u32, joints: JointCount) {
   free_from = List.filled(joints, Size(0))
@@ -33,12 +37,12 @@ test "moves are all sent just if their frame fits, to the byte" (seed: u32, join
     stage_size = Command.stage(9, all_settings(moves)).frame().size
     for short in 0..2 {
       writing = Room { tick: 9, budget: write_size - short, openings: [], free_from }
-      expect (fit(writing, moves).finish().sent.size == moves.size) == (short == 0)
+      expect (sent_in(writing, moves).size == moves.size) == (short == 0)
 
       // This tick has room for just the trigger.
       opening = Opening { tick: 8, spare: stage_size - short }
       staging = Room { tick: 9, budget: 4, openings: [opening], free_from }
-      expect (fit(staging, moves).finish().sent.size == moves.size) == (short == 0)
+      expect (sent_in(staging, moves).size == moves.size) == (short == 0)
     }
   }
 }
@@ -54,7 +58,7 @@ test "a move is staged sooner than passed over for those behind it" {
   spare = each(12, 13)
   openings: List<Opening> = [Opening { tick: 8, spare }]
   room = Room { tick: 9, budget: 12, openings, free_from: [0, 0, 0, 0, 0, 0] }
-  expect fit(room, moves).finish().sent == if spare == 13 { [0, 1] } else { [0, 2, 3] }
+  expect sent_in(room, moves) == if spare == 13 { [0, 1] } else { [0, 2, 3] }
 }
 
 test "a group that exactly fills a write is sent at once" with scenarios {

@@ -65,7 +65,7 @@ pub fn park(
     }
 
     room = schedule.room(since: first_tick)
-    choice = draft.fit(room, moves).finish()
+    choice = draft.fit(room, moves).finish(proof_only(room), proof_only(moves))
     openings = room.openings
     schedule.carry_out(edit backlog, choice, openings, moves, proof_only(figure), proof_only(homes))
     prove every count in 0..=before.size {

@@ -46,7 +46,7 @@ fn plan_tick(
     fitted.top_up(room, moves, first_settling)
   }
 
-  choice = fitted.finish()
+  choice = fitted.finish(proof_only(room), proof_only(moves))
   openings = room.openings
   schedule.carry_out(
     edit backlog,

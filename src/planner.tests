@@ -236,7 +236,7 @@ test "the front of the queue isn't passed over for a larger batch, whether it ha
   var queue = Queue(backlog)
   _ = queue.advance(show, aims, backlog, Room { ..room, tick: 8, openings: [] })
   moves = queue.advance(show, aims, backlog, room).moves
-  expect moves.size == 2 and draft.fit(room, moves).finish().sent == [0]
+  expect moves.size == 2 and draft.fit(room, moves).sent == [0]
 }
 
 test "pushing a target further out of reach changes no frame" (seed: u64, budget: u8) {

@@ -112,6 +112,8 @@ fn Queue.is_worth_waiting_for(
   edit arrival = @arrives_no_sooner[unit]
   arrival = max(arrival, room.tick)
   while arrival < show.targets.size {
+    decreases show.targets.size - arrival
+
     if not backlog.needs_move(show.figure, unit, show.targets[arrival], aims[arrival]) { break }
     move = backlog.move_to_aims(show.figure, unit, aims[arrival])
     if move.fits_one_write(room.budget) { break }
