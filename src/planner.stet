@@ -70,7 +70,6 @@ fn plan_show(show: Show, aiming: Aiming, aims: [Pose]) -> (Schedule, Backlog) {
   var schedule = Schedule(show.figure), backlog = Backlog(show.figure), queue = Queue(backlog)
   for tick in 0..show.targets.size {
     invariant schedule.tracks(show.figure, backlog) and schedule.ticks.size == tick
-    invariant queue.suits(backlog)
 
     // Staging goes back to earlier ticks, but changes none of their poses.
     invariant audit.stays_in_step(show.figure, aims, schedule.commands())

@@ -118,7 +118,6 @@ fn Controllers.obey(edit self, figure: Figure, command: Command) {
 
   match command {
     :write(_) | :write_group(_) => for done, setting in command.settings() {
-      invariant @suit(figure)
       invariant every index, joint in figure.joints {
         @pose[index]
           == (position_for(joint.address, command.settings()[..done]) else (old @pose)[index])

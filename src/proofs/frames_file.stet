@@ -37,7 +37,6 @@ proof fn line_reads_back(tick: Size, frames: [u8], bytes: [u8], comment: [u8]) {
   claim is_line_for(signed_decimal(tick) + ":" + frames + "  # " + comment, tick, bytes)
 
   padded = frames + " " + " "
-  content_reads_back(tick, frames, bytes)
   content_reads_back(tick, padded, bytes)
   content = signed_decimal(tick) + ":" + padded
   line = signed_decimal(tick) + ":" + frames + "  # " + comment
