@@ -1,5 +1,4 @@
-// Keeps where each joint was last commanded, and makes the moves that would take joints on from
-// there.
+// Keeps where each joint was last commanded, and works out the moves that it needs from there.
 import ./aim
 import ./figure { Figure }
 import ./playback { Pose }

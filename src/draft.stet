@@ -134,7 +134,8 @@ inline fn Draft.place(edit self, room: Room, change: Change, may_stage: Bool) ->
     edit frame = @frames[index]
     proof wire.frames_grow(frame.meter.cue, frame.meter.settings, [change.setting])
 
-    // This only saves time. On a busy bus most frames are full, and measuring takes a checksum.
+    // No setting adds less than `least_growth`, so this only saves time. On a busy bus most frames
+    // are full, and measuring each would take a checksum.
     if frame.meter.size + wire.least_growth > frame.capacity { continue }
     meter = frame.meter.plus(change.setting)
     if meter.size > frame.capacity { continue }
@@ -267,6 +268,7 @@ pub fn Draft.top_up(edit self, room: Room, moves: [Move], first: Size) {
   }
 }
 
+// Returns what the draft sends, in the form that the schedule takes.
 pub fn Draft.finish(self, room: ProofOnly<Room>, moves: ProofOnly<List<Move>>) -> Choice {
   proved require @suits(room) and @carries(moves)
   claim result.fits(room) and result.carries(moves) and result.waits_for_triggers(room)
