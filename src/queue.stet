@@ -138,6 +138,7 @@ fn could_trigger(room: Room, changes: [Change], arrival: Size) -> Bool {
     if arrival - opening.tick > max_lead { continue }
     free_joints = free_from.partition_point(first => first <= opening.tick)
     staged = min(staged + wire.most_staged(opening.spare), free_joints)
+    if staged == changes.size { return true }
   }
 
   still_to_stage = min(arrival - room.tick, max_lead) * wire.most_staged(room.budget)
